@@ -1,0 +1,164 @@
+// Reads a chart from CSV. The first row names the traits, the second has their costs, and each of
+// the rest is a species.
+import csv
+import unicode
+import ./chart { Amount, Chart, Range, Species, Trait, max_species, no, yes }
+import ./readings
+
+// What's wrong with a file. It has no line if it's about the file as a whole.
+pub data Mistake { line: Size?, message: Text }
+
+type Row { line: Size, cells: List<Text> }
+
+const name_column = 0
+const frequency_column = 1
+const first_trait_column = 2
+
+fn Row.mistake(self, message: Str) -> Mistake { Mistake { line: @line, message } }
+
+fn Row.has_label(self, column: Size, label: Str) -> Bool {
+  @cells.get(column) is some(cell) and cell.equals_no_case_ascii(label)
+}
+
+// Leaves out the rows that have nothing in them, which a spreadsheet writes as bare commas.
+fn read_rows(text: Str) -> List<Row> {
+  var reader = csv.reader(text, ','), rows = List<Row>()
+  while (reader.next() catch e { fail Mistake { line: e.line, message: "{e.kind.message()}" } }) {
+    cells: List<Text> = reader.row.map(cell => copy unicode.trim(cell))
+    if cells.any(cell => not cell.is_empty()) { rows.push(Row { line: reader.line, cells }) }
+  }
+
+  rows
+}
+
+// Names are all that a reader of the key has to go by, so each has to be printable and distinct.
+fn read_name(row: Row, column: Size, noun: Str, edit taken: Set<Text>) -> Text {
+  name = row.cells[column]
+  if name.is_empty() {
+    fail row.mistake("the {noun} in column {column + 1} has no name")
+  }
+
+  if name.chars.any(char => char.is_unsafe_to_print()) {
+    fail row.mistake("the name in column {column + 1} has a line break or a control character")
+  }
+
+  if not taken.add(unicode.name_key(name)) {
+    fail row.mistake("the {noun} \"{name}\" is listed twice")
+  }
+
+  name
+}
+
+fn read_amount(row: Row, column: Size, what: Str) -> Amount {
+  cell = row.cells[column]
+  if cell.to_float() is some(number) and Amount.of(number) is some(amount) { return amount }
+  fail row.mistake("{what} has to be a number from 0 to 1e18, and not \"{cell}\"")
+}
+
+fn read_species(rows: [Row]) -> List<Species> {
+  var taken = Set<Text>(), species = List<Species>()
+  for row in rows {
+    name = read_name(row, name_column, "species", edit taken)
+    frequency = read_amount(row, frequency_column, "the frequency of {name}")
+    species.push(Species { name, frequency })
+  }
+
+  if species.all(one => one.frequency == 0.0) {
+    fail Mistake { line: none, message: "at least one species needs a frequency above 0" }
+  }
+
+  species
+}
+
+table feature_range(word: Str) -> Range? {
+  "yes"    => Range { low: yes, high: yes }
+  "no"     => Range { low: no, high: no }
+  "either" => Range { low: yes, high: no }
+  else     => none
+}
+
+fn Row.bad_cell(self, column: Size, trait_name: Str, problem: Str) -> Mistake {
+  @mistake("{trait_name} of {@cells[name_column]}: \"{@cells[column]}\" {problem}")
+}
+
+fn read_feature(name: Str, cost: Amount, rows: [Row], column: Size) -> Trait {
+  ranges = rows.map(row => {
+    feature_range(row.cells[column].lower_ascii())
+      else fail row.bad_cell(column, name, "isn't yes, no or either")
+  })
+
+  Trait { name, cost, kind: :feature, ranges }
+}
+
+fn read_measurement(name: Str, cost: Amount, rows: [Row], column: Size) -> Trait {
+  ends = rows.map(row => {
+    readings.parse_ends(row.cells[column])
+      else fail row.bad_cell(column, name, "isn't a number or a range such as 62-70")
+  })
+
+  var places: Size = 0, ranges = List<Range>()
+  for (low, high) in ends { places = max(places, max(low.places, high.places)) }
+  for at, row in rows {
+    (some(low), some(high)) = (ends[at].0.in_steps(places), ends[at].1.in_steps(places))
+      else fail row.bad_cell(column, name, "needs over 18 digits at this trait's precision")
+    if low > high { fail row.bad_cell(column, name, "has its larger end first") }
+    ranges.push(Range { low, high })
+  }
+
+  Trait { name, cost, kind: :measurement(places), ranges }
+}
+
+// The cells of a column vote on its kind, so that a slip is blamed on its own cell and not on the
+// others.
+fn is_feature(rows: [Row], column: Size) -> Bool {
+  numeric = rows.count(row => row.cells[column].bytes.any(byte => byte.is_digit()))
+  rows.count(row => feature_range(row.cells[column].lower_ascii()) is not none) >= numeric
+}
+
+fn read_traits(header: Row, costs: Row, rows: [Row]) -> List<Trait> {
+  var taken = Set<Text>(), traits = List<Trait>()
+  for column in first_trait_column..header.cells.size {
+    name = read_name(header, column, "trait", edit taken)
+    cost = read_amount(costs, column, "the cost of {name}")
+    traits.push(
+      if is_feature(rows, column) {
+        read_feature(name, cost, rows, column)
+      } else {
+        read_measurement(name, cost, rows, column)
+      }
+    )
+  }
+
+  traits
+}
+
+pub fn parse(text: Str) -> Chart {
+  rows = read_rows(text)
+  header = rows.first() else fail Mistake { line: none, message: "the file is empty" }
+  if not (header.has_label(name_column, "species")
+      and header.has_label(frequency_column, "frequency")) {
+    fail header.mistake("the first row has to begin with \"species,frequency\"")
+  }
+
+  if rows.first_where(row => row.cells.size != header.cells.size) is some(row) {
+    fail row.mistake("expected {header.cells.size} cells, but found {row.cells.size}")
+  }
+
+  if rows.get(1) is some(row)
+      and not (row.has_label(name_column, "cost") and row.has_label(frequency_column, "")) {
+    fail row.mistake("the second row has to begin with \"cost,,\" and give each trait's cost")
+  }
+
+  if rows.size <= 2 {
+    fail Mistake { line: none, message: "the file lists no species" }
+  }
+
+  species_rows = rows[2..]
+  if species_rows.get(max_species) is some(row) {
+    fail row.mistake(
+      "a key can have at most {max_species} species, and this file has {species_rows.size}"
+    )
+  }
+
+  Chart { species: read_species(species_rows), traits: read_traits(header, rows[1], species_rows) }
+}

@@ -1,0 +1,93 @@
+const top = "species,frequency,crest,wing\ncost,,1,2.5\n"
+
+fn mistake_in(text: Str) -> Text {
+  _ = parse(text) catch e { return "{e.line else 0}: {e.message}" }
+  "accepted"
+}
+
+test "a chart with both kinds of trait" {
+  expect parse("{top}Crested Tit,3,yes,60-67.5\nBlue Tit,0.5,either,64\nCoal Tit,0,no,58..63\n")
+    == Chart {
+      species: [
+        Species { name: "Crested Tit", frequency: 3.0 },
+        Species { name: "Blue Tit", frequency: 0.5 },
+        Species { name: "Coal Tit", frequency: 0.0 },
+      ],
+      traits: [
+        Trait {
+          name: "crest",
+          cost: 1.0,
+          kind: :feature,
+          ranges: [
+            Range { low: yes, high: yes },
+            Range { low: yes, high: no },
+            Range { low: no, high: no },
+          ],
+        },
+        Trait {
+          name: "wing",
+          cost: 2.5,
+          kind: :measurement(1),
+          ranges: [
+            Range { low: 600, high: 675 },
+            Range { low: 640, high: 640 },
+            Range { low: 580, high: 630 },
+          ],
+        },
+      ],
+    }
+}
+
+test "what a spreadsheet adds makes no difference" {
+  exported =
+    "\u{feff}Species, Frequency ,crest,wing\r\nCost,,1,2.5\r\n,,,\r\n\r\n\"A\",1, YES ,5\r\n"
+  expect parse(exported) == parse("{top}A,1,yes,5")
+}
+
+test "mistakes in the layout" {
+  expect mistake_in("\n") == "0: the file is empty"
+  expect mistake_in(each("species", "name,frequency", "species;frequency"))
+    == `1: the first row has to begin with "species,frequency"`
+  expect mistake_in("species,frequency,crest\n{each("A,1,yes", "cost,1,1")}")
+    == `2: the second row has to begin with "cost,," and give each trait's cost`
+  expect mistake_in(each(top, "species,frequency")) == "0: the file lists no species"
+  expect mistake_in("{top}\nA,1,yes") == "4: expected 4 cells, but found 3"
+  expect mistake_in("{top}A,1,yes,6,5") == "3: expected 4 cells, but found 5"
+  expect mistake_in("{top}\"A,1,yes,5").starts_with("3: ")
+}
+
+test "sixteen species are accepted, and seventeen aren't" {
+  sixteen = top + List.filled_by(16, n => "S{n},1,yes,5\n").join("")
+  expect parse(sixteen).species.size == 16
+  expect mistake_in("{sixteen}Z,1,no,5")
+    == "19: a key can have at most 16 species, and this file has 17"
+}
+
+test "mistakes in names" {
+  expect mistake_in("{top},1,yes,5") == "3: the species in column 1 has no name"
+  expect mistake_in("{top}Tit,1,yes,5\ntit,1,no,5") == `4: the species "tit" is listed twice`
+  expect mistake_in("{top}\"A\nB\",1,yes,5")
+    == "3: the name in column 1 has a line break or a control character"
+  expect mistake_in("species,frequency,a,a\ncost,,1,1\nA,1,no,no")
+    == `1: the trait "a" is listed twice`
+}
+
+test "mistakes in frequencies and costs" {
+  bad = each("", "-1", "nan", "inf", "1e19", "often")
+  expect mistake_in("{top}A,{bad},yes,5")
+    == "3: the frequency of A has to be a number from 0 to 1e18, and not \"{bad}\""
+  expect mistake_in("species,frequency,crest\ncost,,{bad}\nA,1,no")
+    == "2: the cost of crest has to be a number from 0 to 1e18, and not \"{bad}\""
+  expect mistake_in("{top}A,0,yes,5") == "0: at least one species needs a frequency above 0"
+}
+
+test "mistakes in traits" {
+  others = "B,1,no,5\nC,1,no,5.5"
+  expect mistake_in("{top}A,1,1,5\n{others}") == `3: crest of A: "1" isn't yes, no or either`
+  expect mistake_in("{top}A,1,,5\n{others}") == `3: crest of A: "" isn't yes, no or either`
+  expect mistake_in("{top}A,1,no,no\n{others}")
+    == `3: wing of A: "no" isn't a number or a range such as 62-70`
+  expect mistake_in("{top}A,1,no,9-5\n{others}") == `3: wing of A: "9-5" has its larger end first`
+  expect mistake_in("{top}A,1,no,100000000000000000\n{others}")
+    == `3: wing of A: "100000000000000000" needs over 18 digits at this trait's precision`
+}
