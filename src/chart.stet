@@ -37,6 +37,15 @@ pub spec fn Chart.fits(self, specimen: [Int], species: Int) -> Bool {
   }
 }
 
+pub spec fn Chart.is_valid(self, specimen: [Int]) -> Bool {
+  any species in 0..@species.size { @fits(specimen, species) }
+}
+
+// Whether the list has every species that fits the specimen, and no other.
+pub spec fn Chart.names_exactly(self, specimen: [Int], listed: [Size]) -> Bool {
+  every species: Size { listed.has(species) == @fits(specimen, species) }
+}
+
 // Whether one specimen could belong to either species.
 pub spec fn Chart.can_confuse(self, first: Int, second: Int) -> Bool {
   any specimen: List<Int> { @fits(specimen, first) and @fits(specimen, second) }

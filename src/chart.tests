@@ -1,15 +1,4 @@
-// Makes a chart from each trait's ranges.
-fn chart_of(columns: [List<(Reading, Reading)>]) -> Chart {
-  Chart {
-    species: columns[0].map(_ => Species { name: "species", frequency: 1.0 }),
-    traits: columns.map(column => Trait {
-      name: "length",
-      cost: 1.0,
-      kind: :measurement(0),
-      ranges: column.map(((low, high)) => Range { low, high }),
-    }),
-  }
-}
+import ./samples { chart_of }
 
 test "ranges that only touch still make lookalikes" {
   expect chart_of([[(1, 5), (5, 9), (10, 12)]]).lookalikes() == [Pair { first: 0, second: 1 }]

@@ -1,0 +1,144 @@
+// What someone knows about their specimen partway through a key, and what an answer adds to that.
+import ./chart { Chart, Range, Reading }
+
+// "Is the specimen's reading for this trait at most the threshold?"
+pub data Question { trait_index: Size, threshold: Reading }
+
+pub type Answer = at_most | above
+
+pub spec fn Question.answer_for(self, specimen: [Int]) -> Answer {
+  if (specimen.get(@trait_index) else 0) <= @threshold { :at_most } else { :above }
+}
+
+pub data Position {
+  // The species that no answer has ruled out.
+  candidates: List<Size>,
+  // For each trait, the readings that the answers leave possible. It's none once the trait is
+  // settled, which is when no question about it could rule out a candidate.
+  windows: List<Range?>,
+}
+
+const any_reading = Range { low: -999_999_999_999_999_999, high: 999_999_999_999_999_999 }
+
+// Whether this is a valid specimen, and all that the position says is true of it.
+pub spec fn Position.describes(self, chart: Chart, specimen: [Int]) -> Bool {
+  chart.is_valid(specimen)
+    and @windows.size == chart.traits.size
+    and (every species in @candidates { species < chart.species.size })
+    and (every species in 0..chart.species.size {
+      if chart.fits(specimen, species) { @candidates.has(species) }
+    })
+    and every t in 0..chart.traits.size {
+      match @windows[t] {
+        some(window) => window.has(specimen[t])
+        none => every species in @candidates { chart.traits[t].ranges[species].has(specimen[t]) }
+      }
+    }
+}
+
+// Whether the candidates allow just the same readings within the window.
+fn all_agree(ranges: [Range], candidates: [Size], window: Range) -> Bool {
+  first = candidates.first() else return true
+  candidates.all(species => {
+    max(ranges[species].low, window.low) == max(ranges[first].low, window.low)
+      and min(ranges[species].high, window.high) == min(ranges[first].high, window.high)
+  })
+}
+
+fn Position.settled(self, chart: Chart) -> Position {
+  claim every specimen: List<Int> {
+    if @describes(chart, specimen) { result.describes(chart, specimen) }
+  }
+
+  windows: List<Range?> = List.filled_by(@windows.size, t => match @windows[t] {
+    some(window) if not all_agree(chart.traits[t].ranges, @candidates, window) => window
+    else => none
+  })
+
+  Position { candidates: @candidates, windows }
+}
+
+pub fn Position.start(chart: Chart) -> Position {
+  claim every specimen: List<Int> {
+    if chart.is_valid(specimen) { result.describes(chart, specimen) }
+  }
+
+  candidates: List<Size> = List.filled_by(chart.species.size, species => species)
+  windows: List<Range?> = List.filled(chart.traits.size, some(any_reading))
+  Position { candidates, windows }.settled(chart)
+}
+
+// A species whose range straddles the threshold stays a candidate after either answer.
+pub fn Position.after(self, chart: Chart, question: Question, answer: Answer) -> Position {
+  claim every specimen: List<Int> {
+    if @describes(chart, specimen) and question.answer_for(specimen) == answer {
+      result.describes(chart, specimen)
+    }
+  }
+
+  window = @windows[question.trait_index] else panic("only an open trait is asked about")
+  narrowed = match answer {
+    :at_most => Range { low: window.low, high: question.threshold }
+    :above => Range { low: question.threshold + 1, high: window.high }
+  }
+
+  ranges = chart.traits[question.trait_index].ranges
+  candidates = @candidates.filter(species => ranges[species].overlaps(narrowed))
+  var windows = @windows
+  windows[question.trait_index] = narrowed
+  Position { candidates, windows }.settled(chart)
+}
+
+// Whether some question about this trait could still rule out a candidate.
+pub fn Position.is_open(self, trait_index: Size) -> Bool { @windows[trait_index] is not none }
+
+pub fn Position.is_ending(self) -> Bool {
+  claim every chart: Chart {
+    every specimen: List<Int> {
+      if result and @describes(chart, specimen) { chart.names_exactly(specimen, @candidates) }
+    }
+  }
+
+  @windows.all(window => window is none)
+}
+
+// Returns an open trait that has been observed already, and so is free to ask about again.
+pub fn Position.trait_in_hand(self) -> Size? {
+  @windows.find_where(window => window is some(readings) and readings != any_reading)
+}
+
+// Returns a question about an open trait that has a candidate on each side, and rules one out on at
+// least one side. Any such question would cost the same, since the next ones about the trait are
+// free, so this picks the one that splits the candidates most evenly.
+pub fn Position.question_about(self, chart: Chart, trait_index: Size) -> Question {
+  window = @windows[trait_index] else panic("only an open trait is asked about")
+  ranges = @candidates.map(species => {
+    range = chart.traits[trait_index].ranges[species]
+    Range { low: max(range.low, window.low), high: min(range.high, window.high) }
+  })
+
+  var cuts = List<Int>()
+  for range in ranges {
+    if ranges.any(other => other.high > range.high) { cuts.push(range.high) }
+    if ranges.any(other => other.low < range.low) { cuts.push(range.low - 1) }
+  }
+
+  best = cuts.min_by(cut => {
+    (below, above) =
+      (ranges.count(range => range.low <= cut), ranges.count(range => range.high > cut))
+    (max(below, above), below + above, cut)
+  }) else panic("the candidates differ in an open trait")
+
+  Question { trait_index, threshold: middle_of_gap(ranges, best) }
+}
+
+// Where no candidate has the readings around a cut, the middle of that gap forgives the most error.
+fn middle_of_gap(ranges: [Range], cut: Int) -> Reading {
+  var last_below: Int = any_reading.low, first_above: Int = any_reading.high
+  for range in ranges {
+    if range.low <= cut { last_below = max(last_below, min(range.high, cut)) }
+    if range.high > cut { first_above = min(first_above, max(range.low, cut + 1)) }
+  }
+
+  (last_below + first_above).floor_div(2)
+}
