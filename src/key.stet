@@ -1,0 +1,140 @@
+// Builds a key from a choice of which trait to observe at each position. The claims here hold
+// whatever is chosen, so a fault in the search can make a key dearer, but never wrong.
+import ./chart { Chart }
+import ./position { Position, Question }
+
+// Where an answer leads: to another couplet, by its index, or to the species that are left.
+pub type Lead = couplet(Size) | ending(List<Size>)
+
+// One question of a key, with a lead for each answer.
+pub data Couplet { question: Question, at_most: Lead, above: Lead }
+
+// A couplet only leads to those before it in the list. Several may lead to the same one.
+pub data Key { couplets: List<Couplet>, start: Lead }
+
+// The species that someone with this specimen ends up at. A lead that doesn't go to an earlier
+// couplet finds none.
+pub spec fn follow(couplets: [Couplet], lead: Lead, specimen: [Int]) -> [Size] {
+  decreases couplets.size
+
+  match lead {
+    :ending(species) => species
+    :couplet(index) => {
+      couplet = couplets.get(index) else return []
+      next = match couplet.question.answer_for(specimen) {
+        :at_most => couplet.at_most
+        :above => couplet.above
+      }
+
+      follow(couplets[..index], next, specimen)
+    }
+  }
+}
+
+spec fn Lead.is_within(self, couplet_count: Int) -> Bool {
+  if self is :couplet(index) { index < couplet_count } else { true }
+}
+
+// Whether the lead takes each specimen that can be at this position to just the species it fits.
+spec fn finishes(chart: Chart, couplets: [Couplet], lead: Lead, position: Position) -> Bool {
+  lead.is_within(couplets.size) and every specimen: List<Int> {
+    if position.describes(chart, specimen) {
+      chart.names_exactly(specimen, follow(couplets, lead, specimen))
+    }
+  }
+}
+
+// The couplets so far, each of which is written only once.
+type Couplets { list: List<Couplet> = [], indexes: Map<Couplet, Size> = Map() }
+  claim every couplet, index in @indexes {
+    index < @list.size
+      and @list[index] == couplet
+      and couplet.at_most.is_within(index)
+      and couplet.above.is_within(index)
+  }
+
+fn Couplets.add(edit self, couplet: Couplet) -> Size {
+  proved require couplet.at_most.is_within(@list.size) and couplet.above.is_within(@list.size)
+  claim (old @list).is_prefix_of(@list)
+  claim result < @list.size and @list[result] == couplet
+  claim couplet.at_most.is_within(result) and couplet.above.is_within(result)
+
+  if @indexes.get(couplet) is some(index) { return index }
+  @indexes[couplet] = @list.size
+  @list.push(couplet)
+  @list.size - 1
+}
+
+proof fn later_couplets_change_nothing(earlier: [Couplet], later: [Couplet]) {
+  require earlier.is_prefix_of(later)
+  claim every lead: Lead {
+    every specimen: List<Int> {
+      if lead.is_within(earlier.size) {
+        follow(later, lead, specimen) == follow(earlier, lead, specimen)
+      }
+    }
+  }
+}
+
+spec fn all_finish(chart: Chart, couplets: [Couplet], leads: Map<Position, Lead>) -> Bool {
+  every position, lead in leads { finishes(chart, couplets, lead, position) }
+}
+
+// Adds the rest of the key from this position on. `leads` has the positions that are done.
+fn lead_from(
+  chart: Chart,
+  position: Position,
+  choose: fn(Position) -> Size,
+  edit couplets: Couplets,
+  edit leads: Map<Position, Lead>,
+) -> Lead {
+  proved require all_finish(chart, couplets.list, leads)
+  claim (old couplets.list).is_prefix_of(couplets.list)
+  claim all_finish(chart, couplets.list, leads)
+  claim finishes(chart, couplets.list, result, position)
+
+  if position.is_ending() { return :ending(position.candidates) }
+  if leads.get(position) is some(lead) { return lead }
+
+  // More questions about a measurement are free, and can only help, so they come first.
+  question = position.question_about(chart, position.trait_in_hand() else choose(position))
+
+  // A key is printed from its last couplet to its first, so this puts `at_most` next on the page.
+  above =
+    lead_from(chart, position.after(chart, question, :above), choose, edit couplets, edit leads)
+  spec with_above = couplets.list
+  at_most =
+    lead_from(chart, position.after(chart, question, :at_most), choose, edit couplets, edit leads)
+  spec with_both = couplets.list
+  index = couplets.add(Couplet { question, at_most, above })
+  proof later_couplets_change_nothing(with_above, couplets.list)
+  proof later_couplets_change_nothing(with_both, couplets.list)
+  proof later_couplets_change_nothing(couplets.list[..index], couplets.list)
+  leads[position] = :couplet(index)
+  :couplet(index)
+}
+
+// `choose` returns one of the position's open traits.
+pub fn build(chart: Chart, choose: fn(Position) -> Size) -> Key {
+  // A valid specimen never loses its true name.
+  claim every specimen: List<Int> {
+    every species: Size {
+      if chart.fits(specimen, species) {
+        follow(result.couplets, result.start, specimen).has(species)
+      }
+    }
+  }
+
+  // Its ending lists only species that it fits in every trait, so no question could narrow them.
+  claim every specimen: List<Int> {
+    if chart.is_valid(specimen) {
+      every species in follow(result.couplets, result.start, specimen) {
+        chart.fits(specimen, species)
+      }
+    }
+  }
+
+  var couplets = Couplets {}, leads = Map<Position, Lead>()
+  start = lead_from(chart, Position.start(chart), choose, edit couplets, edit leads)
+  Key { couplets: couplets.list, start }
+}
