@@ -14,6 +14,8 @@ pub data Range { low: Reading, high: Reading } where low <= high
 
 pub fn Range.has(self, reading: Int) -> Bool { @low <= reading <= @high }
 
+pub fn Range.width(self) -> Int { @high - @low + 1 }
+
 pub fn Range.overlaps(self, other: Range) -> Bool { @low <= other.high and other.low <= @high }
 
 // A frequency or a cost. The limit keeps their sums finite.
