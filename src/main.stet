@@ -1,13 +1,22 @@
 // idkey FILE
 //
-// Reads a chart of species and their traits, and prints a report on it.
+// Reads a chart of species and their traits, and prints the cheapest key to them.
 import cli
 import io
 import system
 import ./chart_file
 import ./report
+import ./search
 
-// Lists the pairs of species in a CSV file that no trait reliably separates.
+// Prints the two-way identification key with the lowest expected cost, for up to 16 species, and
+// the pairs that no trait reliably separates. The file is CSV, laid out like this:
+//
+//   species,frequency,crest,wing (mm)
+//   cost,,1,4
+//   Crested Tit,5,yes,60-67
+//   Great Tit,30,no,72-80
+//
+// A trait's cells are yes, no or either, or else numbers or ranges.
 data Options {
   file: cli.FileOrDash,  // the CSV file, or - for standard input
 }
@@ -35,7 +44,8 @@ fn main() -> u8 {
     return report_error(exit_mistake, place + mistake.message)
   }
 
-  io.write_stdout(report.text(chart)) catch e {
+  cheapest = search.cheapest_key(chart)
+  io.write_stdout(report.text(chart, cheapest.key, cheapest.expected_cost)) catch e {
     return report_error(exit_output_lost, "the output is incomplete: {e}")
   }
 

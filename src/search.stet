@@ -4,15 +4,16 @@
 // asks all that it can about a trait as soon as it has paid for it, and only the order of the
 // traits has to be searched.
 import ./chart { Chart }
+import ./key { Key }
 import ./odds { Odds, State }
 import ./position { Position }
 
 // The lowest expected cost from a state on, and the trait to start with, unless it's an ending.
 data Solution { cost: F64, first_trait: Size? }
 
-pub type Search { odds: Odds, costs: List<F64>, solutions: Map<State, Solution> = Map() }
+type Search { odds: Odds, costs: List<F64>, solutions: Map<State, Solution> = Map() }
 
-pub fn Search.new(chart: Chart) -> Search {
+fn Search.new(chart: Chart) -> Search {
   Search { odds: Odds(chart), costs: chart.traits.map(column => column.cost) }
 }
 
@@ -35,10 +36,14 @@ fn Search.solve(edit self, state: State) -> Solution {
   best
 }
 
-pub fn Search.best_trait(edit self, position: Position) -> Size {
-  @solve(@odds.state_at(position)).first_trait else panic("an ending has no best trait")
-}
+pub data Cheapest { key: Key, expected_cost: F64 }
 
-pub fn Search.lowest_cost(edit self, position: Position) -> F64 {
-  @solve(@odds.state_at(position)).cost
+pub fn cheapest_key(chart: Chart) -> Cheapest {
+  var search = Search(chart)
+  expected_cost = search.solve(search.odds.state_at(Position.start(chart))).cost
+  built = key.build(chart, position => {
+    search.solve(search.odds.state_at(position)).first_trait else panic("a trait is open")
+  })
+
+  Cheapest { key: built, expected_cost }
 }

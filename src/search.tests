@@ -4,9 +4,9 @@ import ./model
 // Returns the name of the first trait to observe, and the expected cost.
 fn plan(text: Str) -> Text {
   chart = chart_file.parse(text)
-  var search = Search(chart)
-  start = Position.start(chart)
-  "{chart.traits[search.best_trait(start)].name} {search.lowest_cost(start).to_fixed(3)}"
+  Cheapest { key, expected_cost } = cheapest_key(chart)
+  first = key.couplets.last() else panic("the key asks something")
+  "{chart.traits[first.question.trait_index].name} {expected_cost.to_fixed(3)}"
 }
 
 test "a common species is split off first, even by a lopsided question" {
@@ -28,7 +28,6 @@ test "a measurement is paid for once, however many questions use it" {
 test "the lowest cost is the lowest of all two-way keys" (seed: u32) {
   world = model.random_world(seed)
   chart = chart_file.parse(world.csv())
-  var search = Search(chart)
   lowest = world.average(world.lowest_total())
-  expect (search.lowest_cost(Position.start(chart)) - lowest).abs() <= lowest * 1e-12
+  expect (cheapest_key(chart).expected_cost - lowest).abs() <= lowest * 1e-12
 }

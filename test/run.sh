@@ -20,6 +20,7 @@ expect_text() {
 
 printf 'species,frequency,crest\ncost,,1\nA,1,yes\nB,1,no\n' > chart.csv
 expect_exit 0 "$PROGRAM" chart.csv
+expect_text out '1a  crest: yes  -> A'
 expect_text out 'Every pair of species can be told apart.'
 
 code=0
