@@ -70,6 +70,11 @@ pub fn Odds.new(chart: Chart) -> Odds {
   }
 }
 
+// How many different sets of species an observation of this trait can leave, at most.
+pub fn Odds.result_count(self, trait_index: Size) -> Size {
+  Set.of(@columns[trait_index].bands.map(band => band.members)).count(members => members != 0)
+}
+
 fn Odds.differ_in(self, members: Members, trait_index: Size) -> Bool {
   (members & ~@columns[trait_index].alike[members.trailing_zeros()]) != 0
 }

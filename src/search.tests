@@ -1,3 +1,5 @@
+import random
+import ./chart { Range, Species, Trait, max_species }
 import ./chart_file
 import ./model
 
@@ -30,4 +32,68 @@ test "the lowest cost is the lowest of all two-way keys" (seed: u32) {
   chart = chart_file.parse(world.csv())
   lowest = world.average(world.lowest_total())
   expect (cheapest_key(chart).expected_cost - lowest).abs() <= lowest * 1e-12
+}
+
+// A chart that's too large for the model, with frequencies and costs of very different sizes.
+fn larger_chart(seed: Int) -> Chart {
+  var rng = random.new(seed), species = List<Species>(), traits = List<Trait>()
+  amounts = [1.0, 1.0, 1.0, 2.0, 3.5, 0.0, 1e-9, 1e12][..rng.between(1, 8)]
+  for _ in 0..rng.between(2, max_species) {
+    species.push(Species { name: "species", frequency: amounts[rng.below(amounts.size)] })
+  }
+
+  for _ in 0..rng.between(4, 7) {
+    (spread, width) = [(2, 1), (2, 1), (2, 2), (30, 8), (30, 40)][rng.below(5)]
+    ranges = species.map(_ => {
+      low = rng.below(spread)
+      Range { low, high: low + rng.below(width) }
+    })
+
+    cost = amounts[rng.below(amounts.size)]
+    traits.push(Trait { name: "trait", cost, kind: :measurement(0), ranges })
+  }
+
+  Chart { species, traits }
+}
+
+// The search without any bounds, which tries every trait in every state.
+fn plain_cost(chart: Chart, odds: Odds, state: State, edit known: Map<State, F64>) -> F64 {
+  if known.get(state) is some(cost) { return cost }
+  var costs = List<F64>()
+  for t, column in chart.traits {
+    if not odds.is_open(state, t) { continue }
+    var cost: F64 = column.cost
+    for outcome in odds.outcomes(state, odds.shares(state), t) {
+      cost += outcome.chance * plain_cost(chart, odds, outcome.state, edit known)
+    }
+
+    costs.push(cost)
+  }
+
+  lowest = costs.min_by(cost => cost) else 0.0
+  known[state] = lowest
+  lowest
+}
+
+test "no bound is too high, and the search agrees with a plain one in every state" (seed: u32) {
+  chart = larger_chart(seed)
+  var search = Search(chart), plain = Map<State, F64>()
+  start = Position.start(chart)
+  _ = plain_cost(chart, search.odds, search.odds.state_at(start), edit plain)
+  for state in plain.keys().reversed() {
+    lowest = plain[state]
+    expect search.bound.at(search.odds, state) <= lowest * (1.0 + 1e-13)
+    expect (search.solve(state, F64.infinity()).cost - lowest).abs() <= lowest * 1e-11
+  }
+}
+
+test "equally good traits aren't tried in every order" {
+  (names, cells) = (List.filled_by(40, t => ",T{t}").join(""), each(",1", ",0").repeat(40))
+  chart = chart_file.parse(
+    "species,frequency{names}\ncost,{cells}\nA,1{",yes".repeat(40)}\nB,1{",either".repeat(40)}"
+  )
+
+  var search = Search(chart)
+  expect search.solve_at(Position.start(chart)).is_solved
+  expect search.estimates.size < 1000
 }
