@@ -14,3 +14,19 @@
    printed key's.
 4. A pair is reported exactly when one specimen could fit both species.
 5. A file with a mistake in it is refused, with the place of the mistake, and is never guessed at.
+
+## Other rules
+- Species and traits need distinct names, ignoring case, without control characters.
+- Spaces around a cell and rows of empty cells are ignored, and so is the case of `species`,
+  `frequency`, `cost`, `yes`, `no` and `either`. An empty cell under a trait is a mistake.
+- A frequency or a cost is from 0 to 1e18, and at least one frequency is above 0. A species with a
+  frequency of 0 is still in the key, and adds nothing to its cost.
+- A measurement has at most 18 digits, once it's written with all of its column's decimal places.
+- A file may have one species, or no traits. If no question can help, the key says so.
+- Once a key has paid for a measurement, it asks all that it can about it before going on. A trait
+  that costs 0 is asked before any other, if it can narrow the candidates.
+- A threshold between two ranges is in the middle of the gap, rounded down.
+- Branches that go on in the same way share their couplets. A "go to" always points forward.
+- The key isn't meant for a specimen that fits no species, which may still reach a name.
+- Of several equally cheap keys, the same file always gives the same one.
+- The expected cost is rounded to four decimal places, or to four digits if that shows more.
