@@ -88,6 +88,7 @@ fn lead_from(
   edit couplets: Couplets,
   edit leads: Map<Position, Lead>,
 ) -> Lead {
+  proved require position.is_for(chart)
   proved require all_finish(chart, couplets.list, leads)
   claim (old couplets.list).is_prefix_of(couplets.list)
   claim all_finish(chart, couplets.list, leads)

@@ -36,8 +36,73 @@ pub spec fn Position.describes(self, chart: Chart, specimen: [Int]) -> Bool {
     }
 }
 
+// Whether two species allow just the same readings within the window.
+spec fn agree(one: Range, other: Range, window: Range) -> Bool {
+  max(one.low, window.low) == max(other.low, window.low)
+    and min(one.high, window.high) == min(other.high, window.high)
+}
+
+// Whether some candidate allows other readings within the window than the first one does.
+spec fn some_differ(ranges: [Range], candidates: [Size], window: Range) -> Bool {
+  require every species in candidates { species < ranges.size }
+
+  any species in candidates { not agree(ranges[species], ranges[candidates[0]], window) }
+}
+
+// Whether there's a candidate, and each one has some readings in every open window.
+spec fn Position.has_candidates_in(self, chart: Chart) -> Bool {
+  @windows.size == chart.traits.size
+    and @candidates.size > 0
+    and (every species in @candidates { species < chart.species.size })
+    and every t in 0..chart.traits.size {
+      if @windows[t] is some(window) {
+        every species in @candidates { chart.traits[t].ranges[species].overlaps(window) }
+      }
+    }
+}
+
+// Whether a key to this chart can go on from here: it has candidates, which differ in each open
+// trait.
+pub spec fn Position.is_for(self, chart: Chart) -> Bool {
+  @has_candidates_in(chart) and every t in 0..chart.traits.size {
+    if @windows[t] is some(window) { some_differ(chart.traits[t].ranges, @candidates, window) }
+  }
+}
+
+// How many readings the open windows have. Each answer makes it smaller.
+pub spec fn Position.room(self) -> Int {
+  claim result >= 0
+
+  @windows.sum(window => if window is some(open) { open.high - open.low + 1 } else { 0 })
+}
+
+// Whether a candidate can give each answer, and some candidate can give only one of them.
+spec fn divides(ranges: [Range], threshold: Int) -> Bool {
+  (any range in ranges { range.low <= threshold })
+    and (any range in ranges { range.high > threshold })
+    and any range in ranges { range.high <= threshold or range.low > threshold }
+}
+
+// Whether the question is about an open trait, and divides the candidates.
+pub spec fn Position.can_ask(self, chart: Chart, question: Question) -> Bool {
+  (t, threshold) = (question.trait_index, question.threshold)
+  @is_for(chart)
+    and t < chart.traits.size
+    and @windows[t] is some(window)
+    and window.low <= threshold < window.high
+    and (any species in @candidates { chart.traits[t].ranges[species].low <= threshold })
+    and (any species in @candidates { chart.traits[t].ranges[species].high > threshold })
+    and any species in @candidates {
+      range = chart.traits[t].ranges[species]
+      range.high <= threshold or range.low > threshold
+    }
+}
+
 // Whether the candidates allow just the same readings within the window.
 fn all_agree(ranges: [Range], candidates: [Size], window: Range) -> Bool {
+  proved require every species in candidates { species < ranges.size }
+  claim result == not some_differ(ranges, candidates, window)
+
   first = candidates.first() else return true
   candidates.all(species => {
     max(ranges[species].low, window.low) == max(ranges[first].low, window.low)
@@ -46,6 +111,8 @@ fn all_agree(ranges: [Range], candidates: [Size], window: Range) -> Bool {
 }
 
 fn Position.settled(self, chart: Chart) -> Position {
+  proved require @has_candidates_in(chart)
+  claim result.is_for(chart) and result.room() <= @room()
   claim every specimen: List<Int> {
     if @describes(chart, specimen) { result.describes(chart, specimen) }
   }
@@ -59,6 +126,8 @@ fn Position.settled(self, chart: Chart) -> Position {
 }
 
 pub fn Position.start(chart: Chart) -> Position {
+  claim never panics
+  claim result.is_for(chart)
   claim every specimen: List<Int> {
     if chart.is_valid(specimen) { result.describes(chart, specimen) }
   }
@@ -70,6 +139,9 @@ pub fn Position.start(chart: Chart) -> Position {
 
 // A species whose range straddles the threshold stays a candidate after either answer.
 pub fn Position.after(self, chart: Chart, question: Question, answer: Answer) -> Position {
+  proved require @can_ask(chart, question)
+  claim never panics
+  claim result.is_for(chart) and result.room() < @room()
   claim every specimen: List<Int> {
     if @describes(chart, specimen) and question.answer_for(specimen) == answer {
       result.describes(chart, specimen)
@@ -111,6 +183,11 @@ pub fn Position.trait_in_hand(self) -> Size? {
 // least one side. Any such question would cost the same, since the next ones about the trait are
 // free, so this picks the one that splits the candidates most evenly.
 pub fn Position.question_about(self, chart: Chart, trait_index: Size) -> Question {
+  require @is_open(trait_index)
+  proved require @is_for(chart)
+  claim never panics
+  claim result.trait_index == trait_index and @can_ask(chart, result)
+
   window = @windows[trait_index] else panic("only an open trait is asked about")
   ranges = @candidates.map(species => {
     range = chart.traits[trait_index].ranges[species]
@@ -118,7 +195,15 @@ pub fn Position.question_about(self, chart: Chart, trait_index: Size) -> Questio
   })
 
   var cuts = List<Int>()
-  for range in ranges {
+  for at, range in ranges {
+    invariant every cut in cuts { divides(ranges, cut) }
+    invariant cuts.size <= 2 * at
+    invariant if cuts.is_empty() {
+      every done in ranges[..at] {
+        every other in ranges { other.high <= done.high and other.low >= done.low }
+      }
+    }
+
     if ranges.any(other => other.high > range.high) { cuts.push(range.high) }
     if ranges.any(other => other.low < range.low) { cuts.push(range.low - 1) }
   }
@@ -134,8 +219,21 @@ pub fn Position.question_about(self, chart: Chart, trait_index: Size) -> Questio
 
 // Where no candidate has the readings around a cut, the middle of that gap forgives the most error.
 fn middle_of_gap(ranges: [Range], cut: Int) -> Reading {
+  proved require divides(ranges, cut)
+
+  // Moving the cut changes no candidate's answers.
+  claim every range in ranges {
+    (range.low <= result) == (range.low <= cut) and (range.high <= result) == (range.high <= cut)
+  }
+
   var last_below: Int = any_reading.low, first_above: Int = any_reading.high
-  for range in ranges {
+  for at, range in ranges {
+    invariant any_reading.low <= last_below <= cut < first_above <= any_reading.high
+    invariant every done in ranges[..at] {
+      (done.low > cut or min(done.high, cut) <= last_below)
+        and (done.high <= cut or first_above <= max(done.low, cut + 1))
+    }
+
     if range.low <= cut { last_below = max(last_below, min(range.high, cut)) }
     if range.high > cut { first_above = min(first_above, max(range.low, cut + 1)) }
   }
