@@ -1,6 +1,7 @@
 // Builds a key from a choice of which trait to observe at each position. The claims here hold
 // whatever is chosen, so a fault in the search can make a key dearer, but never wrong.
 import ./chart { Chart }
+import ./clues { Clues, no_clues }
 import ./position { Position, Question }
 
 // Where an answer leads: to another couplet, by its index, or to the species that are left.
@@ -31,17 +32,35 @@ pub spec fn follow(couplets: [Couplet], lead: Lead, specimen: [Int]) -> [Size] {
   }
 }
 
+// Whether each question on each path from this lead can narrow the candidates, and pays for a new
+// trait only when those that are paid for have no more to tell.
+pub spec fn wastes_nothing(chart: Chart, couplets: [Couplet], lead: Lead, clues: Clues) -> Bool {
+  decreases couplets.size
+
+  :couplet(index) = lead else return true
+  Couplet { question, at_most, above } = couplets.get(index) else return false
+  clues.are_narrowed_by(chart, question)
+    and not clues.would_pay_early(chart, question)
+    and wastes_nothing(chart, couplets[..index], at_most, clues.after(question, :at_most))
+    and wastes_nothing(chart, couplets[..index], above, clues.after(question, :above))
+}
+
 spec fn Lead.is_within(self, couplet_count: Int) -> Bool {
   if self is :couplet(index) { index < couplet_count } else { true }
 }
 
-// Whether the lead takes each specimen that can be at this position to just the species it fits.
+// Whether the lead takes each specimen that can be at this position to just the species it fits,
+// and wastes nothing, whichever path led here.
 spec fn finishes(chart: Chart, couplets: [Couplet], lead: Lead, position: Position) -> Bool {
-  lead.is_within(couplets.size) and every specimen: List<Int> {
-    if position.describes(chart, specimen) {
-      chart.names_exactly(specimen, follow(couplets, lead, specimen))
+  lead.is_within(couplets.size)
+    and (every clues: Clues {
+      if position.sums_up(chart, clues) { wastes_nothing(chart, couplets, lead, clues) }
+    })
+    and every specimen: List<Int> {
+      if position.describes(chart, specimen) {
+        chart.names_exactly(specimen, follow(couplets, lead, specimen))
+      }
     }
-  }
 }
 
 // The couplets so far, each of which is written only once.
@@ -65,12 +84,20 @@ fn Couplets.add(edit self, couplet: Couplet) -> Size {
   @list.size - 1
 }
 
-proof fn later_couplets_change_nothing(earlier: [Couplet], later: [Couplet]) {
+proof fn later_couplets_change_nothing(chart: Chart, earlier: [Couplet], later: [Couplet]) {
   require earlier.is_prefix_of(later)
   claim every lead: Lead {
     every specimen: List<Int> {
       if lead.is_within(earlier.size) {
         follow(later, lead, specimen) == follow(earlier, lead, specimen)
+      }
+    }
+  }
+
+  claim every lead: Lead {
+    every clues: Clues {
+      if lead.is_within(earlier.size) {
+        wastes_nothing(chart, later, lead, clues) == wastes_nothing(chart, earlier, lead, clues)
       }
     }
   }
@@ -99,6 +126,20 @@ fn lead_from(
 
   // More questions about a measurement are free, and can only help, so they come first.
   question = position.question_about(chart, position.trait_in_hand() else choose(position))
+  prove every clues: Clues {
+    if position.sums_up(chart, clues) {
+      clues.are_narrowed_by(chart, question) and not clues.would_pay_early(chart, question)
+    }
+  } by {
+    position.question_narrows(chart, clues, question)
+    prove every other: Question {
+      if not clues.has_paid_for(question.trait_index) and clues.has_paid_for(other.trait_index) {
+        not clues.are_narrowed_by(chart, other)
+      }
+    } by {
+      position.settled_trait_is_no_help(chart, clues, other)
+    }
+  }
 
   // A key is printed from its last couplet to its first, so this puts `at_most` next on the page.
   above =
@@ -108,9 +149,9 @@ fn lead_from(
     lead_from(chart, position.after(chart, question, :at_most), choose, edit couplets, edit leads)
   spec with_both = couplets.list
   index = couplets.add(Couplet { question, at_most, above })
-  proof later_couplets_change_nothing(with_above, couplets.list)
-  proof later_couplets_change_nothing(with_both, couplets.list)
-  proof later_couplets_change_nothing(couplets.list[..index], couplets.list)
+  proof later_couplets_change_nothing(chart, with_above, couplets.list)
+  proof later_couplets_change_nothing(chart, with_both, couplets.list)
+  proof later_couplets_change_nothing(chart, couplets.list[..index], couplets.list)
   leads[position] = :couplet(index)
   :couplet(index)
 }
@@ -134,6 +175,9 @@ pub fn build(chart: Chart, choose: fn(Position) -> Size) -> Key {
       }
     }
   }
+
+  // Every question is needed where it's asked, and no trait is paid for too soon.
+  claim wastes_nothing(chart, result.couplets, result.start, no_clues(chart))
 
   var couplets = Couplets {}, leads = Map<Position, Lead>()
   start = lead_from(chart, Position.start(chart), choose, edit couplets, edit leads)

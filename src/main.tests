@@ -153,6 +153,50 @@ test "the printed key names each specimen exactly, at the lowest cost" (seed: u3
   }
 }
 
+fn species_among(specimens: [model.Specimen]) -> Set<Int> {
+  Set.of(specimens.flat_map(specimen => specimen.species))
+}
+
+// Whether some question about this trait has an answer that would rule out a species.
+fn can_narrow(specimens: [model.Specimen], trait_index: Int) -> Bool {
+  specimens
+    .group_by(specimen => specimen.readings[trait_index])
+    .any((_, alike) => species_among(alike) != species_among(specimens))
+}
+
+// Checks every path from this couplet on, given the specimens that reach it.
+fn check_questions(
+  world: model.World,
+  leads: Map<Text, PrintedLead>,
+  number: Int,
+  reached: [model.Specimen],
+  paid: [Int],
+) {
+  pair = [leads["{number}a"], leads["{number}b"]]
+  sides = pair.map(lead => reached.filter(specimen => lead.is_true_of(specimen)))
+  expect sides.all(side => not side.is_empty())
+  expect species_among(sides[0]) != species_among(sides[1])
+
+  asked = pair[0].trait_index
+  for t, column in world.columns {
+    comes_first = paid.has(t) or (column.cost == 0 and world.columns[asked].cost > 0)
+    if comes_first and not paid.has(asked) { expect not can_narrow(reached, t) }
+  }
+
+  for side, lead in pair {
+    next = lead.destination.strip_prefix("go to ") else continue
+    check_questions(world, leads, number_in(next), sides[side], paid + [asked])
+  }
+}
+
+test "each printed question is needed, and free ones come first" (seed: u32) with scenarios {
+  world = model.random_world(seed)
+  var printed = ""
+  with_tool(() => printed = key_for(world.csv()))
+  leads = read_leads(printed)
+  if not leads.is_empty() { check_questions(world, leads, 1, world.specimens(), []) }
+}
+
 test "each way to fail has its message and its exit code" with scenarios {
   with_tool(() => {
     expect run_command("-", input: tits.replace("72-80", "80-72"))

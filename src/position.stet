@@ -1,5 +1,6 @@
 // What someone knows about their specimen partway through a key, and what an answer adds to that.
 import ./chart { Chart, Range, Reading }
+import ./clues { Clues, Interval, no_clues }
 
 // "Is the specimen's reading for this trait at most the threshold?"
 pub data Question { trait_index: Size, threshold: Reading }
@@ -36,17 +37,16 @@ pub spec fn Position.describes(self, chart: Chart, specimen: [Int]) -> Bool {
     }
 }
 
-// Whether two species allow just the same readings within the window.
-spec fn agree(one: Range, other: Range, window: Range) -> Bool {
-  max(one.low, window.low) == max(other.low, window.low)
-    and min(one.high, window.high) == min(other.high, window.high)
+// Whether two species allow just the same readings from low to high.
+spec fn agree(one: Range, other: Range, low: Int, high: Int) -> Bool {
+  max(one.low, low) == max(other.low, low) and min(one.high, high) == min(other.high, high)
 }
 
-// Whether some candidate allows other readings within the window than the first one does.
-spec fn some_differ(ranges: [Range], candidates: [Size], window: Range) -> Bool {
+// Whether some candidate allows other readings from low to high than the first one does.
+spec fn some_differ(ranges: [Range], candidates: [Size], low: Int, high: Int) -> Bool {
   require every species in candidates { species < ranges.size }
 
-  any species in candidates { not agree(ranges[species], ranges[candidates[0]], window) }
+  any species in candidates { not agree(ranges[species], ranges[candidates[0]], low, high) }
 }
 
 // Whether there's a candidate, and each one has some readings in every open window.
@@ -65,8 +65,27 @@ spec fn Position.has_candidates_in(self, chart: Chart) -> Bool {
 // trait.
 pub spec fn Position.is_for(self, chart: Chart) -> Bool {
   @has_candidates_in(chart) and every t in 0..chart.traits.size {
-    if @windows[t] is some(window) { some_differ(chart.traits[t].ranges, @candidates, window) }
+    if @windows[t] is some(window) {
+      some_differ(chart.traits[t].ranges, @candidates, window.low, window.high)
+    }
   }
+}
+
+// Whether the position has just the species that the clues allow, and all that they say of the open
+// traits. Paths with different clues share a position if those differ only in settled traits.
+pub spec fn Position.sums_up(self, chart: Chart, clues: Clues) -> Bool {
+  @has_candidates_in(chart)
+    and clues.intervals.size == chart.traits.size
+    and (every species in 0..chart.species.size {
+      @candidates.has(species) == clues.allow(chart, species)
+    })
+    and every t in 0..chart.traits.size {
+      (known, ranges) = (clues.about(t), chart.traits[t].ranges)
+      match @windows[t] {
+        some(window) => window.low == known.low and window.high == known.high
+        none => not some_differ(ranges, @candidates, known.low, known.high)
+      }
+    }
 }
 
 // How many readings the open windows have. Each answer makes it smaller.
@@ -101,7 +120,7 @@ pub spec fn Position.can_ask(self, chart: Chart, question: Question) -> Bool {
 // Whether the candidates allow just the same readings within the window.
 fn all_agree(ranges: [Range], candidates: [Size], window: Range) -> Bool {
   proved require every species in candidates { species < ranges.size }
-  claim result == not some_differ(ranges, candidates, window)
+  claim result == not some_differ(ranges, candidates, window.low, window.high)
 
   first = candidates.first() else return true
   candidates.all(species => {
@@ -113,6 +132,10 @@ fn all_agree(ranges: [Range], candidates: [Size], window: Range) -> Bool {
 fn Position.settled(self, chart: Chart) -> Position {
   proved require @has_candidates_in(chart)
   claim result.is_for(chart) and result.room() <= @room()
+  claim every clues: Clues {
+    if @sums_up(chart, clues) { result.sums_up(chart, clues) }
+  }
+
   claim every specimen: List<Int> {
     if @describes(chart, specimen) { result.describes(chart, specimen) }
   }
@@ -127,7 +150,7 @@ fn Position.settled(self, chart: Chart) -> Position {
 
 pub fn Position.start(chart: Chart) -> Position {
   claim never panics
-  claim result.is_for(chart)
+  claim result.is_for(chart) and result.sums_up(chart, no_clues(chart))
   claim every specimen: List<Int> {
     if chart.is_valid(specimen) { result.describes(chart, specimen) }
   }
@@ -142,6 +165,10 @@ pub fn Position.after(self, chart: Chart, question: Question, answer: Answer) ->
   proved require @can_ask(chart, question)
   claim never panics
   claim result.is_for(chart) and result.room() < @room()
+  claim every clues: Clues {
+    if @sums_up(chart, clues) { result.sums_up(chart, clues.after(question, answer)) }
+  }
+
   claim every specimen: List<Int> {
     if @describes(chart, specimen) and question.answer_for(specimen) == answer {
       result.describes(chart, specimen)
@@ -172,6 +199,31 @@ pub fn Position.is_ending(self) -> Bool {
   }
 
   @windows.all(window => window is none)
+}
+
+// A question that divides the candidates is needed, whichever answers led here.
+pub proof fn Position.question_narrows(self, chart: Chart, clues: Clues, question: Question) {
+  require @sums_up(chart, clues), @can_ask(chart, question)
+  claim clues.are_narrowed_by(chart, question)
+
+  prove every species in @candidates {
+    range = chart.traits[question.trait_index].ranges[species]
+    clues.after(question, :at_most).allow(chart, species) == (range.low <= question.threshold)
+      and clues.after(question, :above).allow(chart, species) == (range.high > question.threshold)
+  } by {
+    clues.answer_keeps(chart, question, species)
+  }
+}
+
+// No question about a settled trait is needed.
+pub proof fn Position.settled_trait_is_no_help(
+  self,
+  chart: Chart,
+  clues: Clues,
+  question: Question,
+) {
+  require @sums_up(chart, clues), @windows.get(question.trait_index) is not some(some(_))
+  claim not clues.are_narrowed_by(chart, question)
 }
 
 // Returns an open trait that has been observed already, and so is free to ask about again.
