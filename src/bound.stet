@@ -15,6 +15,12 @@ pub type Bound {
   lookalikes: [Members; max_species],
 }
 
+pub spec fn Bound.is_for(self, chart: Chart) -> Bool {
+  @attempts.size == chart.species.size
+    and (every rivals in @attempts { rivals.size == chart.species.size })
+    and every source in @sources { source.trait_index < chart.traits.size }
+}
+
 // More than the rounding error of an entropy, which a very dear trait would otherwise magnify.
 const entropy_margin = 1e-13
 
@@ -34,6 +40,10 @@ fn attempts_against(chart: Chart, species: Size, rival: Size) -> List<Attempt> {
 }
 
 pub fn Bound.new(chart: Chart, odds: Odds) -> Bound {
+  proved require identical(odds.chart, chart)
+  claim never panics
+  claim result.is_for(chart)
+
   count = chart.species.size
   attempts = List.filled_by(count, species => {
     List.filled_by(count, rival => attempts_against(chart, species, rival))
@@ -91,6 +101,8 @@ fn Bound.by_hardest_rival(self, state: State, shares: PerSpecies) -> F64 {
 // A key has to learn the species, apart from the choice among its lookalikes. It can't buy that
 // much information for less than the open traits with the best value would charge.
 fn Bound.by_information(self, odds: Odds, state: State, shares: PerSpecies) -> F64 {
+  proved require @is_for(odds.chart) and state.is_for(odds.chart)
+
   var needed = -entropy_margin, cost = 0.0
   each_member(state.members, species => {
     share = shares[species]
@@ -109,6 +121,9 @@ fn Bound.by_information(self, odds: Odds, state: State, shares: PerSpecies) -> F
 }
 
 pub fn Bound.at(self, odds: Odds, state: State) -> F64 {
+  proved require @is_for(odds.chart) and state.is_for(odds.chart)
+  claim never panics
+
   shares = odds.shares(state)
   max(@by_hardest_rival(state, shares), @by_information(odds, state, shares))
 }

@@ -13,6 +13,17 @@ pub data Couplet { question: Question, at_most: Lead, above: Lead }
 // A couplet only leads to those before it in the list. Several may lead to the same one.
 pub data Key { couplets: List<Couplet>, start: Lead }
 
+// Decides which trait a key observes next, once those that are paid for have no more to tell.
+pub trait Chooser {
+  spec chart(self) -> Chart
+
+  choose(edit self, position: Position) -> Size
+    proved require position.is_for(@chart())
+    proved require not position.is_ending() and position.trait_in_hand() is none
+    claim identical(@chart(), (old self).chart())
+    claim result < position.windows.size and position.is_open(result)
+}
+
 // The species that someone with this specimen ends up at. A lead that doesn't go to an earlier
 // couplet finds none.
 pub spec fn follow(couplets: [Couplet], lead: Lead, specimen: [Int]) -> [Size] {
@@ -111,12 +122,13 @@ spec fn all_finish(chart: Chart, couplets: [Couplet], leads: Map<Position, Lead>
 fn lead_from(
   chart: Chart,
   position: Position,
-  choose: fn(Position) -> Size,
+  edit chooser: any Chooser,
   edit couplets: Couplets,
   edit leads: Map<Position, Lead>,
 ) -> Lead {
-  proved require position.is_for(chart)
+  proved require position.is_for(chart) and identical(chooser.chart(), chart)
   proved require all_finish(chart, couplets.list, leads)
+  claim identical(chooser.chart(), chart)
   claim (old couplets.list).is_prefix_of(couplets.list)
   claim all_finish(chart, couplets.list, leads)
   claim finishes(chart, couplets.list, result, position)
@@ -125,7 +137,7 @@ fn lead_from(
   if leads.get(position) is some(lead) { return lead }
 
   // More questions about a measurement are free, and can only help, so they come first.
-  question = position.question_about(chart, position.trait_in_hand() else choose(position))
+  question = position.question_about(chart, position.trait_in_hand() else chooser.choose(position))
   prove every clues: Clues {
     if position.sums_up(chart, clues) {
       clues.are_narrowed_by(chart, question) and not clues.would_pay_early(chart, question)
@@ -142,11 +154,21 @@ fn lead_from(
   }
 
   // A key is printed from its last couplet to its first, so this puts `at_most` next on the page.
-  above =
-    lead_from(chart, position.after(chart, question, :above), choose, edit couplets, edit leads)
+  above = lead_from(
+    chart,
+    position.after(chart, question, :above),
+    edit chooser,
+    edit couplets,
+    edit leads,
+  )
   spec with_above = couplets.list
-  at_most =
-    lead_from(chart, position.after(chart, question, :at_most), choose, edit couplets, edit leads)
+  at_most = lead_from(
+    chart,
+    position.after(chart, question, :at_most),
+    edit chooser,
+    edit couplets,
+    edit leads,
+  )
   spec with_both = couplets.list
   index = couplets.add(Couplet { question, at_most, above })
   proof later_couplets_change_nothing(chart, with_above, couplets.list)
@@ -156,8 +178,10 @@ fn lead_from(
   :couplet(index)
 }
 
-// `choose` returns one of the position's open traits.
-pub fn build(chart: Chart, choose: fn(Position) -> Size) -> Key {
+pub fn build(chart: Chart, edit chooser: any Chooser) -> Key {
+  proved require identical(chooser.chart(), chart)
+  claim identical(chooser.chart(), chart)
+
   // A valid specimen never loses its true name.
   claim every specimen: List<Int> {
     every species: Size {
@@ -180,6 +204,6 @@ pub fn build(chart: Chart, choose: fn(Position) -> Size) -> Key {
   claim wastes_nothing(chart, result.couplets, result.start, no_clues(chart))
 
   var couplets = Couplets {}, leads = Map<Position, Lead>()
-  start = lead_from(chart, Position.start(chart), choose, edit couplets, edit leads)
+  start = lead_from(chart, Position.start(chart), edit chooser, edit couplets, edit leads)
   Key { couplets: couplets.list, start }
 }

@@ -1,8 +1,19 @@
 import ./chart { no, yes }
 import ./samples { chart_of }
 
-fn first_open_trait(position: Position) -> Size {
-  position.windows.find_where(window => window is not none) else panic("a trait is open")
+type FirstOpenTrait { chart: Chart }
+
+FirstOpenTrait is Chooser {
+  spec fn chart(self) -> Chart { @chart }
+
+  fn choose(edit self, position: Position) -> Size {
+    position.windows.find_where(window => window is not none) else panic("a trait is open")
+  }
+}
+
+fn build_in_order(chart: Chart) -> Key {
+  var chooser = FirstOpenTrait { chart }
+  build(chart, edit chooser)
 }
 
 fn ask(trait_index: Size, threshold: u8, at_most: Lead, above: Lead) -> Couplet {
@@ -10,13 +21,13 @@ fn ask(trait_index: Size, threshold: u8, at_most: Lead, above: Lead) -> Couplet 
 }
 
 test "there's nothing to ask of one species, or of two that are the same" {
-  expect build(chart_of([[(1, 5)]]), first_open_trait) == Key { couplets: [], start: :ending([0]) }
-  expect build(chart_of([[(1, 5), (1, 5)]]), first_open_trait)
+  expect build_in_order(chart_of([[(1, 5)]])) == Key { couplets: [], start: :ending([0]) }
+  expect build_in_order(chart_of([[(1, 5), (1, 5)]]))
     == Key { couplets: [], start: :ending([0, 1]) }
 }
 
 test "overlapping ranges end together only where they overlap" {
-  expect build(chart_of([[(10, 20), (15, 25)]]), first_open_trait) == Key {
+  expect build_in_order(chart_of([[(10, 20), (15, 25)]])) == Key {
     couplets: [ask(0, 20, :ending([0, 1]), :ending([1])), ask(0, 14, :ending([0]), :couplet(0))],
     start: :couplet(1),
   }
@@ -25,7 +36,7 @@ test "overlapping ranges end together only where they overlap" {
 test "two branches that go on in the same way share their couplets" {
   // The first two species are both left at either end of the third one's range.
   nested = chart_of([[(1, 9), (1, 9), (4, 6)], [(yes, yes), (no, no), (no, no)]])
-  key = build(nested, first_open_trait)
+  key = build_in_order(nested)
   expect key.couplets.count(couplet => couplet == ask(1, 0, :ending([0]), :ending([1]))) == 1
   expect key.couplets.size == 4
 }

@@ -12,11 +12,22 @@ pub type Members = u16
 
 pub type Member = Int where 0 <= it < max_species
 
-pub fn only(species: Member) -> Members { u16(1) << species }
+pub spec fn is_member(species: Int, members: Members) -> Bool {
+  0 <= species < max_species and has_bit(members, species)
+}
+
+pub fn only(species: Member) -> Members {
+  claim every other in 0..max_species { is_member(other, result) == (other == species) }
+
+  u16(1) << species
+}
 
 pub inline fn each_member(members: Members, visit: fn(Member)) {
   var rest = members
   while rest != 0 {
+    invariant (rest & ~members) == 0
+    decreases rest
+
     visit(rest.trailing_zeros())
     rest &= rest - 1
   }
@@ -29,19 +40,78 @@ pub type PerSpecies = [F64; max_species]
 // since those tell nothing about them, and that lets more paths meet in one state.
 pub data State { members: Members, observed: List<Size> }
 
+// Whether the state has members, and only this chart's species and traits.
+pub spec fn State.is_for(self, chart: Chart) -> Bool {
+  @members != 0
+    and (every species in 0..max_species {
+      if is_member(species, @members) { species < chart.species.size }
+    })
+    and every t in @observed { t < chart.traits.size }
+}
+
+// Whether two of the members have different ranges.
+spec fn members_differ(ranges: [Range], members: Members) -> Bool {
+  any one in 0..ranges.size {
+    any other in 0..ranges.size {
+      is_member(one, members) and is_member(other, members) and ranges[one] != ranges[other]
+    }
+  }
+}
+
+// Whether observing this trait could rule out a member.
+pub spec fn State.has_open(self, chart: Chart, trait_index: Int) -> Bool {
+  0 <= trait_index < chart.traits.size
+    and members_differ(chart.traits[trait_index].ranges, @members)
+    and not @observed.has(trait_index)
+}
+
+// Each observation makes this smaller, so the search has to end.
+pub spec fn State.open_count(self, chart: Chart) -> Int {
+  claim result >= 0
+
+  range_list(0, chart.traits.size).count(t => @has_open(chart, t))
+}
+
 pub data Outcome { chance: F64, state: State }
 
 // A run of readings that are all in the ranges of just these species.
 type Band { members: Members, width: F64 }
 
+// The first reading of a band, or the one after its last.
+type Edge = Int where -1_000_000_000_000_000_000 < it <= 1_000_000_000_000_000_000
+
 // What's worked out once about a trait. `alike` has, for each species, those with the same range.
 type Column { bands: List<Band>, widths: List<F64>, log_widths: List<F64>, alike: List<Members> }
 
-pub type Odds { frequencies: List<F64>, columns: List<Column> }
+spec fn Column.is_for(self, ranges: [Range]) -> Bool {
+  @widths.size == ranges.size
+    and @log_widths.size == ranges.size
+    and @alike.size == ranges.size
+    and every one in 0..ranges.size {
+      every other in 0..ranges.size {
+        is_member(other, @alike[one]) == (ranges[other] == ranges[one])
+      }
+    }
+}
+
+pub type Odds {
+  pub readonly chart: ProofOnly<Chart>,
+  frequencies: List<F64>,
+  columns: List<Column>,
+}
+  claim @frequencies.size == @chart.species.size and @columns.size == @chart.traits.size
+  claim every t in 0..@columns.size { @columns[t].is_for(@chart.traits[t].ranges) }
 
 fn members_where(ranges: [Range], test: fn(Range) -> Bool) -> Members {
+  proved require ranges.size <= max_species
+  claim every species in 0..ranges.size { is_member(species, result) == test(ranges[species]) }
+
   var members: Members = 0
   for species, range in ranges {
+    invariant every other in 0..max_species {
+      is_member(other, members) == (other < species and test(ranges[other]))
+    }
+
     if test(range) { members |= only(species) }
   }
 
@@ -49,7 +119,10 @@ fn members_where(ranges: [Range], test: fn(Range) -> Bool) -> Members {
 }
 
 fn Column.new(ranges: [Range]) -> Column {
-  var edges = List<Int>(), bands = List<Band>()
+  proved require ranges.size <= max_species
+  claim result.is_for(ranges)
+
+  var edges = List<Edge>(), bands = List<Band>()
   for range in ranges { edges.extend([range.low, range.high + 1]) }
   edges.sort()
   edges.dedup()
@@ -64,7 +137,11 @@ fn Column.new(ranges: [Range]) -> Column {
 }
 
 pub fn Odds.new(chart: Chart) -> Odds {
+  claim never panics
+  claim identical(result.chart, chart)
+
   Odds {
+    chart: proof_only(chart),
     frequencies: chart.species.map(species => species.frequency),
     columns: chart.traits.map(column => Column(column.ranges)),
   }
@@ -72,24 +149,54 @@ pub fn Odds.new(chart: Chart) -> Odds {
 
 // How many different sets of species an observation of this trait can leave, at most.
 pub fn Odds.result_count(self, trait_index: Size) -> Size {
+  proved require trait_index < @chart.traits.size
+
   Set.of(@columns[trait_index].bands.map(band => band.members)).count(members => members != 0)
 }
 
 fn Odds.differ_in(self, members: Members, trait_index: Size) -> Bool {
+  proved require State { members, observed: [] }.is_for(@chart) and trait_index < @columns.size
+  claim result == members_differ(@chart.traits[trait_index].ranges, members)
+
   (members & ~@columns[trait_index].alike[members.trailing_zeros()]) != 0
 }
 
-// Whether observing this trait could rule out a member.
 pub fn Odds.is_open(self, state: State, trait_index: Size) -> Bool {
+  proved require state.is_for(@chart) and trait_index < @chart.traits.size
+  claim never panics
+  claim result == state.has_open(@chart, trait_index)
+
   @differ_in(state.members, trait_index) and not state.observed.has(trait_index)
 }
 
 pub fn Odds.state_at(self, position: Position) -> State {
   require position.trait_in_hand() is none
+  proved require position.is_for(@chart)
+  claim never panics
+  claim result.is_for(@chart)
+
+  // The search and the key agree on which traits are worth observing.
+  claim every t in 0..@chart.traits.size {
+    result.has_open(@chart, t) == (position.windows[t] is not none)
+  }
 
   var members: Members = 0, observed = List<Size>()
-  for species in position.candidates { members |= only(species) }
+  for at, species in position.candidates {
+    invariant every other in 0..max_species {
+      is_member(other, members) == position.candidates[..at].has(other)
+    }
+
+    members |= only(species)
+  }
+
   for t in 0..@columns.size {
+    invariant every done: Size {
+      observed.has(done)
+        == (done < t
+          and members_differ(@chart.traits[done].ranges, members)
+          and position.windows[done] is none)
+    }
+
     if @differ_in(members, t) and not position.is_open(t) { observed.push(t) }
   }
 
@@ -99,6 +206,9 @@ pub fn Odds.state_at(self, position: Position) -> State {
 // Returns the chance that a specimen in this state is each species. It works in logarithms, since
 // a product of many widths may be too large for a float.
 pub fn Odds.shares(self, state: State) -> PerSpecies {
+  proved require state.is_for(@chart)
+  claim never panics
+
   // Species that are never met add nothing to the expected cost. Where only they are left, they
   // count equally, so that their part of the key is still a good one.
   var is_ever_met = false
@@ -122,16 +232,44 @@ pub fn Odds.shares(self, state: State) -> PerSpecies {
 }
 
 fn Odds.state_after(self, state: State, trait_index: Size, members: Members) -> State {
+  proved require state.is_for(@chart) and state.has_open(@chart, trait_index)
+  proved require members != 0 and (members & ~state.members) == 0
+  claim result.members == members
+    and result.is_for(@chart)
+    and result.open_count(@chart) < state.open_count(@chart)
+
   var observed = state.observed.filter(t => @differ_in(members, t))
   if @differ_in(members, trait_index) {
     observed.insert(observed.partition_point(t => t < trait_index), trait_index)
   }
 
-  State { members, observed }
+  next = State { members, observed }
+  proof fewer_are_open(@chart, state, next, trait_index, @chart.traits.size)
+  next
+}
+
+proof fn fewer_are_open(chart: Chart, state: State, next: State, closed: Int, size: Int) {
+  require 0 <= size <= chart.traits.size
+  require state.has_open(chart, closed) and not next.has_open(chart, closed)
+  require every t in 0..size {
+    if next.has_open(chart, t) { state.has_open(chart, t) }
+  }
+
+  claim range_list(0, size).count(t => next.has_open(chart, t)) + Int(closed < size)
+    <= range_list(0, size).count(t => state.has_open(chart, t))
+  decreases size
+
+  if size > 0 { fewer_are_open(chart, state, next, closed, size - 1) }
 }
 
 // Returns the states that observing an open trait can lead to, apart from those with no chance.
 pub fn Odds.outcomes(self, state: State, shares: PerSpecies, trait_index: Size) -> List<Outcome> {
+  proved require state.is_for(@chart) and state.has_open(@chart, trait_index)
+  claim never panics
+  claim every outcome in result {
+    outcome.state.is_for(@chart) and outcome.state.open_count(@chart) < state.open_count(@chart)
+  }
+
   column = @columns[trait_index]
   var outcomes = List<Outcome>()
   for band in column.bands {

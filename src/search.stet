@@ -5,7 +5,7 @@
 // traits has to be searched.
 import ./bound { Bound }
 import ./chart { Chart }
-import ./key { Key }
+import ./key { Chooser, Key }
 import ./odds { Odds, Outcome, PerSpecies, State }
 import ./position { Position }
 
@@ -19,18 +19,48 @@ data Estimate { cost: F64, is_solved: Bool = false, first_trait: Size? = none }
 
 const ending = Estimate { cost: 0.0, is_solved: true }
 
+// Whether, if it's solved, it starts with an open trait, or else none is open.
+spec fn Estimate.is_for(self, chart: Chart, state: State) -> Bool {
+  not @is_solved or match @first_trait {
+    some(t) => state.has_open(chart, t)
+    none => every t in 0..chart.traits.size { not state.has_open(chart, t) }
+  }
+}
+
 // A trait to observe next, and where that may lead. Each `at_least` is a lower bound on the cost.
 data Choice { trait_index: Size, at_least: F64, branches: List<Branch> }
 data Branch { outcome: Outcome, at_least: F64 }
 
+// Whether it observes an open trait, and leaves fewer open.
+spec fn Choice.is_for(self, chart: Chart, state: State) -> Bool {
+  state.has_open(chart, @trait_index) and every branch in @branches {
+    branch.outcome.state.is_for(chart)
+      and branch.outcome.state.open_count(chart) < state.open_count(chart)
+  }
+}
+
+// A cost that the search needn't reach, since it has a key for that much. It's none, and not
+// infinity, when there's no limit, so that no rounding could leave such a state unsolved.
+type Budget = F64?
+
+fn exhausts(cost: F64, budget: Budget) -> Bool { budget is some(limit) and cost >= limit }
+
 type Search { odds: Odds, bound: Bound, costs: List<F64>, estimates: Map<State, Estimate> = Map() }
+  claim @bound.is_for(@odds.chart) and @costs.size == @odds.chart.traits.size
+  claim every state, estimate in @estimates { estimate.is_for(@odds.chart, state) }
 
 fn Search.new(chart: Chart) -> Search {
+  claim identical(result.odds.chart, chart)
+
   odds = Odds(chart)
   Search { bound: Bound(chart, odds), odds, costs: chart.traits.map(column => column.cost) }
 }
 
 fn Search.estimate(edit self, state: State) -> Estimate {
+  proved require state.is_for(@odds.chart)
+  claim identical(@odds, old @odds)
+  claim result.is_for(@odds.chart, state)
+
   if state.members.count_ones() == 1 { return ending }
   if @estimates.get(state) is some(known) { return known }
   first = Estimate { cost: @bound.at(@odds, state) }
@@ -38,11 +68,15 @@ fn Search.estimate(edit self, state: State) -> Estimate {
   first
 }
 
-fn Search.choice(edit self, state: State, shares: PerSpecies, t: Size, budget: F64) -> Choice {
+fn Search.choice(edit self, state: State, shares: PerSpecies, t: Size, budget: Budget) -> Choice {
+  proved require state.is_for(@odds.chart) and state.has_open(@odds.chart, t)
+  claim identical(@odds, old @odds)
+  claim result.is_for(@odds.chart, state)
+
   var choice = Choice { trait_index: t, at_least: @costs[t], branches: [] }
 
   // This one won't be tried, so its branches aren't needed.
-  if choice.at_least >= budget { return choice }
+  if exhausts(choice.at_least, budget) { return choice }
 
   for outcome in take @odds.outcomes(state, shares, t) {
     at_least = @estimate(outcome.state).cost
@@ -54,7 +88,12 @@ fn Search.choice(edit self, state: State, shares: PerSpecies, t: Size, budget: F
 }
 
 // Returns the choices that are worth comparing, with the most promising first.
-fn Search.choices(edit self, state: State, budget: F64) -> List<Choice> {
+fn Search.choices(edit self, state: State, budget: Budget) -> List<Choice> {
+  proved require state.is_for(@odds.chart)
+  claim identical(@odds, old @odds)
+  claim every choice in result { choice.is_for(@odds.chart, state) }
+  claim if result.is_empty() { ending.is_for(@odds.chart, state) }
+
   shares = @odds.shares(state)
   var choices = List<Choice>()
   for t in 0..@costs.size {
@@ -71,31 +110,47 @@ fn Search.choices(edit self, state: State, budget: F64) -> List<Choice> {
 }
 
 // Solves a choice's branches one by one, and gives up once it's sure to cost the whole budget.
-fn Search.evaluate(edit self, choice: Choice, budget: F64) -> Estimate {
+fn Search.evaluate(edit self, choice: Choice, budget: Budget, state: ProofOnly<State>) -> Estimate {
+  proved require choice.is_for(@odds.chart, state)
+  claim identical(@odds, old @odds)
+  claim result.is_for(@odds.chart, state)
+  claim budget is not none or result.is_solved
+
   var cost = choice.at_least
   for branch in choice.branches {
-    if cost >= budget { break }
+    if exhausts(cost, budget) { break }
     chance = branch.outcome.chance
-    found = @solve(branch.outcome.state, branch.at_least + (budget - cost) / chance)
+    found =
+      @solve(branch.outcome.state, budget.map(limit => branch.at_least + (limit - cost) / chance))
     cost += chance * (found.cost - branch.at_least)
     if not found.is_solved { return Estimate { cost } }
   }
 
-  if cost >= budget { return Estimate { cost } }
+  if exhausts(cost, budget) { return Estimate { cost } }
   Estimate { cost, is_solved: true, first_trait: choice.trait_index }
 }
 
 // Solves the state, unless it finds that it can't be done for less than the budget.
-fn Search.solve(edit self, state: State, budget: F64) -> Estimate {
+fn Search.solve(edit self, state: State, budget: Budget) -> Estimate {
+  proved require state.is_for(@odds.chart)
+  claim identical(@odds, old @odds)
+  claim result.is_for(@odds.chart, state)
+  claim budget is not none or result.is_solved
+
   known = @estimate(state)
-  if known.is_solved or known.cost >= budget { return known }
+  if known.is_solved or exhausts(known.cost, budget) { return known }
 
   choices = @choices(state, budget)
   var best = if choices.is_empty() { ending } else { Estimate { cost: F64.infinity() } }
   var to_beat = budget
-  for choice in choices {
-    if to_beat <= known.cost { break }
-    tried = @evaluate(choice, to_beat)
+  for at, choice in choices {
+    invariant identical(@odds, old @odds) and best.is_for(@odds.chart, state)
+    invariant budget is not none
+      or best.is_solved
+      or (at == 0 and to_beat is none and choices.size > 0)
+
+    if exhausts(known.cost, to_beat) { break }
+    tried = @evaluate(choice, to_beat, proof_only(state))
     if tried.is_solved {
       best = tried
       to_beat = tried.cost * (1.0 - tie)
@@ -109,16 +164,25 @@ fn Search.solve(edit self, state: State, budget: F64) -> Estimate {
 }
 
 fn Search.solve_at(edit self, position: Position) -> Estimate {
-  @solve(@odds.state_at(position), F64.infinity())
+  proved require position.is_for(@odds.chart)
+
+  @solve(@odds.state_at(position), none)
+}
+
+Search is Chooser {
+  spec fn chart(self) -> Chart { @odds.chart }
+
+  fn choose(edit self, position: Position) -> Size {
+    @solve_at(position).first_trait else panic("a position that isn't an ending has a trait")
+  }
 }
 
 pub data Cheapest { key: Key, expected_cost: F64 }
 
 pub fn cheapest_key(chart: Chart) -> Cheapest {
-  var search = Search(chart)
-  built = key.build(chart, position => {
-    search.solve_at(position).first_trait else panic("a position that isn't an ending has a trait")
-  })
+  claim never panics except ["deep recursion"]
 
+  var search = Search(chart)
+  built = key.build(chart, edit search)
   Cheapest { key: built, expected_cost: search.solve_at(Position.start(chart)).cost }
 }

@@ -83,7 +83,7 @@ test "no bound is too high, and the search agrees with a plain one in every stat
   for state in plain.keys().reversed() {
     lowest = plain[state]
     expect search.bound.at(search.odds, state) <= lowest * (1.0 + 1e-13)
-    expect (search.solve(state, F64.infinity()).cost - lowest).abs() <= lowest * 1e-11
+    expect (search.solve(state, none).cost - lowest).abs() <= lowest * 1e-11
   }
 }
 
