@@ -128,6 +128,7 @@ fn lead_from(
 ) -> Lead {
   proved require position.is_for(chart) and identical(chooser.chart(), chart)
   proved require all_finish(chart, couplets.list, leads)
+  decreases position.room()
   claim identical(chooser.chart(), chart)
   claim (old couplets.list).is_prefix_of(couplets.list)
   claim all_finish(chart, couplets.list, leads)

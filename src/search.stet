@@ -112,6 +112,7 @@ fn Search.choices(edit self, state: State, budget: Budget) -> List<Choice> {
 // Solves a choice's branches one by one, and gives up once it's sure to cost the whole budget.
 fn Search.evaluate(edit self, choice: Choice, budget: Budget, state: ProofOnly<State>) -> Estimate {
   proved require choice.is_for(@odds.chart, state)
+  decreases (state.open_count(@odds.chart), 0)
   claim identical(@odds, old @odds)
   claim result.is_for(@odds.chart, state)
   claim budget is not none or result.is_solved
@@ -133,6 +134,7 @@ fn Search.evaluate(edit self, choice: Choice, budget: Budget, state: ProofOnly<S
 // Solves the state, unless it finds that it can't be done for less than the budget.
 fn Search.solve(edit self, state: State, budget: Budget) -> Estimate {
   proved require state.is_for(@odds.chart)
+  decreases (state.open_count(@odds.chart), 1)
   claim identical(@odds, old @odds)
   claim result.is_for(@odds.chart, state)
   claim budget is not none or result.is_solved
@@ -181,6 +183,7 @@ pub data Cheapest { key: Key, expected_cost: F64 }
 
 pub fn cheapest_key(chart: Chart) -> Cheapest {
   claim never panics except ["deep recursion"]
+  claim terminates
 
   var search = Search(chart)
   built = key.build(chart, edit search)
