@@ -24,6 +24,13 @@ pub trait Chooser {
     claim result < position.windows.size and position.is_open(result)
 }
 
+pub spec fn Couplet.lead_for(self, specimen: [Int]) -> Lead {
+  match @question.answer_for(specimen) {
+    :at_most => @at_most
+    :above => @above
+  }
+}
+
 // The species that someone with this specimen ends up at. A lead that doesn't go to an earlier
 // couplet finds none.
 pub spec fn follow(couplets: [Couplet], lead: Lead, specimen: [Int]) -> [Size] {
@@ -33,12 +40,16 @@ pub spec fn follow(couplets: [Couplet], lead: Lead, specimen: [Int]) -> [Size] {
     :ending(species) => species
     :couplet(index) => {
       couplet = couplets.get(index) else return []
-      next = match couplet.question.answer_for(specimen) {
-        :at_most => couplet.at_most
-        :above => couplet.above
-      }
+      follow(couplets[..index], couplet.lead_for(specimen), specimen)
+    }
+  }
+}
 
-      follow(couplets[..index], next, specimen)
+// Whether each valid specimen ends up at every species that it fits, and no other.
+pub spec fn Key.is_exact(self, chart: Chart) -> Bool {
+  every specimen: List<Int> {
+    if chart.is_valid(specimen) {
+      chart.names_exactly(specimen, follow(@couplets, @start, specimen))
     }
   }
 }
