@@ -27,6 +27,7 @@ pub type Kind = feature | measurement(places: Size)
 
 // `ranges` has one range for each species, in the chart's order.
 pub data Trait { name: Text, cost: Amount, kind: Kind, ranges: List<Range> }
+  where kind is not :feature or every range in ranges { yes <= range.low and range.high <= no }
 
 pub data Chart { species: List<Species>, traits: List<Trait> }
   where 1 <= species.size <= max_species,

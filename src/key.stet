@@ -1,6 +1,6 @@
 // Builds a key from a choice of which trait to observe at each position. The claims here hold
 // whatever is chosen, so a fault in the search can make a key dearer, but never wrong.
-import ./chart { Chart }
+import ./chart { Chart, yes }
 import ./clues { Clues, no_clues }
 import ./position { Position, Question }
 
@@ -71,10 +71,35 @@ spec fn Lead.is_within(self, couplet_count: Int) -> Bool {
   if self is :couplet(index) { index < couplet_count } else { true }
 }
 
+spec fn Lead.is_for(self, chart: Chart, couplet_count: Int) -> Bool {
+  match self {
+    :couplet(index) => index < couplet_count
+    :ending(listed) => every species in listed { species < chart.species.size }
+  }
+}
+
+// Whether the couplets name only the chart's traits and species, and lead only to earlier ones. A
+// question about a feature is printed without its threshold, so that has to part yes from no.
+spec fn are_for(chart: Chart, couplets: [Couplet]) -> Bool {
+  every index, couplet in couplets {
+    chart.traits.get(couplet.question.trait_index) is some(column)
+      and (column.kind is not :feature or couplet.question.threshold == yes)
+      and couplet.at_most.is_for(chart, index)
+      and couplet.above.is_for(chart, index)
+  }
+}
+
+// Whether the key can be printed with this chart, starting from its last couplet.
+pub spec fn Key.is_for(self, chart: Chart) -> Bool {
+  are_for(chart, @couplets)
+    and @start.is_for(chart, @couplets.size)
+    and (@start is not :couplet(index) or index == @couplets.size - 1)
+}
+
 // Whether the lead takes each specimen that can be at this position to just the species it fits,
 // and wastes nothing, whichever path led here.
 spec fn finishes(chart: Chart, couplets: [Couplet], lead: Lead, position: Position) -> Bool {
-  lead.is_within(couplets.size)
+  lead.is_for(chart, couplets.size)
     and (every clues: Clues {
       if position.sums_up(chart, clues) { wastes_nothing(chart, couplets, lead, clues) }
     })
@@ -97,6 +122,7 @@ type Couplets { list: List<Couplet> = [], indexes: Map<Couplet, Size> = Map() }
 fn Couplets.add(edit self, couplet: Couplet) -> Size {
   proved require couplet.at_most.is_within(@list.size) and couplet.above.is_within(@list.size)
   claim (old @list).is_prefix_of(@list)
+  claim @list == old @list or @list == old @list + [couplet]
   claim result < @list.size and @list[result] == couplet
   claim couplet.at_most.is_within(result) and couplet.above.is_within(result)
 
@@ -126,7 +152,8 @@ proof fn later_couplets_change_nothing(chart: Chart, earlier: [Couplet], later: 
 }
 
 spec fn all_finish(chart: Chart, couplets: [Couplet], leads: Map<Position, Lead>) -> Bool {
-  every position, lead in leads { finishes(chart, couplets, lead, position) }
+  are_for(chart, couplets)
+    and every position, lead in leads { finishes(chart, couplets, lead, position) }
 }
 
 // Adds the rest of the key from this position on. `leads` has the positions that are done.
@@ -144,6 +171,10 @@ fn lead_from(
   claim (old couplets.list).is_prefix_of(couplets.list)
   claim all_finish(chart, couplets.list, leads)
   claim finishes(chart, couplets.list, result, position)
+
+  // If it adds any couplets, it leads to the last.
+  claim couplets.list.size == old couplets.list.size
+    or (result is :couplet(index) and index == couplets.list.size - 1)
 
   if position.is_ending() { return :ending(position.candidates) }
   if leads.get(position) is some(lead) { return lead }
@@ -193,6 +224,8 @@ fn lead_from(
 pub fn build(chart: Chart, edit chooser: any Chooser) -> Key {
   proved require identical(chooser.chart(), chart)
   claim identical(chooser.chart(), chart)
+
+  claim result.is_for(chart)
 
   // A valid specimen never loses its true name.
   claim every specimen: List<Int> {

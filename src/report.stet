@@ -1,7 +1,8 @@
 // Writes what the naturalist reads.
 import unicode
-import ./chart { Chart, Reading, Trait }
-import ./key { Key, Lead }
+import ./chart { Chart, Kind }
+import ./key { Key }
+import ./layout { Condition, Target }
 import ./readings
 
 const assumptions = """
@@ -17,48 +18,40 @@ fn format_cost(cost: F64) -> Text {
   cost.to_fixed(places).without_trailing_zeros()
 }
 
-// Returns the words for a reading that's at most the threshold, and for one that's above it.
-fn answers(column: Trait, threshold: Reading) -> (Text, Text) {
-  match column.kind {
-    :feature => ("yes", "no")
-    :measurement(places) => {
-      limit = readings.format(threshold, places)
-      ("{limit} or less", "more than {limit}")
-    }
+fn condition_text(condition: Condition, kind: Kind) -> Text {
+  places = if kind is :measurement(count) { count } else { 0 }
+  match condition {
+    :is_yes => "yes"
+    :is_no => "no"
+    :or_less(limit) => "{readings.format(limit, places)} or less"
+    :more_than(limit) => "more than {readings.format(limit, places)}"
   }
 }
 
-// Couplets are numbered from the last one, so that a reader starts at 1 and only goes forward.
-fn couplet_number(key: Key, index: Size) -> Int { key.couplets.size - index }
-
-fn destination(chart: Chart, key: Key, lead: Lead) -> Text {
-  match lead {
-    :couplet(index) => "go to {couplet_number(key, index)}"
-    :ending(listed) => listed.map(species => chart.species[species].name).join(" or ")
+fn target_text(chart: Chart, target: Target) -> Text {
+  match target {
+    :go_to(number) => "go to {number}"
+    :names(listed) => listed.map(species => chart.species[species].name).join(" or ")
   }
 }
 
 fn couplets_section(chart: Chart, key: Key) -> Text {
-  if key.start is :ending(_) {
-    return "No question can help. Every specimen is {destination(chart, key, key.start)}.\n"
+  proved require key.is_for(chart) and key.is_exact(chart)
+
+  if key.start is :ending(listed) {
+    return "No question can help. Every specimen is {target_text(chart, :names(listed))}.\n"
   }
 
   var rows = List<List<Text>>()
-  for index in reverse 0..key.couplets.size {
-    couplet = key.couplets[index]
-    column = chart.traits[couplet.question.trait_index]
-    (at_most, above) = answers(column, couplet.question.threshold)
-    number = couplet_number(key, index)
-    rows.push([
-      "{number}a",
-      "{column.name}: {at_most}",
-      "-> {destination(chart, key, couplet.at_most)}",
-    ])
-    rows.push([
-      "{number}b",
-      "{column.name}: {above}",
-      "-> {destination(chart, key, couplet.above)}",
-    ])
+  for entry in layout.entries_of(chart, key) {
+    column = chart.traits[entry.trait_index]
+    for (letter, line) in [("a", entry.a), ("b", entry.b)] {
+      rows.push([
+        "{entry.number}{letter}",
+        "{column.name}: {condition_text(line.condition, column.kind)}",
+        "-> {target_text(chart, line.target)}",
+      ])
+    }
   }
 
   unicode.format_table(rows, [:right])
@@ -93,6 +86,8 @@ fn lookalikes_section(chart: Chart) -> Text {
 }
 
 pub fn text(chart: Chart, key: Key, expected_cost: F64) -> Text {
+  proved require key.is_for(chart) and key.is_exact(chart)
+
   title =
     "Key to {chart.species.size} species, with an expected cost of {format_cost(expected_cost)}\n"
   [

@@ -5,6 +5,7 @@
 // traits has to be searched.
 import ./bound { Bound }
 import ./chart { Chart }
+import ./clues { no_clues }
 import ./key { Chooser, Key }
 import ./odds { Odds, Outcome, PerSpecies, State }
 import ./position { Position }
@@ -184,6 +185,8 @@ pub data Cheapest { key: Key, expected_cost: F64 }
 pub fn cheapest_key(chart: Chart) -> Cheapest {
   claim never panics except ["deep recursion"]
   claim terminates
+  claim result.key.is_for(chart) and result.key.is_exact(chart)
+  claim key.wastes_nothing(chart, result.key.couplets, result.key.start, no_clues(chart))
 
   var search = Search(chart)
   built = key.build(chart, edit search)
