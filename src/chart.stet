@@ -70,6 +70,32 @@ fn Chart.overlap_in_every_trait(self, first: Size, second: Size) -> Bool {
 
 pub data Pair { first: Size, second: Size }
 
+pub fn Chart.are_twins(self, pair: Pair) -> Bool {
+  require pair.first < @species.size and pair.second < @species.size
+
+  // No specimen of either species can be told from the other.
+  claim result
+    == every specimen: List<Int> { @fits(specimen, pair.first) == @fits(specimen, pair.second) }
+
+  // Any difference shows in the smallest or the largest specimen of one of them.
+  prove @fits(@smallest(pair.first), pair.first) and @fits(@largest(pair.first), pair.first)
+  prove @fits(@smallest(pair.second), pair.second) and @fits(@largest(pair.second), pair.second)
+
+  @traits.all(column => column.ranges[pair.first] == column.ranges[pair.second])
+}
+
+spec fn Chart.smallest(self, species: Size) -> [Int] {
+  require species < @species.size
+
+  @traits.map(column => Int(column.ranges[species].low))
+}
+
+spec fn Chart.largest(self, species: Size) -> [Int] {
+  require species < @species.size
+
+  @traits.map(column => Int(column.ranges[species].high))
+}
+
 // Returns the pairs of species that no trait reliably separates.
 pub fn Chart.lookalikes(self) -> List<Pair> {
   // A pair is listed exactly when one specimen could fit both species.

@@ -144,13 +144,29 @@ test "the printed key names each specimen exactly, at the lowest cost" (seed: u3
   expect total == world.lowest_total()
   shown = printed.lines()[0].cut_last(' ').1?.to_float() else panic("the title ends with the cost")
   expect (shown - world.average(total)).abs() <= 0.000_050_001
+}
 
-  for second in 0..world.frequencies.size {
-    for first in 0..second {
-      expect printed.contains("\n  S{first} and S{second} (")
-        == world.specimens().any(one => one.species.has(first) and one.species.has(second))
+test "the printed pairs are those that share a specimen, and say if they share all" (seed: u32)
+    with scenarios {
+  world = model.random_world(seed)
+  specimens = world.specimens()
+  var printed = "", pairs = List<Text>()
+  with_tool(() => printed = key_for(world.csv()))
+  for first in 0..world.frequencies.size {
+    for second in first + 1..world.frequencies.size {
+      if not specimens.any(one => one.species.has(first) and one.species.has(second)) { continue }
+      share_all = specimens.all(one => one.species.has(first) == one.species.has(second))
+      extent = if share_all { "no specimen" } else { "only some specimens" }
+      pairs.push("\n  S{first} and S{second} ({extent} can be told apart)")
     }
   }
+
+  expect printed.split_text("\n\n").get(2)
+    == if pairs.is_empty() {
+      "Every pair of species can be told apart."
+    } else {
+      "Pairs that no trait reliably separates:{pairs.join("")}"
+    }
 }
 
 fn species_among(specimens: [model.Specimen]) -> Set<Int> {

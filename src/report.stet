@@ -75,9 +75,7 @@ fn lookalikes_section(chart: Chart) -> Text {
 
   var section = "Pairs that no trait reliably separates:\n"
   for pair in pairs {
-    is_identical =
-      chart.traits.all(column => column.ranges[pair.first] == column.ranges[pair.second])
-    extent = if is_identical { "no specimen" } else { "only some specimens" }
+    extent = if chart.are_twins(pair) { "no specimen" } else { "only some specimens" }
     names = "{chart.species[pair.first].name} and {chart.species[pair.second].name}"
     section.add("  {names} ({extent} can be told apart)\n")
   }
