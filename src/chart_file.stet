@@ -31,6 +31,14 @@ fn read_rows(text: Str) -> List<Row> {
   rows
 }
 
+// Whether no name is empty, and no two differ only in case.
+spec fn are_usable(names: [Text]) -> Bool {
+  every at, name in names {
+    not name.is_empty()
+      and every earlier in names[..at] { unicode.name_key(earlier) != unicode.name_key(name) }
+  }
+}
+
 // Names are all that a reader of the key has to go by, so each has to be printable and distinct.
 fn read_name(row: Row, column: Size, noun: Str, edit taken: Set<Text>) -> Text {
   name = row.cells[column]
@@ -56,8 +64,15 @@ fn read_amount(row: Row, column: Size, what: Str) -> Amount {
 }
 
 fn read_species(rows: [Row]) -> List<Species> {
+  claim if succeeds {
+    are_usable(result.map(one => one.name)) and any one in result { one.frequency != 0.0 }
+  }
+
   var taken = Set<Text>(), species = List<Species>()
   for row in rows {
+    invariant are_usable(species.map(one => one.name))
+    invariant every one in species { taken.has(unicode.name_key(one.name)) }
+
     name = read_name(row, name_column, "species", edit taken)
     frequency = read_amount(row, frequency_column, "the frequency of {name}")
     species.push(Species { name, frequency })
@@ -91,13 +106,20 @@ fn read_feature(name: Str, cost: Amount, rows: [Row], column: Size) -> Trait {
 }
 
 fn read_measurement(name: Str, cost: Amount, rows: [Row], column: Size) -> Trait {
+  proved require every row in rows { column < row.cells.size }
+
   ends = rows.map(row => {
     readings.parse_ends(row.cells[column])
       else fail row.bad_cell(column, name, "isn't a number or a range such as 62-70")
   })
 
   var places: Size = 0, ranges = List<Range>()
-  for (low, high) in ends { places = max(places, max(low.places, high.places)) }
+  for at, (low, high) in ends {
+    invariant every done in ends[..at] { done.0.places <= places and done.1.places <= places }
+
+    places = max(places, max(low.places, high.places))
+  }
+
   for at, row in rows {
     (some(low), some(high)) = (ends[at].0.in_steps(places), ends[at].1.in_steps(places))
       else fail row.bad_cell(column, name, "needs over 18 digits at this trait's precision")
@@ -116,8 +138,13 @@ fn is_feature(rows: [Row], column: Size) -> Bool {
 }
 
 fn read_traits(header: Row, costs: Row, rows: [Row]) -> List<Trait> {
+  claim if succeeds { are_usable(result.map(one => one.name)) }
+
   var taken = Set<Text>(), traits = List<Trait>()
   for column in first_trait_column..header.cells.size {
+    invariant are_usable(traits.map(one => one.name))
+    invariant every one in traits { taken.has(unicode.name_key(one.name)) }
+
     name = read_name(header, column, "trait", edit taken)
     cost = read_amount(costs, column, "the cost of {name}")
     traits.push(
@@ -133,6 +160,16 @@ fn read_traits(header: Row, costs: Row, rows: [Row]) -> List<Trait> {
 }
 
 pub fn parse(text: Str) -> Chart {
+  claim never panics
+  claim terminates
+
+  // A chart that's accepted has usable names, and some species that's met.
+  claim if succeeds {
+    are_usable(result.species.map(species => species.name))
+      and are_usable(result.traits.map(column => column.name))
+      and any species in result.species { species.frequency != 0.0 }
+  }
+
   rows = read_rows(text)
   header = rows.first() else fail Mistake { line: none, message: "the file is empty" }
   if not (header.has_label(name_column, "species")

@@ -33,6 +33,8 @@ fn report_error(exit_code: u8, message: Str) -> u8 {
 }
 
 fn main() -> u8 {
+  claim never panics except ["deep recursion"]
+
   options = cli.read<Options>("idkey") catch e { return cli.report(e) }
   contents = io.reader_or_stdin(options.file.path()).read_all() catch e {
     return report_error(exit_unreadable, "{e}")

@@ -85,6 +85,8 @@ fn lookalikes_section(chart: Chart) -> Text {
 
 pub fn text(chart: Chart, key: Key, expected_cost: F64) -> Text {
   proved require key.is_for(chart) and key.is_exact(chart)
+  claim never panics
+  claim terminates
 
   title =
     "Key to {chart.species.size} species, with an expected cost of {format_cost(expected_cost)}\n"
