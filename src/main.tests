@@ -1,6 +1,8 @@
 // These tests run the real main on a simulated machine.
 import server/scenarios { CommandResult, run_command }
 import ./model
+import ./reader { PrintedKey, PrintedPair }
+import ./sheet { Sheet, random_sheet }
 
 const tits = """
   species,frequency,crest,wing (mm)
@@ -73,100 +75,59 @@ test "a small cost isn't rounded to nothing" with scenarios {
   })
 }
 
-// One printed lead, such as "2a  T1: 2 or less  -> S0 or S3".
-data PrintedLead { trait_index: Int, condition: Text, destination: Text }
-
-fn number_in(text: Str) -> Int { text.to_int() else panic("{text} isn't a number") }
-
-fn read_leads(printed: Str) -> Map<Text, PrintedLead> {
-  var leads = Map<Text, PrintedLead>()
-  for line in printed.lines() {
-    (question, some(destination)) = line.trim().cut_text("  -> ") else continue
-    (label, some(rest)) = question.cut_text("  T") else panic("{line} has no trait")
-    (name, some(condition)) = rest.cut_text(": ") else panic("{line} has no condition")
-    leads[label] = PrintedLead {
-      trait_index: number_in(name),
-      condition: condition.trim(),
-      destination,
-    }
-  }
-
-  leads
-}
-
-fn PrintedLead.is_true_of(self, specimen: model.Specimen) -> Bool {
-  reading = specimen.readings[@trait_index]
-  match @condition.words().list() {
-    ["yes"] => reading == 0
-    ["no"] => reading == 1
-    [limit, "or", "less"] => reading <= number_in(limit)
-    ["more", "than", limit] => reading > number_in(limit)
-    else => panic("{@condition} isn't a condition")
-  }
-}
-
-// Uses the printed key as a naturalist would, and returns the labels of the leads that were taken.
-fn walk(leads: Map<Text, PrintedLead>, specimen: model.Specimen) -> List<Text> {
-  var path = List<Text>(), number = 1
-  while not leads.is_empty() {
-    labels: List<Text> = ["{number}a", "{number}b"]
-    [label] = labels.filter(each => leads[each].is_true_of(specimen)) else panic("one lead is true")
-    path.push(label)
-    next = leads[label].destination.strip_prefix("go to ") else break
-    expect number_in(next) > number
-    number = number_in(next)
-  }
-
-  path
+fn printed_key(sheet: Sheet) -> PrintedKey {
+  var printed = ""
+  with_tool(() => printed = key_for(sheet.csv()))
+  reader.read_key(sheet, printed)
 }
 
 test "the printed key names each specimen exactly, at the lowest cost" (seed: u32) with scenarios {
-  world = model.random_world(seed)
-  var printed = "", total = 0, taken = Set<Text>()
-  with_tool(() => printed = key_for(world.csv()))
-  leads = read_leads(printed)
+  sheet = random_sheet(seed)
+  (world, key) = (sheet.world, printed_key(sheet))
+  var total = 0, taken = Set<Text>()
   for specimen in world.specimens() {
-    path = walk(leads, specimen)
+    (path, listed) = key.walk(sheet, specimen)
+    expect listed == specimen.species
     taken.extend(path)
-    names = specimen.species.map(species => "S{species}").join(" or ")
-    if path.last() is some(last) {
-      expect leads[last].destination == names
-    } else {
-      expect printed.contains("Every specimen is {names}.\n")
-    }
-
-    for t in Set.of(path.map(label => leads[label].trait_index)) {
+    for t in Set.of(path.map(label => key.leads[label].trait_index)) {
       total += specimen.weight * world.columns[t].cost
     }
   }
 
-  expect taken.size == leads.size
+  expect taken.size == key.leads.size
   expect total == world.lowest_total()
-  shown = printed.lines()[0].cut_last(' ').1?.to_float() else panic("the title ends with the cost")
-  expect (shown - world.average(total)).abs() <= 0.000_050_001
+  expect (key.cost - world.average(total)).abs() <= 0.000_050_001
+}
+
+test "the key says how finely to take each measurement that it uses" (seed: u32) with scenarios {
+  sheet = random_sheet(seed)
+  key = printed_key(sheet)
+  var notes = List<Text>()
+  for t, column in sheet.world.columns {
+    if column.is_feature or not key.leads.any((_, lead) => lead.trait_index == t) { continue }
+    places = sheet.scales[t].places
+    step = if places == 0 { "1" } else { "0.{1.zero_pad(places)}" }
+    notes.push("Measure {sheet.traits[t]} to the nearest {step}.")
+  }
+
+  expect key.notes == notes
 }
 
 test "the printed pairs are those that share a specimen, and say if they share all" (seed: u32)
     with scenarios {
-  world = model.random_world(seed)
-  specimens = world.specimens()
-  var printed = "", pairs = List<Text>()
-  with_tool(() => printed = key_for(world.csv()))
-  for first in 0..world.frequencies.size {
-    for second in first + 1..world.frequencies.size {
+  sheet = random_sheet(seed)
+  specimens = sheet.world.specimens()
+  var pairs = List<PrintedPair>()
+  for first in 0..sheet.species.size {
+    for second in first + 1..sheet.species.size {
       if not specimens.any(one => one.species.has(first) and one.species.has(second)) { continue }
       share_all = specimens.all(one => one.species.has(first) == one.species.has(second))
       extent = if share_all { "no specimen" } else { "only some specimens" }
-      pairs.push("\n  S{first} and S{second} ({extent} can be told apart)")
+      pairs.push(PrintedPair { species: [first, second], extent })
     }
   }
 
-  expect printed.split_text("\n\n").get(2)
-    == if pairs.is_empty() {
-      "Every pair of species can be told apart."
-    } else {
-      "Pairs that no trait reliably separates:{pairs.join("")}"
-    }
+  expect printed_key(sheet).pairs == pairs
 }
 
 fn species_among(specimens: [model.Specimen]) -> Set<Int> {
@@ -182,35 +143,35 @@ fn can_narrow(specimens: [model.Specimen], trait_index: Int) -> Bool {
 
 // Checks every path from this couplet on, given the specimens that reach it.
 fn check_questions(
-  world: model.World,
-  leads: Map<Text, PrintedLead>,
+  sheet: Sheet,
+  key: PrintedKey,
   number: Int,
   reached: [model.Specimen],
   paid: [Int],
 ) {
-  pair = [leads["{number}a"], leads["{number}b"]]
-  sides = pair.map(lead => reached.filter(specimen => lead.is_true_of(specimen)))
+  pair = [key.leads["{number}a"], key.leads["{number}b"]]
+  sides = pair.map(lead => reached.filter(specimen => lead.is_true_of(sheet, specimen)))
   expect sides.all(side => not side.is_empty())
   expect species_among(sides[0]) != species_among(sides[1])
 
-  asked = pair[0].trait_index
-  for t, column in world.columns {
-    comes_first = paid.has(t) or (column.cost == 0 and world.columns[asked].cost > 0)
+  (asked, columns) = (pair[0].trait_index, sheet.world.columns)
+  for t, column in columns {
+    comes_first = paid.has(t) or (column.cost == 0 and columns[asked].cost > 0)
     if comes_first and not paid.has(asked) { expect not can_narrow(reached, t) }
   }
 
   for side, lead in pair {
-    next = lead.destination.strip_prefix("go to ") else continue
-    check_questions(world, leads, number_in(next), sides[side], paid + [asked])
+    :go_to(next) = lead.destination else continue
+    check_questions(sheet, key, next, sides[side], paid + [asked])
   }
 }
 
 test "each printed question is needed, and free ones come first" (seed: u32) with scenarios {
-  world = model.random_world(seed)
-  var printed = ""
-  with_tool(() => printed = key_for(world.csv()))
-  leads = read_leads(printed)
-  if not leads.is_empty() { check_questions(world, leads, 1, world.specimens(), []) }
+  sheet = random_sheet(seed)
+  key = printed_key(sheet)
+  if key.start is :go_to(first) {
+    check_questions(sheet, key, first, sheet.world.specimens(), [])
+  }
 }
 
 test "each way to fail has its message and its exit code" with scenarios {

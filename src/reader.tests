@@ -1,0 +1,118 @@
+// Reads a printed key as a naturalist would, and puts it in the model's terms. It uses none of the
+// program's code.
+import ./model { Specimen }
+import ./sheet { Sheet }
+
+pub type Destination = go_to(Int) | species(List<Int>)
+
+// One printed lead, such as "2a  wing: 6.2 or less  -> Blue Tit or Coal Tit".
+pub data PrintedLead { trait_index: Int, condition: Text, destination: Destination }
+
+pub data PrintedPair { species: List<Int>, extent: Text }
+
+pub data PrintedKey {
+  cost: F64,
+  notes: List<Text>,
+  start: Destination,
+  leads: Map<Text, PrintedLead>,
+  pairs: List<PrintedPair>,
+}
+
+fn number_in(text: Str) -> Int { text.to_int() else panic("{text} isn't a number") }
+
+fn between(text: Str, start: Str, end: Str) -> Str? { text.strip_prefix(start)?.strip_suffix(end) }
+
+fn read_species(sheet: Sheet, list: Str, joiner: Str) -> List<Int> {
+  list.split_text(joiner)
+    .map(name => Int(sheet.species.find(name) else panic("{name} isn't a species")))
+}
+
+fn read_destination(sheet: Sheet, text: Str) -> Destination {
+  if text.strip_prefix("go to ") is some(number) { return :go_to(number_in(number)) }
+  :species(read_species(sheet, text, " or "))
+}
+
+fn read_lead(sheet: Sheet, line: Str) -> (Text, PrintedLead) {
+  (label, some(rest)) = line.trim().cut_text("  ") else panic("{line} has no label")
+  (question, some(destination)) = rest.cut_text("  -> ") else panic("{line} leads nowhere")
+  (name, some(condition)) = question.cut_last(':') else panic("{line} has no condition")
+  trait_index = sheet.traits.find(name) else panic("{name} isn't a trait")
+  (
+    label,
+    PrintedLead {
+      trait_index,
+      condition: condition.trim(),
+      destination: read_destination(sheet, destination),
+    },
+  )
+}
+
+fn read_pairs(sheet: Sheet, section: Str) -> List<PrintedPair> {
+  if section == "Every pair of species can be told apart." { return [] }
+  lines = section.lines()
+  expect lines.size > 1 and lines[0] == "Pairs that no trait reliably separates:"
+  lines[1..].map(line => {
+    words = between(line, "  ", " can be told apart)") else panic("{line} isn't a pair")
+    (names, some(extent)) = words.cut_last('(') else panic("{line} doesn't say how alike they are")
+    PrintedPair { species: read_species(sheet, names.trim_end(), " and "), extent }
+  })
+}
+
+pub fn read_key(sheet: Sheet, printed: Str) -> PrintedKey {
+  [heading, couplets, pairs, _] =
+    printed.split_text("\n\n").list() else panic("{printed} isn't a key")
+  title = "Key to {sheet.species.size} species, with an expected cost of "
+  var key = PrintedKey {
+    cost: heading.lines()[0].strip_prefix(title)?.to_float() else panic("{heading} has no cost"),
+    notes: heading.lines()[1..].map(line => copy line),
+    start: :go_to(1),
+    leads: Map(),
+    pairs: read_pairs(sheet, pairs),
+  }
+
+  if between(couplets, "No question can help. Every specimen is ", ".") is some(names) {
+    key.start = read_destination(sheet, names)
+  } else {
+    key.leads = Map.of(couplets.lines(), line => read_lead(sheet, line))
+    expect key.leads.size == couplets.lines().size
+  }
+
+  key
+}
+
+// It has to be true of all the steps that the specimen's reading stands for, or of none.
+pub fn PrintedLead.is_true_of(self, sheet: Sheet, specimen: Specimen) -> Bool {
+  (reading, scale) = (specimen.readings[@trait_index], sheet.scales[@trait_index])
+  if sheet.world.columns[@trait_index].is_feature {
+    return reading == (["yes", "no"].find(@condition) else panic("{@condition} isn't yes or no"))
+  }
+
+  (limit, is_upper) = match @condition.words().list() {
+    [number, "or", "less"] => (number, true)
+    ["more", "than", number] => (number, false)
+    else => panic("{@condition} isn't a condition")
+  }
+
+  expect (limit.cut('.').1 else "").size == scale.places
+  steps = number_in(limit.replace(".", ""))
+  expect (scale.first_step(reading) <= steps) == (scale.last_step(reading) <= steps)
+  (scale.first_step(reading) <= steps) == is_upper
+}
+
+// Returns the labels of the leads that the specimen takes, and the species that it ends up at.
+pub fn PrintedKey.walk(self, sheet: Sheet, specimen: Specimen) -> (List<Text>, List<Int>) {
+  var path = List<Text>(), destination = @start
+  loop {
+    number = match destination {
+      :go_to(next) => next
+      :species(listed) => return (path, listed)
+    }
+
+    labels: List<Text> = ["{number}a", "{number}b"]
+    [label] =
+      labels.filter(each => @leads[each].is_true_of(sheet, specimen)) else panic("one lead is true")
+    path.push(label)
+    destination = @leads[label].destination
+    if destination is :go_to(next) { expect next > number }
+  }
+}

@@ -1,0 +1,74 @@
+// Writes one of the model's worlds as a naturalist might, in any of the ways that the file allows.
+// It uses none of the program's code.
+import random
+import ./model { Column, World }
+
+// How a measurement is written. The model's reading r stands for the `stretch` steps that begin at
+// `origin + r * stretch`, and a step is 1 in the last of `places` decimal places.
+pub data Scale { origin: Int, stretch: Int, places: Int }
+
+pub fn Scale.first_step(self, reading: Int) -> Int { @origin + reading * @stretch }
+
+pub fn Scale.last_step(self, reading: Int) -> Int { @first_step(reading + 1) - 1 }
+
+pub data Sheet {
+  world: World,
+  species: List<Text>,
+  traits: List<Text>,
+  scales: List<Scale>,
+  rows: List<List<Text>>,
+}
+
+// Leaves out some of the zeros at the end, so that the cells of a column differ in their places.
+fn Scale.write(self, steps: Int, edit rng: random.Rng) -> Text {
+  var size = steps.abs(), places = @places
+  while places > 0 and size % 10 == 0 and rng.chance(0.8) {
+    size /= 10
+    places -= 1
+  }
+
+  fraction = if places == 0 { "" } else { ".{(size % 10.pow(places)).zero_pad(places)}" }
+  "{if steps < 0 { "-" } else { "" }}{size / 10.pow(places)}{fraction}"
+}
+
+fn pick(edit rng: random.Rng, choices: [Str]) -> Text { choices[rng.below(choices.size)] }
+
+fn cell(column: Column, scale: Scale, species: Int, edit rng: random.Rng) -> Text {
+  (low, high) = column.ranges[species]
+  if column.is_feature {
+    return pick(edit rng, [["yes", "YES"], ["either", "Either"], ["no", " no "]][low + high])
+  }
+
+  (first, last) = (scale.first_step(low), scale.last_step(high))
+  if first == last and rng.chance(0.5) { return scale.write(first, edit rng) }
+  separator = pick(edit rng, ["-", "..", "–", " - "])
+  scale.write(first, edit rng) + separator + scale.write(last, edit rng)
+}
+
+pub fn random_sheet(seed: Int) -> Sheet {
+  world = model.random_world(seed)
+  var rng = random.new(seed + (1 << 32))
+  species: List<Text> = List.filled_by(world.frequencies.size, at => "S{at}")
+  traits: List<Text> = List.filled_by(world.columns.size, t => "T{t}")
+  scales = world.columns.map(_ => Scale {
+    origin: [0, 98, -2, -100, -1001, 6200, 999_999_999_999_999_000][rng.below(7)],
+    stretch: [1, 1, 5, 10, 100][rng.below(5)],
+    places: [0, 1, 2, 3, 18][rng.below(5)],
+  })
+
+  var rows: List<List<Text>> = [["species", "frequency"], ["cost", ""]]
+  rows[0].extend(traits)
+  for column in world.columns {
+    rows[1].push("{column.cost}{pick(edit rng, ["", ".0", "e0"])}")
+  }
+
+  for at, frequency in world.frequencies {
+    var row: List<Text> = [species[at], "{frequency}{pick(edit rng, ["", ".00"])}"]
+    for t, column in world.columns { row.push(cell(column, scales[t], at, edit rng)) }
+    rows.push(row)
+  }
+
+  Sheet { world, species, traits, scales, rows }
+}
+
+pub fn Sheet.csv(self) -> Text { @rows.map(row => row.join(",")).join("\n") }
