@@ -27,6 +27,8 @@
   that costs 0 is asked before any other, if it can narrow the candidates.
 - A threshold between two ranges is in the middle of the gap, rounded down.
 - Branches that go on in the same way share their couplets. A "go to" always points forward.
+- A species' name is printed in quotes, as in CSV, if it begins with `go to` or a quote, or has the
+  word that joins its list: `or` in an ending, and `and` in a pair.
 - The key isn't meant for a specimen that fits no species, which may still reach a name.
 - Of several equally cheap keys, the same file always gives the same one.
 - The expected cost is rounded to four decimal places, or to four digits if that shows more.

@@ -68,6 +68,14 @@ test "charts that leave nothing to ask" with scenarios {
   })
 }
 
+test "a name that looks like the key's own words is put in quotes" with scenarios {
+  with_tool(() => {
+    printed = key_for("species,frequency,n\ncost,,1\nA,1,1\nB and C,1,1\nA or B,1,2\ngo to 1,1,3")
+    expect printed.contains("-> A or B and C\n") and printed.contains("\n  A and \"B and C\" (")
+    expect printed.contains("-> \"A or B\"\n") and printed.contains("-> \"go to 1\"\n")
+  })
+}
+
 test "a small cost isn't rounded to nothing" with scenarios {
   with_tool(() => {
     expect key_for("species,frequency,crest\ncost,,0.00001234\nA,1,yes\nB,1,no")

@@ -22,9 +22,29 @@ fn number_in(text: Str) -> Int { text.to_int() else panic("{text} isn't a number
 
 fn between(text: Str, start: Str, end: Str) -> Str? { text.strip_prefix(start)?.strip_suffix(end) }
 
+// Returns the first name in a list, and what follows the joiner after it, if there's more.
+fn first_name(list: Str, joiner: Str) -> (Text, Str?) {
+  var rest = list.strip_prefix(`"`) else {
+    (name, more) = list.cut_text(joiner)
+    return (name, more)
+  }
+
+  var name = ""
+  loop {
+    (part, some(after)) = rest.cut('"') else panic("{list} has no closing quote")
+    name.add(part)
+    if after.is_empty() { return (name, none) }
+    if after.strip_prefix(joiner) is some(more) { return (name, more) }
+    rest = after.strip_prefix(`"`) else panic("{list} has a stray quote")
+    name.push('"')
+  }
+}
+
 fn read_species(sheet: Sheet, list: Str, joiner: Str) -> List<Int> {
-  list.split_text(joiner)
-    .map(name => Int(sheet.species.find(name) else panic("{name} isn't a species")))
+  (name, more) = first_name(list, joiner)
+  var listed: List<Int> = [sheet.species.find(name) else panic("{name} isn't a species")]
+  if more is some(rest) { listed.extend(read_species(sheet, rest, joiner)) }
+  listed
 }
 
 fn read_destination(sheet: Sheet, text: Str) -> Destination {

@@ -28,10 +28,24 @@ fn condition_text(condition: Condition, kind: Kind) -> Text {
   }
 }
 
+// Puts a name in quotes, as CSV does, if it could be taken for two names or for a "go to".
+fn name_in_list(name: Str, joiner: Str) -> Text {
+  is_plain = not (name.words().has(joiner) or name.starts_with("go to") or name.starts_with(`"`))
+  if is_plain { name } else { `"` + name.replace(`"`, `""`) + `"` }
+}
+
+fn names_text(chart: Chart, listed: [Size], joiner: Str) -> Text {
+  proved require every species in listed { species < chart.species.size }
+
+  listed.map(species => name_in_list(chart.species[species].name, joiner)).join(" {joiner} ")
+}
+
 fn target_text(chart: Chart, target: Target) -> Text {
+  proved require target.is_for(chart)
+
   match target {
     :go_to(number) => "go to {number}"
-    :names(listed) => listed.map(species => chart.species[species].name).join(" or ")
+    :names(listed) => names_text(chart, listed, "or")
   }
 }
 
@@ -76,7 +90,7 @@ fn lookalikes_section(chart: Chart) -> Text {
   var section = "Pairs that no trait reliably separates:\n"
   for pair in pairs {
     extent = if chart.are_twins(pair) { "no specimen" } else { "only some specimens" }
-    names = "{chart.species[pair.first].name} and {chart.species[pair.second].name}"
+    names = names_text(chart, [pair.first, pair.second], "and")
     section.add("  {names} ({extent} can be told apart)\n")
   }
 

@@ -3,6 +3,43 @@
 import random
 import ./model { Column, World }
 
+// Many of these look like the key's own words, or need quotes in CSV, or aren't one column a
+// letter.
+const species_names: List<Text> = [
+  "Marsh",
+  "Willow Tit",
+  "Marsh or Willow Tit",
+  "Marsh or",
+  "or",
+  "Black and White Warbler",
+  "Black",
+  "go to 1",
+  "go to 2",
+  `"Marsh`,
+  `Willow Tit"`,
+  `Tit "B"`,
+  "Tit, Great",
+  "Tit (juv.)",
+  "シジュウカラ",
+  "Mésange bleue",
+  "cost",
+  "3",
+  "a -> b",
+]
+
+const trait_names: List<Text> = [
+  "wing (mm)",
+  "bill",
+  "bill: depth",
+  "翼長",
+  "spots, dark",
+  "1a",
+  "yes",
+  "x -> y",
+  `5" mark`,
+  "species",
+]
+
 // How a measurement is written. The model's reading r stands for the `stretch` steps that begin at
 // `origin + r * stretch`, and a step is 1 in the last of `places` decimal places.
 pub data Scale { origin: Int, stretch: Int, places: Int }
@@ -48,8 +85,8 @@ fn cell(column: Column, scale: Scale, species: Int, edit rng: random.Rng) -> Tex
 pub fn random_sheet(seed: Int) -> Sheet {
   world = model.random_world(seed)
   var rng = random.new(seed + (1 << 32))
-  species: List<Text> = List.filled_by(world.frequencies.size, at => "S{at}")
-  traits: List<Text> = List.filled_by(world.columns.size, t => "T{t}")
+  species = rng.sample(species_names, world.frequencies.size)
+  traits = rng.sample(trait_names, world.columns.size)
   scales = world.columns.map(_ => Scale {
     origin: [0, 98, -2, -100, -1001, 6200, 999_999_999_999_999_000][rng.below(7)],
     stretch: [1, 1, 5, 10, 100][rng.below(5)],
@@ -71,4 +108,8 @@ pub fn random_sheet(seed: Int) -> Sheet {
   Sheet { world, species, traits, scales, rows }
 }
 
-pub fn Sheet.csv(self) -> Text { @rows.map(row => row.join(",")).join("\n") }
+fn csv_cell(text: Str) -> Text {
+  if text.has(',') or text.has('"') { `"` + text.replace(`"`, `""`) + `"` } else { text }
+}
+
+pub fn Sheet.csv(self) -> Text { @rows.map(row => row.map(csv_cell).join(",")).join("\n") }
