@@ -32,3 +32,4 @@
 - The key isn't meant for a specimen that fits no species, which may still reach a name.
 - Of several equally cheap keys, the same file always gives the same one.
 - The expected cost is rounded to four decimal places, or to four digits if that shows more.
+  Below 1e-97 it's written with an exponent.

@@ -80,6 +80,8 @@ test "a small cost isn't rounded to nothing" with scenarios {
   with_tool(() => {
     expect key_for("species,frequency,crest\ncost,,0.00001234\nA,1,yes\nB,1,no")
       .contains("expected cost of 0.00001234\n")
+    expect key_for("species,frequency,crest\ncost,,1.23456e-200\nA,1,yes\nB,1,no")
+      .contains("expected cost of 1.235e-200\n")
   })
 }
 

@@ -14,6 +14,14 @@ const assumptions = """
 // Keeps four decimal places, or more if a small cost needs them to show four digits.
 fn format_cost(cost: F64) -> Text {
   if cost == 0.0 { return "0" }
+
+  // A smaller one would need over a hundred places, so it keeps its exponent.
+  if cost < 1e-97
+      and "{cost}".cut('e') is (digits, some(exponent))
+      and digits.to_float() is some(scaled) {
+    return "{scaled.to_fixed(3).without_trailing_zeros()}e{exponent}"
+  }
+
   places = (3.0 - cost.log10().floor()).to_int_clamped(4, 100)
   cost.to_fixed(places).without_trailing_zeros()
 }
