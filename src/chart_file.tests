@@ -1,3 +1,6 @@
+import sim
+import ./sheet { random_sheet }
+
 const top = "species,frequency,crest,wing\ncost,,1,2.5\n"
 
 fn mistake_in(text: Str) -> Text {
@@ -90,4 +93,23 @@ test "mistakes in traits" {
   expect mistake_in("{top}A,1,no,9-5\n{others}") == `3: wing of A: "9-5" has its larger end first`
   expect mistake_in("{top}A,1,no,100000000000000000\n{others}")
     == `3: wing of A: "100000000000000000" needs over 18 digits at this trait's precision`
+}
+
+test "a slip in any cell is refused, with its line" (seed: u32) {
+  var sheet = random_sheet(seed)
+  at = Sim.below(sheet.rows.size)
+  edit row = sheet.rows[at]
+  column = Sim.below(row.size)
+  is_name = if at == 0 { column >= first_trait_column } else { at > 1 and column == name_column }
+  slips: List<Text> = if is_name {
+    ["", "a\tb"]
+  } else {
+    ["?", "9-1", "1,5", "2 mm", "yes?", "1e19"]
+  }
+
+  row[column] = slips[Sim.below(slips.size)]
+
+  // An empty row is ignored, but still counts as a line.
+  sheet.rows.insert(Sim.below(at + 1), ["", ""])
+  expect mistake_in(sheet.csv()).starts_with("{at + 2}: ")
 }
