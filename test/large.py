@@ -1,6 +1,8 @@
 #!/usr/bin/env python3
 # Runs the built program, $PROGRAM, on charts of sixteen species and many traits. It pushes every
 # species' ranges through the printed key, in exact fractions, and checks each ending and the cost.
+# It also checks that each question is needed, and which pairs are reported.
+import math
 import os
 import random
 import re
@@ -8,6 +10,8 @@ import subprocess
 from collections import namedtuple
 from decimal import Decimal
 from fractions import Fraction
+from functools import cache
+from itertools import combinations
 
 SPECIES = range(16)
 LEAD = re.compile(r" *(\d+)([ab])  T(\d+): (?:yes|no|(\S+) or less|more than \S+) +-> (.*)")
@@ -41,6 +45,36 @@ def run(frequencies, traits):
     chart = "".join(",".join(row) + "\n" for row in rows)
     command = [os.environ["PROGRAM"], "-"]
     return subprocess.check_output(command, input=chart, text=True, timeout=120).splitlines()
+
+
+def overlap(one, other):
+    return max(one[0], other[0]) <= min(one[1], other[1])
+
+
+def pairs_section(traits):
+    lines = []
+    for a, b in combinations(SPECIES, 2):
+        if all(overlap(trait.ranges[a], trait.ranges[b]) for trait in traits):
+            are_twins = all(trait.ranges[a] == trait.ranges[b] for trait in traits)
+            extent = "no specimen" if are_twins else "only some specimens"
+            lines.append(f"  S{a} and S{b} ({extent} can be told apart)")
+    if not lines:
+        return ["Every pair of species can be told apart."]
+    return ["Pairs that no trait reliably separates:"] + lines
+
+
+# The lowest expected cost, for features with no "either". A question then splits the species left
+# in two, so this tries every split of every set of them, with a bit for each species.
+def lowest_cost(frequencies, traits):
+    splits = [(t.cost, sum(1 << s for s in SPECIES if t.ranges[s] == (0, 0))) for t in traits]
+
+    @cache
+    def total(left):
+        weight = sum(frequencies[s] for s in SPECIES if left >> s & 1)
+        useful = ((cost, left & yes) for cost, yes in splits if 0 != left & yes != left)
+        return min((c * weight + total(part) + total(left ^ part) for c, part in useful), default=0)
+
+    return Fraction(total((1 << len(SPECIES)) - 1), sum(frequencies))
 
 
 def check(name, rng, traits):
@@ -77,6 +111,24 @@ def check(name, rng, traits):
     costs = [cost_from("go to 1", [trait.ranges[s] for trait in traits], set()) for s in SPECIES]
     expected = sum(f * cost for f, cost in zip(frequencies, costs)) / Fraction(sum(frequencies))
     assert abs(Fraction(lines[0].split()[-1]) - expected) <= Fraction(1, 20000), (name, lines[0])
+    if all(t.is_feature and (0, 1) not in t.ranges for t in traits):
+        assert expected == lowest_cost(frequencies, traits), name
+
+    # On every path, each answer leaves some species, and the two don't leave the same ones.
+    def check_questions(target, candidates, windows):
+        if not target.startswith("go to "):
+            return
+        number = target.removeprefix("go to ")
+        t, limit = questions[number]
+        low, high = windows.get(t, (-math.inf, math.inf))
+        parts = [(low, min(high, limit)), (max(low, limit + 1), high)]
+        left = [[s for s in candidates if overlap(traits[t].ranges[s], part)] for part in parts]
+        assert left[0] and left[1] and left[0] != left[1], (name, number)
+        for side, species, part in zip("ab", left, parts):
+            check_questions(leads[number, side], species, {**windows, t: part})
+
+    check_questions("go to 1", SPECIES, {})
+    assert "\n".join(lines).split("\n\n")[2].splitlines() == pairs_section(traits), name
 
 
 rng = random.Random(1)
@@ -86,3 +138,11 @@ check("20 measurements", rng, [measurement(rng, 500) for _ in range(20)])
 check("5 wide measurements", rng, [measurement(rng, 900) for _ in range(5)])
 mixed = [feature(rng, 9, 0.15) for _ in range(20)] + [measurement(rng, 900) for _ in range(10)]
 check("both kinds", rng, mixed)
+check("40 features with different costs", rng, [feature(rng, 9, 0) for _ in range(40)])
+
+# Few traits leave many lookalikes, and the first and last species are made the same.
+vague = [feature(rng, 9, 0.3) for _ in range(3)] + [measurement(rng, 900) for _ in range(2)]
+for trait in vague:
+    trait.ranges[-1] = trait.ranges[0]
+assert {"no", "only"} == {line.split("(")[1].split()[0] for line in pairs_section(vague)[1:]}
+check("lookalikes", rng, vague)
