@@ -146,9 +146,7 @@ fn Judge.weigh(self, point: Point) -> i128 {
   claim result == @weight(point)
 
   var total: i128 = 0
-  for at, species in point.candidates {
-    invariant total == point.candidates[..at].sum(done => @share(point, done, @costs.size))
-
+  for species in point.candidates {
     var share: i128 = @frequencies[species]
     for t, column in @chart.traits {
       invariant share == @share(point, species, t)
@@ -184,6 +182,7 @@ fn Judge.add_up(self, couplets: [Couplet], lead: Lead, point: Point, readings: L
 
   var total = @weigh(point) * @costs[t]
   for reading in 0..reading_count {
+    // The total has the trait's cost, and what follows each of the earlier readings.
     invariant total == @cost_observing(couplets, lead, point, readings, t, reading)
 
     var observed = copy readings

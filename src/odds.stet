@@ -108,10 +108,6 @@ fn members_where(ranges: [Range], test: fn(Range) -> Bool) -> Members {
 
   var members: Members = 0
   for species, range in ranges {
-    invariant every other in 0..max_species {
-      is_member(other, members) == (other < species and test(ranges[other]))
-    }
-
     if test(range) { members |= only(species) }
   }
 

@@ -249,7 +249,6 @@ pub fn Position.question_about(self, chart: Chart, trait_index: Size) -> Questio
   var cuts = List<Int>()
   for at, range in ranges {
     invariant every cut in cuts { divides(ranges, cut) }
-    invariant cuts.size <= 2 * at
     invariant if cuts.is_empty() {
       every done in ranges[..at] {
         every other in ranges { other.high <= done.high and other.low >= done.low }

@@ -76,12 +76,7 @@ pub fn format(reading: Reading, places: Size) -> Text {
   proof number_reads_back(reading.abs(), places + 1)
   sign = if reading < 0 { "-" } else { "" }
   digits = reading.abs().zero_pad(places + 1)
-  prove value_of_digits(digits, 10) == reading.abs()
-    and every digit in digits.bytes { '0' <= digit <= '9' }
   if places == 0 { return sign + digits }
   point = digits.size - places
-  text = "{sign}{digits[..point]}.{digits[point..]}"
-  spec unsigned = text.bytes[sign.size..]
-  prove unsigned[..point] + unsigned[point + 1..] == digits
-  text
+  "{sign}{digits[..point]}.{digits[point..]}"
 }

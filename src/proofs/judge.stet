@@ -118,10 +118,8 @@ proof fn Judge.ending_has_no_outlier(
   prove follow(couplets, lead, typical).has(other)
   least = @sample(point, readings, one)
   prove @chart.fits(least, one) and point.includes(readings, least)
-  prove @chart.fits(least, other)
   most = least.with_item_at(t, ranges[one].high)
   prove @chart.fits(most, one) and point.includes(readings, most)
-  prove @chart.fits(most, other)
 }
 
 proof fn Judge.no_lead_is_cheaper(
