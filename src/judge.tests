@@ -38,7 +38,12 @@ test "the judge agrees with the model on small charts" (seed: u32) {
     == judge.total_weight() * world.lowest_total()
 }
 
-// Half of these have all sixteen species.
+// How far apart a trait's ranges may start, and how wide they may be.
+const shapes = [(2, 4), (3, 6), (4, 6), (2, 2), (5, 2), (2, 1), (2, 1), (6, 1)]
+
+// Half of these have all sixteen species. Half have only traits that overlap a lot, so that a path
+// observes many traits and the odds carry over from each to the next. Those are slower to judge, so
+// they have fewer traits.
 fn random_chart(seed: Int) -> Chart {
   var rng = random.new(seed), species = List<Species>(), traits = List<Trait>()
   for at in 0..min(rng.between(2, 30), max_species) {
@@ -46,8 +51,9 @@ fn random_chart(seed: Int) -> Chart {
     species.push(Species { name: "species", frequency })
   }
 
-  for _ in 0..rng.between(5, 12) {
-    (spread, width) = [(2, 1), (2, 1), (2, 2), (6, 1), (5, 2), (4, 6)][rng.below(6)]
+  (shape_count, most_traits) = if rng.chance(0.5) { (4, 8) } else { (shapes.size, 12) }
+  for _ in 0..rng.between(5, most_traits) {
+    (spread, width) = shapes[rng.below(shape_count)]
     ranges = species.map(_ => {
       low = rng.below(spread)
       Range { low, high: min(low + rng.below(width), reading_count - 1) }
