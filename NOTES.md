@@ -10,6 +10,7 @@
 1. A valid specimen, which is one that fits a species in the file, never loses its true name.
 2. The key doesn't give up early. An ending lists every species that fits the specimen, and no
    other, so no question is left that could narrow it.
+   Nor does it ask a question that can't narrow the candidates, even a free one.
 3. No other key that keeps those two rules has a lower expected cost, and the printed cost is the
    printed key's.
 4. A pair is reported exactly when one specimen could fit both species.

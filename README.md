@@ -79,19 +79,58 @@ Nor were 24 features with `either` in half of the cells.
 
 ## What's proved, and what's tested
 
-A specimen *fits* a species if each of its readings is in that species' range. These are proved for
-every chart, about the key and the list of pairs as they are before printing:
+A specimen *fits* a species if each of its readings is in that species' range.
 
-- A specimen that fits a species reaches an ending that lists it.
-- That ending lists no species that the specimen doesn't fit, so no question could narrow it.
-- A pair is listed exactly when one specimen could fit both species.
+### Proved, for every chart
 
-These are only tested:
+- **The key is exact.** A specimen that fits a species reaches an ending that lists it. That ending
+  lists no species that the specimen doesn't fit, so no question could narrow it.
+- **Every question is needed.** On every path, some valid specimen gives each answer, and at least
+  one answer rules out a species.
+- **No trait is paid for too soon.** The key asks about a new trait only when no question about
+  those that it has paid for could narrow the candidates.
+- **The numbered lines say the same.** With a valid specimen, a reader who starts at 1 finds just
+  one true line in each couplet, only goes forward, and ends at just the species that it fits.
+- **A pair is listed exactly when one specimen could fit both species,** and is marked as having no
+  specimen that can be told apart exactly when the same specimens fit both.
+- **A measurement isn't rounded.** A number that's accepted is read as exactly its value, and a
+  threshold is written as exactly its own.
+- **A chart that's accepted** has no empty name, no two species or traits whose names differ only in
+  case, and some frequency above 0.
+- **No file makes the command panic,** unless it runs out of stack or memory. Reading, searching,
+  building the key and wording it all come to an end, though that may take very long.
 
-- **No other such key is cheaper,** and the printed cost is the key's. On small charts, the printed
-  key is compared in exact arithmetic with every possible two-way key. On charts of up to sixteen
-  species, the search is compared with one that skips nothing. The search itself uses floating
-  point, and takes costs that agree to twelve digits as tied.
-- Reading the file, refusing its mistakes, and printing. The tests follow the printed text with
-  every specimen of small charts, and with every range of some sixteen-species ones.
-- That the program finishes, and doesn't crash.
+The proofs about the key and the pairs start from the chart that was read, and stop before its
+lines are put into words.
+
+### That no other key is cheaper
+
+This is tested, and isn't proved for every chart. The search uses floating point, and takes costs
+that agree to twelve digits as tied.
+
+The tests have a slow judge, src/judge.stet, which works in exact integers and shares no code with
+the search. It's proved that no exact two-way key costs less than the judge's lowest cost, for any
+chart that it takes, which is one with readings from 0 to 5. The tests then check that the
+program's key costs just that much, and that the program gives that cost, on drawn charts of up to
+sixteen species and twelve traits. What a key costs is defined in that file, and is compared with a
+list of every specimen on small charts.
+
+Other tests of cost:
+
+- On small charts, the printed key and its cost are compared with every possible two-way key.
+- The lowest cost stays the same when ranges are widened to as many as 18 digits, and frequencies
+  and costs are put in much larger or smaller units.
+- With sixteen species and 40 or 200 features, none of them `either`, the built program's key is
+  compared with every order of questions. For more than twelve traits that overlap, only the printed
+  cost is checked against the printed key, and not that it's the lowest.
+- In every state of a drawn chart, the search and its bounds are compared with a search that skips
+  nothing.
+
+### Only tested
+
+- **Reading the file:** its rows and cells, the two ends of a range, a column's kind and step, and
+  the frequencies and costs. So is refusing its other mistakes, with their lines.
+- **The words that are printed.** The tests follow the text with every specimen of small drawn
+  files, which have mixed decimal places and awkward names, and with every range of some
+  sixteen-species charts. Both check the questions and the pairs too.
+- That a trait which costs 0 comes first, where a threshold goes in a gap, and the exit codes.
