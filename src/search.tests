@@ -97,3 +97,15 @@ test "equally good traits aren't tried in every order" {
   expect search.solve_at(Position.start(chart)).is_solved
   expect search.estimates.size < 1000
 }
+
+test "two species that are each variable in different features are solved quickly" {
+  names = List.filled_by(24, t => ",T{t}").join("")
+  (fixed, variable) = (",yes,no".repeat(6), ",either".repeat(12))
+  chart = chart_file.parse(
+    "species,frequency{names}\ncost,{",1".repeat(24)}\nA,1{fixed}{variable}\nB,1{variable}{fixed}"
+  )
+
+  var search = Search(chart)
+  expect search.solve_at(Position.start(chart)).is_solved
+  expect search.estimates.size < 1000
+}

@@ -37,3 +37,14 @@ expect_text err 'no such file or folder'
 
 expect_exit 0 "$PROGRAM" --help
 expect_text out usage
+
+# A is yes in 1,000 features, and B is either. A needs them all, and B two on average.
+repeat() { yes "$1" | head -n 1000 | tr -d '\n'; }
+{
+  echo "species,frequency,$(seq -s , 1000)"
+  echo "cost,$(repeat ,1)"
+  echo "A,1$(repeat ,yes)"
+  echo "B,1$(repeat ,either)"
+} > wide.csv
+expect_exit 0 timeout 15 "$PROGRAM" wide.csv
+expect_text out 'expected cost of 501'
