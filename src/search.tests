@@ -109,3 +109,52 @@ test "two species that are each variable in different features are solved quickl
   expect search.solve_at(Position.start(chart)).is_solved
   expect search.estimates.size < 1000
 }
+
+// Two to four species and three kinds of trait, each of which is there this many times. A copy may
+// have another cost, start at another reading or run the other way, as when yes and no are swapped.
+fn chart_with_copies(seed: Int, copies: Int) -> Chart {
+  var rng = random.new(seed), traits = List<Trait>()
+  species = List.filled_by(rng.between(2, 4), _ => {
+    Species { name: "species", frequency: [1.0, 1.0, 2.0, 9.0][rng.below(4)] }
+  })
+
+  for _ in 0..3 {
+    (spread, width) = [(1, 2), (1, 2), (2, 2), (3, 6)][rng.below(4)]
+    ends = species.map(_ => {
+      low = rng.below(spread)
+      (low, low + rng.below(width))
+    })
+
+    for _ in 0..copies {
+      (origin, is_mirrored) = (rng.between(-50, 50), rng.chance(0.5))
+      ranges = ends.map(((low, high)) => if is_mirrored {
+        Range { low: origin - high, high: origin - low }
+      } else {
+        Range { low: origin + low, high: origin + high }
+      })
+
+      cost = [1.0, 1.0, 1.0, 1.25, 3.0][rng.below(5)]
+      traits.push(Trait { name: "trait", cost, kind: :measurement(0), ranges })
+    }
+  }
+
+  rng.shuffle(edit traits)
+  Chart { species, traits }
+}
+
+test "the work depends on how many traits of each kind are left, and not on which" (seed: u32) {
+  copies = 5
+  chart = chart_with_copies(seed, copies)
+  var search = Search(chart)
+  _ = search.solve_at(Position.start(chart))
+  for _, states in search.estimates.keys().group_by(state => state.members) {
+    expect states.size <= (copies + 1).pow(3)
+  }
+}
+
+test "traits of one kind are still observed in the cheapest order" (seed: u32) {
+  chart = chart_with_copies(seed, 2)
+  var odds = Odds(chart), plain = Map<State, F64>()
+  lowest = plain_cost(chart, odds, odds.state_at(Position.start(chart)), edit plain)
+  expect (cheapest_key(chart).expected_cost - lowest).abs() <= lowest * 1e-11
+}
