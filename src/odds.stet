@@ -81,10 +81,17 @@ type Band { members: Members, width: F64 }
 type Edge = Int where -1_000_000_000_000_000_000 < it <= 1_000_000_000_000_000_000
 
 // What's worked out once about a trait. `alike` has, for each species, those with the same range.
-type Column { bands: List<Band>, widths: List<F64>, log_widths: List<F64>, alike: List<Members> }
+type Column {
+  ranges: List<Range>,
+  bands: List<Band>,
+  widths: List<F64>,
+  log_widths: List<F64>,
+  alike: List<Members>,
+}
 
 spec fn Column.is_for(self, ranges: [Range]) -> Bool {
-  @widths.size == ranges.size
+  @ranges.size == ranges.size
+    and @widths.size == ranges.size
     and @log_widths.size == ranges.size
     and @alike.size == ranges.size
     and every one in 0..ranges.size {
@@ -129,7 +136,7 @@ fn Column.new(ranges: [Range]) -> Column {
 
   widths = ranges.map(range => F64(range.width()))
   alike = ranges.map(range => members_where(ranges, other => other == range))
-  Column { bands, widths, log_widths: widths.map(width => width.ln()), alike }
+  Column { ranges, bands, widths, log_widths: widths.map(width => width.ln()), alike }
 }
 
 pub fn Odds.new(chart: Chart) -> Odds {
@@ -163,6 +170,26 @@ pub fn Odds.is_open(self, state: State, trait_index: Size) -> Bool {
   claim result == state.has_open(@chart, trait_index)
 
   @differ_in(state.members, trait_index) and not state.observed.has(trait_index)
+}
+
+// How some species' ranges lie against each other, wherever the readings start and whichever way
+// they run. Two traits with the same shape give the same odds for those species.
+pub data Shape { ends: List<(Int, Int)> }
+
+pub fn Odds.shape(self, state: State, trait_index: Size) -> Shape {
+  proved require state.is_for(@chart) and trait_index < @chart.traits.size
+  claim never panics
+
+  ranges = @columns[trait_index].ranges
+  first = ranges[state.members.trailing_zeros()]
+  var rising = List<(Int, Int)>(), falling = List<(Int, Int)>()
+  each_member(state.members, species => {
+    Range { low, high } = ranges[species]
+    rising.push((low - first.low, high - first.low))
+    falling.push((first.high - high, first.high - low))
+  })
+
+  Shape { ends: min(rising, falling) }
 }
 
 pub fn Odds.state_at(self, position: Position) -> State {

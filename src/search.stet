@@ -7,7 +7,7 @@ import ./bound { Bound }
 import ./chart { Chart }
 import ./clues { no_clues }
 import ./key { Chooser, Key }
-import ./odds { Odds, Outcome, PerSpecies, State }
+import ./odds { Odds, Outcome, PerSpecies, Shape, State }
 import ./position { Position }
 
 // Costs that differ by less than this fraction are tied. Otherwise rounding would send the search
@@ -88,6 +88,23 @@ fn Search.choice(edit self, state: State, shares: PerSpecies, t: Size, budget: B
   choice
 }
 
+// Returns the cheapest open trait of each shape. A key that began with another could swap the two
+// throughout, and so pay for the cheaper one always and for the dearer one only sometimes.
+fn Search.traits_to_try(self, state: State) -> List<Size> {
+  proved require state.is_for(@odds.chart)
+  claim every t in result { state.has_open(@odds.chart, t) }
+  claim if result.is_empty() { ending.is_for(@odds.chart, state) }
+
+  var cheapest = Map<Shape, Size>()
+  for t, cost in @costs {
+    if not @odds.is_open(state, t) { continue }
+    edit kept = cheapest.get_or_insert(@odds.shape(state, t), t)
+    if cost < @costs[kept] { kept = t }
+  }
+
+  cheapest.values().sorted()
+}
+
 // Returns the choices that are worth comparing, with the most promising first.
 fn Search.choices(edit self, state: State, budget: Budget) -> List<Choice> {
   proved require state.is_for(@odds.chart)
@@ -97,8 +114,7 @@ fn Search.choices(edit self, state: State, budget: Budget) -> List<Choice> {
 
   shares = @odds.shares(state)
   var choices = List<Choice>()
-  for t in 0..@costs.size {
-    if not @odds.is_open(state, t) { continue }
+  for t in @traits_to_try(state) {
     choice = @choice(state, shares, t, budget)
 
     // Nothing is lost by observing a free trait at once.
