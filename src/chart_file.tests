@@ -75,6 +75,13 @@ test "mistakes in names" {
     == `1: the trait "a" is listed twice`
 }
 
+test "a name that only differs in what can't be seen is listed twice, or is no name" {
+  twin = each("Blue\u{a0}Tit", "Blue  Tit", "Blue Tit\u{200b}")
+  expect mistake_in("{top}Blue Tit,1,yes,5\n{twin},1,no,5")
+    == "4: the species \"{twin}\" is listed twice"
+  expect mistake_in("{top}\u{200b},1,yes,5") == "3: the species in column 1 has no name"
+}
+
 test "mistakes in frequencies and costs" {
   bad = each("", "-1", "nan", "inf", "1e19", "often")
   expect mistake_in("{top}A,{bad},yes,5")

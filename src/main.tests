@@ -76,6 +76,14 @@ test "a name that looks like the key's own words is put in quotes" with scenario
   })
 }
 
+test "a name with no-break spaces is put in quotes just the same" with scenarios {
+  name = each("A\u{a0}or\u{a0}B", "go\u{a0}to 1")
+  with_tool(() => {
+    expect key_for("species,frequency,n\ncost,,1\nA,1,1\nB,1,1\n{name},1,2")
+      .contains("-> \"{name}\"\n")
+  })
+}
+
 test "a small cost isn't rounded to nothing" with scenarios {
   with_tool(() => {
     expect key_for("species,frequency,crest\ncost,,0.00001234\nA,1,yes\nB,1,no")
