@@ -3,6 +3,7 @@
 import csv
 import unicode
 import ./chart { Amount, Chart, Range, Species, Trait, max_species, no, yes }
+import ./names
 import ./readings
 
 // What's wrong with a file. It has no line if it's about the file as a whole.
@@ -31,11 +32,11 @@ fn read_rows(text: Str) -> List<Row> {
   rows
 }
 
-// Whether no name is empty, and no two differ only in case.
-spec fn are_usable(names: [Text]) -> Bool {
-  every at, name in names {
-    not name.is_empty()
-      and every earlier in names[..at] { unicode.name_key(earlier) != unicode.name_key(name) }
+// Whether no name is blank, and no two differ only in case, spacing or invisible characters.
+spec fn are_usable(listed: [Text]) -> Bool {
+  every at, name in listed {
+    not names.as_seen(name).is_empty()
+      and every earlier in listed[..at] { names.key(earlier) != names.key(name) }
   }
 }
 

@@ -1,5 +1,6 @@
+import random
 import sim
-import ./sheet { random_sheet }
+import ./sheet { disguise, random_sheet }
 
 const top = "species,frequency,crest,wing\ncost,,1,2.5\n"
 
@@ -119,4 +120,18 @@ test "a slip in any cell is refused, with its line" (seed: u32) {
   // An empty row is ignored, but still counts as a line.
   sheet.rows.insert(Sim.below(at + 1), ["", ""])
   expect mistake_in(sheet.csv()).starts_with("{at + 2}: ")
+}
+
+test "any species or trait that looks like an earlier one is refused" (seed: u32) {
+  var sheet = random_sheet(seed), rng = random.new(seed)
+  if rng.chance(0.5) {
+    twin = disguise(sheet.species[0], edit rng)
+    last = sheet.rows.size - 1
+    sheet.rows[last][name_column] = twin
+    expect mistake_in(sheet.csv()) == "{last + 1}: the species \"{twin}\" is listed twice"
+  } else {
+    twin = disguise(sheet.traits[0], edit rng)
+    sheet.rows[0][first_trait_column + 1] = twin
+    expect mistake_in(sheet.csv()) == "1: the trait \"{twin}\" is listed twice"
+  }
 }

@@ -1,8 +1,9 @@
 // These tests run the real main on a simulated machine.
+import random
 import server/scenarios { CommandResult, run_command }
 import ./model
 import ./reader { PrintedKey, PrintedPair }
-import ./sheet { Sheet, random_sheet }
+import ./sheet { Sheet, disguise, random_sheet, undisguise }
 
 const tits = """
   species,frequency,crest,wing (mm)
@@ -146,6 +147,16 @@ test "the printed pairs are those that share a specimen, and say if they share a
   }
 
   expect printed_key(sheet).pairs == pairs
+}
+
+test "what can't be seen in a species' name doesn't change how the key looks" (seed: u32)
+    with scenarios {
+  sheet = random_sheet(seed)
+  var pasted = copy sheet, rng = random.new(seed)
+  for edit row in pasted.rows[2..] { row[0] = disguise(row[0], edit rng) }
+  with_tool(() => {
+    expect undisguise(key_for(pasted.csv())) == key_for(sheet.csv())
+  })
 }
 
 fn species_among(specimens: [model.Specimen]) -> Set<Int> {

@@ -108,6 +108,28 @@ pub fn random_sheet(seed: Int) -> Sheet {
   Sheet { world, species, traits, scales, rows }
 }
 
+// What may come along unseen with a name that's pasted from a web page or a PDF.
+const odd_spaces: List<Text> = ["\u{a0}", "\u{2009}", "\u{202f}"]
+const invisibles: List<Text> = ["\u{ad}", "\u{200b}", "\u{200d}", "\u{2060}", "\u{feff}"]
+
+// Returns a name that looks just like this one.
+pub fn disguise(name: Str, edit rng: random.Rng) -> Text {
+  var text = ""
+  for char in name.chars {
+    if rng.chance(0.2) { text.add(invisibles[rng.below(invisibles.size)]) }
+    text.add(if char == ' ' { odd_spaces[rng.below(odd_spaces.size)] } else { "{char}" })
+  }
+
+  text
+}
+
+pub fn undisguise(text: Str) -> Text {
+  var plain: Text = text
+  for space in odd_spaces { plain = plain.replace(space, " ") }
+  for invisible in invisibles { plain = plain.replace(invisible, "") }
+  plain
+}
+
 fn csv_cell(text: Str) -> Text {
   if text.has(',') or text.has('"') { `"` + text.replace(`"`, `""`) + `"` } else { text }
 }
