@@ -17,7 +17,9 @@
 5. A file with a mistake in it is refused, with the place of the mistake, and is never guessed at.
 
 ## Other rules
-- Species and traits need distinct names, ignoring case, without control characters.
+- Species and traits need distinct names, without control characters. A name is printed as it was
+  written, but is judged by how it looks: invisible characters don't count, and any run of spaces,
+  of any kind, is one space. Names that differ only in those ways, or in case, are the same.
 - Spaces around a cell and rows of empty cells are ignored, and so is the case of `species`,
   `frequency`, `cost`, `yes`, `no` and `either`. An empty cell under a trait is a mistake.
 - A frequency or a cost is from 0 to 1e18, and at least one frequency is above 0. A species with a

@@ -95,8 +95,8 @@ A specimen *fits* a species if each of its readings is in that species' range.
   specimen that can be told apart exactly when the same specimens fit both.
 - **A measurement isn't rounded.** A number that's accepted is read as exactly its value, and a
   threshold is written as exactly its own.
-- **A chart that's accepted** has no empty name, no two species or traits whose names differ only in
-  case, and some frequency above 0.
+- **A chart that's accepted** has no blank name, no two species or traits whose names differ only in
+  case, spacing or invisible characters, and some frequency above 0.
 - **No file makes the command panic,** unless it runs out of stack or memory. Reading, searching,
   building the key and wording it all come to an end, though that may take very long.
 

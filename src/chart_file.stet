@@ -43,7 +43,7 @@ spec fn are_usable(listed: [Text]) -> Bool {
 // Names are all that a reader of the key has to go by, so each has to be printable and distinct.
 fn read_name(row: Row, column: Size, noun: Str, edit taken: Set<Text>) -> Text {
   name = row.cells[column]
-  if name.is_empty() {
+  if names.as_seen(name).is_empty() {
     fail row.mistake("the {noun} in column {column + 1} has no name")
   }
 
@@ -51,9 +51,7 @@ fn read_name(row: Row, column: Size, noun: Str, edit taken: Set<Text>) -> Text {
     fail row.mistake("the name in column {column + 1} has a line break or a control character")
   }
 
-  if not taken.add(unicode.name_key(name)) {
-    fail row.mistake("the {noun} \"{name}\" is listed twice")
-  }
+  if not taken.add(names.key(name)) { fail row.mistake("the {noun} \"{name}\" is listed twice") }
 
   name
 }
@@ -72,7 +70,7 @@ fn read_species(rows: [Row]) -> List<Species> {
   var taken = Set<Text>(), species = List<Species>()
   for row in rows {
     invariant are_usable(species.map(one => one.name))
-    invariant every one in species { taken.has(unicode.name_key(one.name)) }
+    invariant every one in species { taken.has(names.key(one.name)) }
 
     name = read_name(row, name_column, "species", edit taken)
     frequency = read_amount(row, frequency_column, "the frequency of {name}")
@@ -144,7 +142,7 @@ fn read_traits(header: Row, costs: Row, rows: [Row]) -> List<Trait> {
   var taken = Set<Text>(), traits = List<Trait>()
   for column in first_trait_column..header.cells.size {
     invariant are_usable(traits.map(one => one.name))
-    invariant every one in traits { taken.has(unicode.name_key(one.name)) }
+    invariant every one in traits { taken.has(names.key(one.name)) }
 
     name = read_name(header, column, "trait", edit taken)
     cost = read_amount(costs, column, "the cost of {name}")

@@ -3,6 +3,7 @@ import unicode
 import ./chart { Chart, Kind }
 import ./key { Key }
 import ./layout { Condition, Target }
+import ./names
 import ./readings
 
 const assumptions = """
@@ -38,7 +39,8 @@ fn condition_text(condition: Condition, kind: Kind) -> Text {
 
 // Puts a name in quotes, as CSV does, if it could be taken for two names or for a "go to".
 fn name_in_list(name: Str, joiner: Str) -> Text {
-  is_plain = not (name.words().has(joiner) or name.starts_with("go to") or name.starts_with(`"`))
+  seen = names.as_seen(name)
+  is_plain = not (seen.words().has(joiner) or seen.starts_with("go to") or seen.starts_with(`"`))
   if is_plain { name } else { `"` + name.replace(`"`, `""`) + `"` }
 }
 
@@ -98,8 +100,8 @@ fn lookalikes_section(chart: Chart) -> Text {
   var section = "Pairs that no trait reliably separates:\n"
   for pair in pairs {
     extent = if chart.are_twins(pair) { "no specimen" } else { "only some specimens" }
-    names = names_text(chart, [pair.first, pair.second], "and")
-    section.add("  {names} ({extent} can be told apart)\n")
+    both = names_text(chart, [pair.first, pair.second], "and")
+    section.add("  {both} ({extent} can be told apart)\n")
   }
 
   section
