@@ -48,6 +48,20 @@ test "what a spreadsheet adds makes no difference" {
   expect parse(exported) == parse("{top}A,1,yes,5")
 }
 
+test "spaces around a quoted cell are ignored too" {
+  (start, before, after, end) =
+    (each("", "\u{feff}"), each("", " ", "\t"), each("", "  "), each("\n", "\r\n"))
+  rows: List<List<Text>> = [
+    ["species", "frequency", "spots, dark"],
+    ["cost", "", "1"],
+    [`Tit, ""Great""`, "1", "yes"],
+  ]
+
+  lines = rows.map(row => row.map(cell => "{before}\"{cell}\"{after}").join(","))
+  expect parse(start + lines.join(end))
+    == parse("species,frequency,\"spots, dark\"\ncost,,1\n\"Tit, \"\"Great\"\"\",1,yes")
+}
+
 test "mistakes in the layout" {
   expect mistake_in("\n") == "0: the file is empty"
   expect mistake_in(each("species", "name,frequency", "species;frequency"))
