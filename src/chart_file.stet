@@ -23,7 +23,8 @@ fn Row.has_label(self, column: Size, label: Str) -> Bool {
 
 // Leaves out the rows that have nothing in them, which a spreadsheet writes as bare commas.
 fn read_rows(text: Str) -> List<Row> {
-  var reader = csv.reader(text, ','), rows = List<Row>()
+  strict = csv.repair(text, ',', csv.Leniency { trim_around_quotes: true })
+  var reader = csv.reader(strict, ','), rows = List<Row>()
   while (reader.next() catch e { fail Mistake { line: e.line, message: "{e.kind.message()}" } }) {
     cells: List<Text> = reader.row.map(cell => copy unicode.trim(cell))
     if cells.any(cell => not cell.is_empty()) { rows.push(Row { line: reader.line, cells }) }
