@@ -106,6 +106,14 @@ test "mistakes in frequencies and costs" {
   expect mistake_in("{top}A,0,yes,5") == "0: at least one species needs a frequency above 0"
 }
 
+test "a frequency or a cost that's too small to hold isn't taken for 0" {
+  tiny = each("1e-400", "-1e-400", "7e-324")
+  expect mistake_in("{top}A,{tiny},yes,5\nB,1,no,5")
+    == "3: the frequency of A has to be 0 or at least 1e-300, and not \"{tiny}\""
+  expect mistake_in("species,frequency,crest\ncost,,{tiny}\nA,1,no")
+    == "2: the cost of crest has to be 0 or at least 1e-300, and not \"{tiny}\""
+}
+
 test "mistakes in traits" {
   others = "B,1,no,5\nC,1,no,5.5"
   expect mistake_in("{top}A,1,1,5\n{others}") == `3: crest of A: "1" isn't yes, no or either`
