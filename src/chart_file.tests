@@ -114,6 +114,30 @@ test "a frequency or a cost that's too small to hold isn't taken for 0" {
     == "2: the cost of crest has to be 0 or at least 1e-300, and not \"{tiny}\""
 }
 
+test "an amount of any size is read as its value, or else it's out of range and is refused" {
+  (digit, sign) = (each(0, 1, 7), each("", "-"))
+  for power in -420..=320 {
+    spellings: List<Text> = [
+      "{digit}e{power}",
+      "{digit}.0E{power}",
+      if power < 0 { "0.{"0".repeat(-power - 1)}{digit}" } else { "{digit}{"0".repeat(power)}" },
+    ]
+
+    is_in_range = digit == 0 or (sign == "" and -300 <= power <= 18 - Int(digit > 1))
+    for spelling in spellings {
+      text = "species,frequency,crest\ncost,,{sign}{spelling}\nA,1,no"
+      if not is_in_range {
+        expect mistake_in(text).starts_with("2: the cost of crest has to be ")
+        continue
+      }
+
+      cost = parse(text).traits[0].cost
+      expect (cost == 0.0) == (digit == 0)
+      expect digit == 0 or (cost.log10() - F64(digit).log10() - F64(power)).abs() < 1e-12
+    }
+  }
+}
+
 test "mistakes in traits" {
   others = "B,1,no,5\nC,1,no,5.5"
   expect mistake_in("{top}A,1,1,5\n{others}") == `3: crest of A: "1" isn't yes, no or either`
