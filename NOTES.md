@@ -22,8 +22,8 @@
   of any kind, is one space. Names that differ only in those ways, or in case, are the same.
 - Spaces around a cell and rows of empty cells are ignored, and so is the case of `species`,
   `frequency`, `cost`, `yes`, `no` and `either`. An empty cell under a trait is a mistake.
-- A frequency or a cost is from 0 to 1e18, and at least one frequency is above 0. A species with a
-  frequency of 0 is still in the key, and adds nothing to its cost.
+- A frequency or a cost is 0, or from 1e-300 to 1e18, and at least one frequency is above 0. A
+  species with a frequency of 0 is still in the key, and adds nothing to its cost.
 - A measurement has at most 18 digits, once it's written with all of its column's decimal places.
 - A file may have one species, or no traits. If no question can help, the key says so.
 - Once a key has paid for a measurement, it asks all that it can about it before going on. A trait

@@ -57,10 +57,21 @@ fn read_name(row: Row, column: Size, noun: Str, edit taken: Set<Text>) -> Text {
   name
 }
 
+fn is_written_as_zero(number: Str) -> Bool {
+  not number.lower_ascii().cut('e').0.bytes.any(byte => byte is '1'..='9')
+}
+
 fn read_amount(row: Row, column: Size, what: Str) -> Amount {
   cell = row.cells[column]
-  if cell.to_float() is some(number) and Amount.of(number) is some(amount) { return amount }
-  fail row.mistake("{what} has to be a number from 0 to 1e18, and not \"{cell}\"")
+  some(some(amount)) = cell.to_float().map(number => Amount.of(number))
+    else fail row.mistake("{what} has to be a number from 0 to 1e18, and not \"{cell}\"")
+
+  // Much below this, a float loses digits and then becomes 0, so only the text can tell.
+  if amount < 1e-300 and not is_written_as_zero(cell) {
+    fail row.mistake("{what} has to be 0 or at least 1e-300, and not \"{cell}\"")
+  }
+
+  amount
 }
 
 fn read_species(rows: [Row]) -> List<Species> {
