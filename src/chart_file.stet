@@ -75,6 +75,8 @@ fn read_amount(row: Row, column: Size, what: Str) -> Amount {
 }
 
 fn read_species(rows: [Row]) -> List<Species> {
+  proved require every row in rows { row.cells.size >= first_trait_column }
+  claim if succeeds { result.size == rows.size }
   claim if succeeds {
     are_usable(result.map(one => one.name)) and any one in result { one.frequency != 0.0 }
   }
@@ -149,6 +151,12 @@ fn is_feature(rows: [Row], column: Size) -> Bool {
 }
 
 fn read_traits(header: Row, costs: Row, rows: [Row]) -> List<Trait> {
+  proved require costs.cells.size == header.cells.size
+  proved require every row in rows { row.cells.size == header.cells.size }
+  claim if succeeds {
+    every one in result { one.ranges.size == rows.size }
+  }
+
   claim if succeeds { are_usable(result.map(one => one.name)) }
 
   var taken = Set<Text>(), traits = List<Trait>()
