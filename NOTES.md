@@ -5,6 +5,14 @@
   species is enough. So for wings of 10-20 and 15-25, the key still measures the wing: it names one
   species up to 14, both from 15 to 20, and the other above 20. The other reading, that both answers
   have to rule one out, would give shorter keys that list both species for every specimen.
+  Under our reading, sixteen close species with eight overlapping measurements can need a key of
+  over a million lines.
+- **Should a search that's too large give up?** It runs until it's done or memory runs out, and
+  prints nothing meanwhile. README.md has sizes. It could stop at a limit with a message, or print a
+  key that may not be the cheapest, but the spec has no limit on traits and allows no dearer key.
+- **Should the key warn of a specimen that fits no species?** It doesn't, so with wings of 10-20 and
+  40-50, one of 29 is named as the first species. The endings could say "none of these" for such
+  readings, at the price of more questions.
 
 ## Rules that must always hold
 1. A valid specimen, which is one that fits a species in the file, never loses its true name.
@@ -32,7 +40,7 @@
 - Branches that go on in the same way share their couplets. A "go to" always points forward.
 - A species' name is printed in quotes, as in CSV, if it begins with `go to` or a quote, or has the
   word that joins its list: `or` in an ending, and `and` in a pair.
-- The key isn't meant for a specimen that fits no species, which may still reach a name.
 - Of several equally cheap keys, the same file always gives the same one.
 - The expected cost is rounded to four decimal places, or to four digits if that shows more.
-  Below 1e-97 it's written with an exponent.
+  Below 1e-97 it's written with an exponent. It's worked out in floating point, so only about its
+  first twelve digits are sure, and one far below 1e-300 may be shown as 0.

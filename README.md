@@ -77,6 +77,11 @@ grow exponentially when many traits overlap for most species. In our trials, 8 s
 took 3 seconds, 10 took 16 seconds and gave a key of 167,000 lines, and 12 weren't done in a minute.
 Nor were 24 features with `either` in half of the cells.
 
+A few close species are enough for that. With every measurement overlapping, four species with 20
+took 18 seconds, and three with 30 had used 3 GB and weren't done after 100 seconds. Traits that
+tell the same thing about the species cost little, however many there are, so two species with
+1,000 variable features take under a second.
+
 ## What's proved, and what's tested
 
 A specimen *fits* a species if each of its readings is in that species' range.
@@ -93,8 +98,8 @@ A specimen *fits* a species if each of its readings is in that species' range.
   one true line in each couplet, only goes forward, and ends at just the species that it fits.
 - **A pair is listed exactly when one specimen could fit both species,** and is marked as having no
   specimen that can be told apart exactly when the same specimens fit both.
-- **A measurement isn't rounded.** A number that's accepted is read as exactly its value, and a
-  threshold is written as exactly its own.
+- **A measurement isn't rounded.** Each end of a range that's accepted is read as exactly its
+  value, and a threshold is written as exactly its own. Frequencies and costs are floating point.
 - **A chart that's accepted** has no blank name, no two species or traits whose names differ only in
   case, spacing or invisible characters, and some frequency above 0.
 - **No file makes the command panic,** unless it runs out of stack or memory. Reading, searching,
@@ -124,7 +129,7 @@ Other tests of cost:
   compared with every order of questions. For more than twelve traits that overlap, only the printed
   cost is checked against the printed key, and not that it's the lowest.
 - In every state of a drawn chart, the search and its bounds are compared with a search that skips
-  nothing.
+  nothing. So is the lowest cost of charts in which several traits tell the same thing.
 
 ### Only tested
 
