@@ -209,8 +209,16 @@ test "each way to fail has its message and its exit code" with scenarios {
       == refusal(1, `line 4: wing (mm) of Great Tit: "80-72" has its larger end first`)
     expect run_command("-", input: "") == refusal(1, "the file is empty")
     scenarios.write_file("latin.csv", [0xe9])
-    expect run_command("latin.csv") == refusal(1, "the file has to be saved as UTF-8")
+    expect run_command("latin.csv") == refusal(1, "line 1: the file has to be saved as UTF-8")
     expect run_command("x") == refusal(2, `"x": no such file or folder`)
     expect run_command("").exit_code == 2
+  })
+}
+
+test "a byte that isn't UTF-8 is refused with its line" with scenarios {
+  top = "species,frequency,wing\ncost,,1\nBlackcap,1,10-20\n"
+  with_tool(() => {
+    scenarios.write_file("latin.csv", concat([top, "R", [0xfc], "ppell's Warbler,1,15-25\n"]))
+    expect run_command("latin.csv") == refusal(1, "line 4: the file has to be saved as UTF-8")
   })
 }
