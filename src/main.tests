@@ -222,3 +222,30 @@ test "a byte that isn't UTF-8 is refused with its line" with scenarios {
     expect run_command("latin.csv") == refusal(1, "line 4: the file has to be saved as UTF-8")
   })
 }
+
+// Latin-1, half of a character, a stray end of one, an overlong form and a surrogate.
+const bad_bytes: List<List<u8>> = [[0xfc], [0xe2, 0x80], [0x80], [0xc0, 0x8a], [0xed, 0xa0, 0x80]]
+
+// Rows that are ignored, some of which have more than one line.
+const empty_rows: List<Text> = ["\n", "\r\n", ",,\n", "\"\n\",\n", "\"\r\"\n", "\u{2028}\n"]
+
+test "the first bad byte gets the line that another mistake would get there" (seed: u32)
+    with scenarios {
+  var rng = random.new(seed), above = if rng.chance(0.5) { "\u{feff}" } else { "" }
+  text = random_sheet(seed).csv()
+  rows = text.lines()
+  at = rng.between(1, rows.size - 1)
+  for row in rows[..at] {
+    above.add(row + ["\n", "\r\n"][rng.below(2)])
+    if rng.chance(0.5) { above.add(empty_rows[rng.below(empty_rows.size)]) }
+  }
+
+  (row, bad) = (rows[at].bytes, bad_bytes[rng.below(bad_bytes.size)])
+  cut = rng.between(0, row.size)
+  with_tool(() => {
+    slip = run_command("-", input: "{above}{rows[at]},one cell too many").stderr
+    place = slip.trim_prefix("idkey: ").cut(':').0
+    scenarios.write_file("bad.csv", concat([above, row[..cut], bad, row[cut..], "\n", bad]))
+    expect run_command("bad.csv") == refusal(1, "{place}: the file has to be saved as UTF-8")
+  })
+}
