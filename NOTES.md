@@ -30,6 +30,8 @@
   of any kind, is one space. Names that differ only in those ways, or in case, are the same.
 - Spaces around a cell and rows of empty cells are ignored, and so is the case of `species`,
   `frequency`, `cost`, `yes`, `no` and `either`. An empty cell under a trait is a mistake.
+- A byte that isn't UTF-8 is reported before any other mistake. A line ends with LF or CR LF, even
+  inside quotes, and empty lines count.
 - A frequency or a cost is 0, or from 1e-300 to 1e18, and at least one frequency is above 0. A
   species with a frequency of 0 is still in the key, and adds nothing to its cost.
 - A measurement has at most 18 digits, once it's written with all of its column's decimal places.

@@ -21,6 +21,16 @@ fn Row.has_label(self, column: Size, label: Str) -> Bool {
   @cells.get(column) is some(cell) and cell.equals_no_case_ascii(label)
 }
 
+// Returns the file's text, or fails with the line of the first byte that isn't UTF-8.
+pub fn decode(contents: [u8]) -> Str {
+  if contents.find_invalid_utf8() is some(at) {
+    line = contents[..at].count(byte => byte == '\n') + 1
+    fail Mistake { line, message: "the file has to be saved as UTF-8" }
+  }
+
+  contents.utf8() else panic("no byte is invalid")
+}
+
 // Leaves out the rows that have nothing in them, which a spreadsheet writes as bare commas.
 fn read_rows(text: Str) -> List<Row> {
   strict = csv.repair(text, ',', csv.Leniency { trim_around_quotes: true })

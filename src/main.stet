@@ -40,8 +40,7 @@ fn main() -> u8 {
     return report_error(exit_unreadable, "{e}")
   }
 
-  text = contents.utf8() else return report_error(exit_mistake, "the file has to be saved as UTF-8")
-  chart = chart_file.parse(text) catch mistake {
+  chart = chart_file.parse(chart_file.decode(contents)) catch mistake {
     place = if mistake.line is some(line) { "line {line}: " } else { "" }
     return report_error(exit_mistake, place + mistake.message)
   }
