@@ -21,7 +21,7 @@ pub trait Chooser {
     proved require position.is_for(@chart())
     proved require not position.is_ending() and position.trait_in_hand() is none
     claim identical(@chart(), (old self).chart())
-    claim result < position.windows.size and position.is_open(result)
+    claim result < position.is_open.size and position.is_open[result]
 }
 
 pub spec fn Couplet.lead_for(self, specimen: [Int]) -> Lead {

@@ -7,7 +7,7 @@ FirstOpenTrait is Chooser {
   spec fn chart(self) -> Chart { @chart }
 
   fn choose(edit self, position: Position) -> Size {
-    position.windows.find_where(window => window is not none) else panic("a trait is open")
+    position.is_open.find(true) else panic("a trait is open")
   }
 }
 

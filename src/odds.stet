@@ -199,9 +199,7 @@ pub fn Odds.state_at(self, position: Position) -> State {
   claim result.is_for(@chart)
 
   // The search and the key agree on which traits are worth observing.
-  claim every t in 0..@chart.traits.size {
-    result.has_open(@chart, t) == (position.windows[t] is not none)
-  }
+  claim every t in 0..@chart.traits.size { result.has_open(@chart, t) == position.is_open[t] }
 
   var members: Members = 0, observed = List<Size>()
   for at, species in position.candidates {
@@ -217,10 +215,10 @@ pub fn Odds.state_at(self, position: Position) -> State {
       observed.has(done)
         == (done < t
           and members_differ(@chart.traits[done].ranges, members)
-          and position.windows[done] is none)
+          and not position.is_open[done])
     }
 
-    if @differ_in(members, t) and not position.is_open(t) { observed.push(t) }
+    if @differ_in(members, t) and not position.is_open[t] { observed.push(t) }
   }
 
   State { members, observed }

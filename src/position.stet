@@ -11,28 +11,42 @@ pub spec fn Question.answer_for(self, specimen: [Int]) -> Answer {
   if (specimen.get(@trait_index) else 0) <= @threshold { :at_most } else { :above }
 }
 
+// The readings of a trait that the answers leave possible.
+pub data Window { trait_index: Size, readings: Range }
+
+// The builder remembers every position, so one takes only a byte for each trait.
 pub data Position {
   // The species that no answer has ruled out.
   candidates: List<Size>,
-  // For each trait, the readings that the answers leave possible. It's none once the trait is
-  // settled, which is when no question about it could rule out a candidate.
-  windows: List<Range?>,
+  // For each trait, whether a question about it could rule out a candidate. If not, it's settled.
+  is_open: List<Bool>,
+  // The one open trait that has been observed already, and so is free to ask about again.
+  in_hand: Window?,
 }
 
 const any_reading = Range { low: -999_999_999_999_999_999, high: 999_999_999_999_999_999 }
 
+// The readings of an open trait that the answers leave possible.
+fn Position.window(self, trait_index: Size) -> Range {
+  match @in_hand {
+    some(window) if window.trait_index == trait_index => window.readings
+    else => any_reading
+  }
+}
+
 // Whether this is a valid specimen, and all that the position says is true of it.
 pub spec fn Position.describes(self, chart: Chart, specimen: [Int]) -> Bool {
   chart.is_valid(specimen)
-    and @windows.size == chart.traits.size
+    and @is_open.size == chart.traits.size
     and (every species in @candidates { species < chart.species.size })
     and (every species in 0..chart.species.size {
       if chart.fits(specimen, species) { @candidates.has(species) }
     })
     and every t in 0..chart.traits.size {
-      match @windows[t] {
-        some(window) => window.has(specimen[t])
-        none => every species in @candidates { chart.traits[t].ranges[species].has(specimen[t]) }
+      if @is_open[t] {
+        @window(t).has(specimen[t])
+      } else {
+        every species in @candidates { chart.traits[t].ranges[species].has(specimen[t]) }
       }
     }
 }
@@ -51,12 +65,12 @@ spec fn some_differ(ranges: [Range], candidates: [Size], low: Int, high: Int) ->
 
 // Whether there's a candidate, and each one has some readings in every open window.
 spec fn Position.has_candidates_in(self, chart: Chart) -> Bool {
-  @windows.size == chart.traits.size
+  @is_open.size == chart.traits.size
     and @candidates.size > 0
     and (every species in @candidates { species < chart.species.size })
     and every t in 0..chart.traits.size {
-      if @windows[t] is some(window) {
-        every species in @candidates { chart.traits[t].ranges[species].overlaps(window) }
+      if @is_open[t] {
+        every species in @candidates { chart.traits[t].ranges[species].overlaps(@window(t)) }
       }
     }
 }
@@ -64,11 +78,13 @@ spec fn Position.has_candidates_in(self, chart: Chart) -> Bool {
 // Whether a key to this chart can go on from here: it has candidates, which differ in each open
 // trait.
 pub spec fn Position.is_for(self, chart: Chart) -> Bool {
-  @has_candidates_in(chart) and every t in 0..chart.traits.size {
-    if @windows[t] is some(window) {
-      some_differ(chart.traits[t].ranges, @candidates, window.low, window.high)
+  @has_candidates_in(chart)
+    and (@in_hand is not some(window) or @is_open.get(window.trait_index) == true)
+    and every t in 0..chart.traits.size {
+      if @is_open[t] {
+        some_differ(chart.traits[t].ranges, @candidates, @window(t).low, @window(t).high)
+      }
     }
-  }
 }
 
 // Whether the position has just the species that the clues allow, and all that they say of the open
@@ -81,9 +97,10 @@ pub spec fn Position.sums_up(self, chart: Chart, clues: Clues) -> Bool {
     })
     and every t in 0..chart.traits.size {
       (known, ranges) = (clues.about(t), chart.traits[t].ranges)
-      match @windows[t] {
-        some(window) => window.low == known.low and window.high == known.high
-        none => not some_differ(ranges, @candidates, known.low, known.high)
+      if @is_open[t] {
+        @window(t).low == known.low and @window(t).high == known.high
+      } else {
+        not some_differ(ranges, @candidates, known.low, known.high)
       }
     }
 }
@@ -92,7 +109,7 @@ pub spec fn Position.sums_up(self, chart: Chart, clues: Clues) -> Bool {
 pub spec fn Position.room(self) -> Int {
   claim result >= 0
 
-  @windows.sum(window => if window is some(open) { open.high - open.low + 1 } else { 0 })
+  range_list(0, @is_open.size).sum(t => if @is_open[t] { @window(t).width() } else { 0 })
 }
 
 // Whether a candidate can give each answer, and some candidate can give only one of them.
@@ -102,13 +119,15 @@ spec fn divides(ranges: [Range], threshold: Int) -> Bool {
     and any range in ranges { range.high <= threshold or range.low > threshold }
 }
 
-// Whether the question is about an open trait, and divides the candidates.
+// Whether the question is about an open trait, which is the one in hand if there is one, and
+// divides the candidates.
 pub spec fn Position.can_ask(self, chart: Chart, question: Question) -> Bool {
   (t, threshold) = (question.trait_index, question.threshold)
   @is_for(chart)
     and t < chart.traits.size
-    and @windows[t] is some(window)
-    and window.low <= threshold < window.high
+    and @is_open[t]
+    and (@trait_in_hand() else t) == t
+    and @window(t).low <= threshold < @window(t).high
     and (any species in @candidates { chart.traits[t].ranges[species].low <= threshold })
     and (any species in @candidates { chart.traits[t].ranges[species].high > threshold })
     and any species in @candidates {
@@ -131,6 +150,7 @@ fn all_agree(ranges: [Range], candidates: [Size], window: Range) -> Bool {
 
 fn Position.settled(self, chart: Chart) -> Position {
   proved require @has_candidates_in(chart)
+  proved require @in_hand is not some(window) or window.trait_index < chart.traits.size
   claim result.is_for(chart) and result.room() <= @room()
   claim every clues: Clues {
     if @sums_up(chart, clues) { result.sums_up(chart, clues) }
@@ -140,12 +160,12 @@ fn Position.settled(self, chart: Chart) -> Position {
     if @describes(chart, specimen) { result.describes(chart, specimen) }
   }
 
-  windows: List<Range?> = List.filled_by(@windows.size, t => match @windows[t] {
-    some(window) if not all_agree(chart.traits[t].ranges, @candidates, window) => window
-    else => none
+  is_open = List.filled_by(@is_open.size, t => {
+    @is_open[t] and not all_agree(chart.traits[t].ranges, @candidates, @window(t))
   })
 
-  Position { candidates: @candidates, windows }
+  in_hand = if @in_hand is some(window) and is_open[window.trait_index] { @in_hand } else { none }
+  Position { candidates: @candidates, is_open, in_hand }
 }
 
 pub fn Position.start(chart: Chart) -> Position {
@@ -156,8 +176,8 @@ pub fn Position.start(chart: Chart) -> Position {
   }
 
   candidates: List<Size> = List.filled_by(chart.species.size, species => species)
-  windows: List<Range?> = List.filled(chart.traits.size, some(any_reading))
-  Position { candidates, windows }.settled(chart)
+  is_open = List.filled(chart.traits.size, true)
+  Position { candidates, is_open, in_hand: none }.settled(chart)
 }
 
 // A species whose range straddles the threshold stays a candidate after either answer.
@@ -175,7 +195,7 @@ pub fn Position.after(self, chart: Chart, question: Question, answer: Answer) ->
     }
   }
 
-  window = @windows[question.trait_index] else panic("only an open trait is asked about")
+  window = @window(question.trait_index)
   narrowed = match answer {
     :at_most => Range { low: window.low, high: question.threshold }
     :above => Range { low: question.threshold + 1, high: window.high }
@@ -183,13 +203,9 @@ pub fn Position.after(self, chart: Chart, question: Question, answer: Answer) ->
 
   ranges = chart.traits[question.trait_index].ranges
   candidates = @candidates.filter(species => ranges[species].overlaps(narrowed))
-  var windows = @windows
-  windows[question.trait_index] = narrowed
-  Position { candidates, windows }.settled(chart)
+  in_hand = Window { trait_index: question.trait_index, readings: narrowed }
+  Position { candidates, is_open: @is_open, in_hand }.settled(chart)
 }
-
-// Whether some question about this trait could still rule out a candidate.
-pub fn Position.is_open(self, trait_index: Size) -> Bool { @windows[trait_index] is not none }
 
 pub fn Position.is_ending(self) -> Bool {
   claim every chart: Chart {
@@ -198,7 +214,7 @@ pub fn Position.is_ending(self) -> Bool {
     }
   }
 
-  @windows.all(window => window is none)
+  not @is_open.has(true)
 }
 
 // A question that divides the candidates is needed, whichever answers led here.
@@ -222,25 +238,22 @@ pub proof fn Position.settled_trait_is_no_help(
   clues: Clues,
   question: Question,
 ) {
-  require @sums_up(chart, clues), @windows.get(question.trait_index) is not some(some(_))
+  require @sums_up(chart, clues), @is_open.get(question.trait_index) != true
   claim not clues.are_narrowed_by(chart, question)
 }
 
-// Returns an open trait that has been observed already, and so is free to ask about again.
-pub fn Position.trait_in_hand(self) -> Size? {
-  @windows.find_where(window => window is some(readings) and readings != any_reading)
-}
+pub fn Position.trait_in_hand(self) -> Size? { @in_hand?.trait_index }
 
 // Returns a question about an open trait that has a candidate on each side, and rules one out on at
 // least one side. Any such question would cost the same, since the next ones about the trait are
 // free, so this picks the one that splits the candidates most evenly.
 pub fn Position.question_about(self, chart: Chart, trait_index: Size) -> Question {
-  require @is_open(trait_index)
-  proved require @is_for(chart)
+  require @is_open[trait_index]
+  proved require @is_for(chart) and (@trait_in_hand() else trait_index) == trait_index
   claim never panics
   claim result.trait_index == trait_index and @can_ask(chart, result)
 
-  window = @windows[trait_index] else panic("only an open trait is asked about")
+  window = @window(trait_index)
   ranges = @candidates.map(species => {
     range = chart.traits[trait_index].ranges[species]
     Range { low: max(range.low, window.low), high: min(range.high, window.high) }

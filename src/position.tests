@@ -10,7 +10,7 @@ test "a species that straddles the threshold goes down both branches" {
 test "a trait stays open until the candidates agree on the readings that are left" {
   chart = chart_of([[(10, 20), (15, 25)], [(1, 2), (1, 2)]])
   start = Position.start(chart)
-  expect start.is_open(0) and not start.is_open(1)
+  expect start.is_open[0] and not start.is_open[1]
   expect start.trait_in_hand() is none
 
   first = start.question_about(chart, 0)
