@@ -40,6 +40,10 @@ pub spec fn Target.is_for(self, chart: Chart) -> Bool {
   self is not :names(listed) or every species in listed { species < chart.species.size }
 }
 
+pub spec fn Entry.is_for(self, chart: Chart) -> Bool {
+  @trait_index < chart.traits.size and @a.target.is_for(chart) and @b.target.is_for(chart)
+}
+
 // Couplets are numbered from the last one, so that a reader starts at 1 and only goes forward.
 fn target_of(key: Key, lead: Lead) -> Target {
   match lead {
@@ -68,12 +72,7 @@ fn entry_of(chart: Chart, key: Key, number: Size) -> Entry {
 pub fn entries_of(chart: Chart, key: Key) -> List<Entry> {
   proved require key.is_for(chart) and key.is_exact(chart)
   claim result.size == key.couplets.size
-  claim every at, entry in result {
-    entry.number == at + 1
-      and entry.trait_index < chart.traits.size
-      and entry.a.target.is_for(chart)
-      and entry.b.target.is_for(chart)
-  }
+  claim every at, entry in result { entry.number == at + 1 and entry.is_for(chart) }
 
   // A reader who starts at 1 with a valid specimen ends up at just the species that it fits.
   claim every specimen: List<Int> {

@@ -5,7 +5,7 @@ import cli
 import io
 import system
 import ./chart_file
-import ./report
+import ./report { Report }
 import ./search
 
 // Prints the two-way identification key with the lowest expected cost, for up to 16 species, and
@@ -46,8 +46,11 @@ fn main() -> u8 {
   }
 
   cheapest = search.cheapest_key(chart)
-  io.write_stdout(report.text(chart, cheapest.key, cheapest.expected_cost)) catch e {
-    return report_error(exit_output_lost, "the output is incomplete: {e}")
+  var report = Report(chart, cheapest.key, cheapest.expected_cost)
+  while report.next_page() is some(page) {
+    io.write_stdout(page) catch e {
+      return report_error(exit_output_lost, "the output is incomplete: {e}")
+    }
   }
 
   0

@@ -1,10 +1,12 @@
 // Writes what the naturalist reads.
 import unicode
-import ./chart { Chart, Kind }
+import ./chart { Chart, Kind, Trait }
 import ./key { Key }
-import ./layout { Condition, Target }
+import ./layout { Condition, Entry, Target }
 import ./names
 import ./readings
+
+const page_bytes = 65_536
 
 const assumptions = """
   The expected cost spreads each species evenly over its range, or half and half for "either".
@@ -59,33 +61,30 @@ fn target_text(chart: Chart, target: Target) -> Text {
   }
 }
 
-fn couplets_section(chart: Chart, key: Key) -> Text {
-  proved require key.is_for(chart) and key.is_exact(chart)
+fn question_text(column: Trait, condition: Condition) -> Text {
+  "{column.name}: {condition_text(condition, column.kind)}"
+}
 
-  if key.start is :ending(listed) {
-    return "No question can help. Every specimen is {target_text(chart, :names(listed))}.\n"
-  }
+fn widest_question(chart: Chart, entries: [Entry]) -> Size {
+  proved require every entry in entries { entry.is_for(chart) }
 
-  var rows = List<List<Text>>()
-  for entry in layout.entries_of(chart, key) {
+  var widest: Size = 0
+  for entry in entries {
     column = chart.traits[entry.trait_index]
-    for (letter, line) in [("a", entry.a), ("b", entry.b)] {
-      rows.push([
-        "{entry.number}{letter}",
-        "{column.name}: {condition_text(line.condition, column.kind)}",
-        "-> {target_text(chart, line.target)}",
-      ])
+    for condition in [entry.a.condition, entry.b.condition] {
+      widest = max(widest, unicode.display_width(question_text(column, condition)))
     }
   }
 
-  unicode.format_table(rows, [:right])
+  widest
 }
 
 fn precision_notes(chart: Chart, key: Key) -> Text {
+  asked = Set.of(key.couplets.map(couplet => couplet.question.trait_index))
   var notes = ""
   for t, column in chart.traits {
     :measurement(places) = column.kind else continue
-    if key.couplets.any(couplet => couplet.question.trait_index == t) {
+    if asked.has(t) {
       notes.add("Measure {column.name} to the nearest {readings.format(1, places)}.\n")
     }
   }
@@ -107,17 +106,68 @@ fn lookalikes_section(chart: Chart) -> Text {
   section
 }
 
-pub fn text(chart: Chart, key: Key, expected_cost: F64) -> Text {
+// What's left to print. It's worded a page at a time, since a key's text can be far larger than the
+// key.
+pub type Report {
+  chart: Chart,
+  opening: Text,
+  entries: List<Entry>,
+  entries_done: Size = 0,
+  question_width: Size,
+  closing: Text,
+}
+  claim @entries_done <= @entries.size and every entry in @entries { entry.is_for(@chart) }
+
+spec fn Report.parts_left(self) -> Int {
+  Int(not @opening.is_empty()) + @entries.size - @entries_done + Int(not @closing.is_empty())
+}
+
+pub fn Report.new(chart: Chart, key: Key, expected_cost: F64) -> Report {
   proved require key.is_for(chart) and key.is_exact(chart)
   claim never panics
   claim terminates
 
-  title =
+  var opening =
     "Key to {chart.species.size} species, with an expected cost of {format_cost(expected_cost)}\n"
-  [
-    title + precision_notes(chart, key),
-    couplets_section(chart, key),
-    lookalikes_section(chart),
-    assumptions,
-  ].join("\n")
+  opening.add("{precision_notes(chart, key)}\n")
+  if key.start is :ending(listed) {
+    opening.add("No question can help. Every specimen is {target_text(chart, :names(listed))}.\n")
+  }
+
+  entries = layout.entries_of(chart, key)
+  question_width = widest_question(chart, entries)
+  closing = "\n{lookalikes_section(chart)}\n{assumptions}"
+  Report { chart, opening, entries, question_width, closing }
+}
+
+fn Report.add_entry(self, entry: Entry, edit page: Text) {
+  proved require entry.is_for(@chart)
+
+  number = "{entry.number}".pad_start("{@entries.size}".size)
+  for (letter, line) in [("a", entry.a), ("b", entry.b)] {
+    question = question_text(@chart.traits[entry.trait_index], line.condition)
+    target = target_text(@chart, line.target)
+    page.add("{number}{letter}  {unicode.pad_end(question, @question_width)}  -> {target}\n")
+  }
+}
+
+pub fn Report.next_page(edit self) -> Text? {
+  claim never panics
+  claim terminates
+
+  // Each page gets further, and they only run out when nothing is left.
+  claim if result is none {
+    (old self).parts_left() == 0
+  } else {
+    @parts_left() < (old self).parts_left()
+  }
+
+  var page = replace(edit @opening, "")
+  while @entries_done < @entries.size and page.size < page_bytes {
+    @add_entry(@entries[@entries_done], edit page)
+    @entries_done += 1
+  }
+
+  if @entries_done == @entries.size { page.add(replace(edit @closing, "")) }
+  if page.is_empty() { none } else { page }
 }

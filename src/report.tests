@@ -1,0 +1,35 @@
+import ./samples { chart_of }
+import ./search
+
+fn pages_for(chart: Chart) -> List<Text> {
+  cheapest = search.cheapest_key(chart)
+  var report = Report(chart, cheapest.key, cheapest.expected_cost), pages = List<Text>()
+  while report.next_page() is some(page) { pages.push(page) }
+  pages
+}
+
+test "a key is whole and lined up, wherever its pages end" {
+  var chart = chart_of([[(1, 1), (2, 2), (3, 3), (3, 3)], [(1, 1), (1, 1), (1, 1), (2, 2)]])
+  name = "x".repeat(each(1, page_bytes / 2, page_bytes))
+  for edit species in chart.species { species.name = name }
+  chart.traits[1].name = "翼長"
+
+  pages = pages_for(chart)
+  expect (pages.size > 1) == (name.size > 1)
+  expect pages.join("") == """
+    Key to 4 species, with an expected cost of 1.5
+    Measure length to the nearest 1.
+    Measure 翼長 to the nearest 1.
+
+    1a  length: 2 or less    -> go to 2
+    1b  length: more than 2  -> go to 3
+    2a  length: 1 or less    -> {name}
+    2b  length: more than 1  -> {name}
+    3a  翼長: 1 or less      -> {name}
+    3b  翼長: more than 1    -> {name}
+
+    Every pair of species can be told apart.
+
+    {assumptions}
+    """
+}
