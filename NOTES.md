@@ -1,18 +1,7 @@
 # Notes
 
 ## Open questions
-- **When can a question "narrow the candidates"?** We take it that one answer which rules out a
-  species is enough. So for wings of 10-20 and 15-25, the key still measures the wing: it names one
-  species up to 14, both from 15 to 20, and the other above 20. The other reading, that both answers
-  have to rule one out, would give shorter keys that list both species for every specimen.
-  Under our reading, sixteen close species with eight overlapping measurements can need a key of
-  over a million lines.
-- **Should a search that's too large give up?** It runs until it's done or memory runs out, and
-  prints nothing meanwhile. README.md has sizes. It could stop at a limit with a message, or print a
-  key that may not be the cheapest, but the spec has no limit on traits and allows no dearer key.
-- **Should the key warn of a specimen that fits no species?** It doesn't, so with wings of 10-20 and
-  40-50, one of 29 is named as the first species. The endings could say "none of these" for such
-  readings, at the price of more questions.
+None.
 
 ## Rules that must always hold
 1. A valid specimen, which is one that fits a species in the file, never loses its true name.
@@ -23,8 +12,17 @@
    printed key's.
 4. A pair is reported exactly when one specimen could fit both species.
 5. A file with a mistake in it is refused, with the place of the mistake, and is never guessed at.
+   That's so at any effort.
+6. Any key that's printed is whole, and is the cheapest. If the effort runs out, in searching, in
+   building the key or in wording it, nothing is printed on standard output.
+7. Effort decides only whether there's a key, and never which. If one effort gives a key, every
+   greater effort gives the same output. No clock is read.
 
 ## Other rules
+- A question can narrow the candidates if either of its answers rules one out. So for wings of 10-20
+  and 15-25, the key still measures the wing.
+- At the default effort, a chart of up to 1,000 traits gets its key or is given up on in about a
+  minute at most, and within 2 GB. One that needs under ten seconds gets its key.
 - Species and traits need distinct names, without control characters. A name is printed as it was
   written, but is judged by how it looks: invisible characters don't count, and any run of spaces,
   of any kind, is one space. Names that differ only in those ways, or in case, are the same.

@@ -2,6 +2,7 @@
 // that's too high would make it skip the cheapest key.
 import ./chart { Chart, max_species }
 import ./odds { Members, Odds, PerSpecies, State, each_member, only }
+import ./work { Work }
 
 // An observation of one species that may rule out a rival, with the chances that it does or not.
 data Attempt { trait_index: Size, cost: F64, success: F64, failure: F64 }
@@ -69,27 +70,29 @@ pub fn Bound.new(chart: Chart, odds: Odds) -> Bound {
 }
 
 // The expected cost of making these attempts in order, until one succeeds or none is left.
-fn cost_of(attempts: [Attempt], observed: [Size]) -> F64 {
-  var cost = 0.0, chance = 1.0
+fn cost_of(attempts: [Attempt], observed: [Size], edit work: Work) -> F64 {
+  var cost = 0.0, chance = 1.0, checked: Size = 0
   for attempt in attempts {
+    checked += 1
     if observed.has(attempt.trait_index) { continue }
     cost += chance * attempt.cost
     chance *= attempt.failure
     if chance == 0.0 { break }
   }
 
+  work.spend(:check_trait, observed.size, times: checked)
   cost
 }
 
 // Even someone who knew the species, and had only one rival to deal with, would have to observe the
 // traits in which the two differ until the rival was ruled out or none was left. The cheapest order
 // for that is by cost over chance of success. A key pays at least as much for its hardest rival.
-fn Bound.by_hardest_rival(self, state: State, shares: PerSpecies) -> F64 {
+fn Bound.by_hardest_rival(self, state: State, shares: PerSpecies, edit work: Work) -> F64 {
   var total = 0.0
   each_member(state.members, species => {
     var hardest = 0.0
     each_member(state.members & ~only(species), rival => {
-      hardest = max(hardest, cost_of(@attempts[species][rival], state.observed))
+      hardest = max(hardest, cost_of(@attempts[species][rival], state.observed, edit work))
     })
 
     total += shares[species] * hardest
@@ -100,7 +103,13 @@ fn Bound.by_hardest_rival(self, state: State, shares: PerSpecies) -> F64 {
 
 // A key has to learn the species, apart from the choice among its lookalikes. It can't buy that
 // much information for less than the open traits with the best value would charge.
-fn Bound.by_information(self, odds: Odds, state: State, shares: PerSpecies) -> F64 {
+fn Bound.by_information(
+  self,
+  odds: Odds,
+  state: State,
+  shares: PerSpecies,
+  edit work: Work,
+) -> F64 {
   proved require @is_for(odds.chart) and state.is_for(odds.chart)
 
   var needed = -entropy_margin, cost = 0.0
@@ -112,6 +121,7 @@ fn Bound.by_information(self, odds: Odds, state: State, shares: PerSpecies) -> F
 
   for source in @sources {
     if needed <= 0.0 { break }
+    work.spend(:check_trait, state.observed.size)
     if not odds.is_open(state, source.trait_index) { continue }
     cost += source.cost * min(needed / source.information, 1.0)
     needed -= source.information
@@ -120,10 +130,11 @@ fn Bound.by_information(self, odds: Odds, state: State, shares: PerSpecies) -> F
   cost
 }
 
-pub fn Bound.at(self, odds: Odds, state: State) -> F64 {
+pub fn Bound.at(self, odds: Odds, state: State, edit work: Work) -> F64 {
   proved require @is_for(odds.chart) and state.is_for(odds.chart)
   claim never panics
 
+  work.spend(:weigh_species, state.observed.size, times: state.members.count_ones())
   shares = odds.shares(state)
-  max(@by_hardest_rival(state, shares), @by_information(odds, state, shares))
+  max(@by_hardest_rival(state, shares, edit work), @by_information(odds, state, shares, edit work))
 }

@@ -3,7 +3,7 @@ import ./chart { Range, Species, Trait, max_species }
 import ./chart_file
 import ./model
 import ./position { Question }
-import ./search
+import ./samples { cheapest_for }
 
 fn judge_of(chart: Chart) -> Judge {
   Judge {
@@ -71,7 +71,7 @@ test "no key is cheaper than the program's, with up to sixteen species and twelv
 ) {
   set_time_limit(120s)
   judge = judge_of(random_chart(seed))
-  cheapest = search.cheapest_key(judge.chart)
+  cheapest = cheapest_for(judge.chart)
   lowest = judge.lowest_cost()
   expect judge.cost_of(cheapest.key) == lowest
   expect (cheapest.expected_cost - judge.average(lowest)).abs() <= judge.average(lowest) * 1e-12
@@ -93,6 +93,6 @@ test "the lowest cost doesn't depend on the units" (seed: u32) {
     })
   }
 
-  expected = search.cheapest_key(chart).expected_cost * cost_unit
-  expect (search.cheapest_key(scaled).expected_cost - expected).abs() <= expected * 1e-11
+  expected = cheapest_for(chart).expected_cost * cost_unit
+  expect (cheapest_for(scaled).expected_cost - expected).abs() <= expected * 1e-11
 }

@@ -3,6 +3,7 @@
 import ./chart { Chart, yes }
 import ./clues { Clues, no_clues }
 import ./position { Position, Question }
+import ./work { OutOfEffort, Work }
 
 // Where an answer leads: to another couplet, by its index, or to the species that are left.
 pub type Lead = couplet(Size) | ending(List<Size>)
@@ -17,11 +18,11 @@ pub data Key { couplets: List<Couplet>, start: Lead }
 pub trait Chooser {
   spec chart(self) -> Chart
 
-  choose(edit self, position: Position) -> Size
+  choose(edit self, position: Position, edit work: Work) -> Size fails OutOfEffort
     proved require position.is_for(@chart())
     proved require not position.is_ending() and position.trait_in_hand() is none
     claim identical(@chart(), (old self).chart())
-    claim result < position.is_open.size and position.is_open[result]
+    claim if succeeds { result < position.is_open.size and position.is_open[result] }
 }
 
 pub spec fn Couplet.lead_for(self, specimen: [Int]) -> Lead {
@@ -163,6 +164,7 @@ fn lead_from(
   edit chooser: any Chooser,
   edit couplets: Couplets,
   edit leads: Map<Position, Lead>,
+  edit work: Work,
 ) -> Lead {
   proved require position.is_for(chart) and identical(chooser.chart(), chart)
   proved require all_finish(chart, couplets.list, leads)
@@ -170,17 +172,22 @@ fn lead_from(
   claim identical(chooser.chart(), chart)
   claim (old couplets.list).is_prefix_of(couplets.list)
   claim all_finish(chart, couplets.list, leads)
-  claim finishes(chart, couplets.list, result, position)
+  claim if succeeds { finishes(chart, couplets.list, result, position) }
 
   // If it adds any couplets, it leads to the last.
-  claim couplets.list.size == old couplets.list.size
+  claim fails
+    or couplets.list.size == old couplets.list.size
     or (result is :couplet(index) and index == couplets.list.size - 1)
 
   if position.is_ending() { return :ending(position.candidates) }
   if leads.get(position) is some(lead) { return lead }
+  work.spend(:keep_position, chart.traits.size)
 
   // More questions about a measurement are free, and can only help, so they come first.
-  question = position.question_about(chart, position.trait_in_hand() else chooser.choose(position))
+  question = position.question_about(
+    chart,
+    position.trait_in_hand() else chooser.choose(position, edit work),
+  )
   prove every clues: Clues {
     if position.sums_up(chart, clues) {
       clues.are_narrowed_by(chart, question) and not clues.would_pay_early(chart, question)
@@ -203,6 +210,7 @@ fn lead_from(
     edit chooser,
     edit couplets,
     edit leads,
+    edit work,
   )
   spec with_above = couplets.list
   at_most = lead_from(
@@ -211,6 +219,7 @@ fn lead_from(
     edit chooser,
     edit couplets,
     edit leads,
+    edit work,
   )
   spec with_both = couplets.list
   index = couplets.add(Couplet { question, at_most, above })
@@ -221,16 +230,16 @@ fn lead_from(
   :couplet(index)
 }
 
-pub fn build(chart: Chart, edit chooser: any Chooser) -> Key {
+pub fn build(chart: Chart, edit chooser: any Chooser, edit work: Work) -> Key {
   proved require identical(chooser.chart(), chart)
   claim identical(chooser.chart(), chart)
 
-  claim result.is_for(chart)
+  claim if succeeds { result.is_for(chart) }
 
   // A valid specimen never loses its true name.
   claim every specimen: List<Int> {
     every species: Size {
-      if chart.fits(specimen, species) {
+      if succeeds and chart.fits(specimen, species) {
         follow(result.couplets, result.start, specimen).has(species)
       }
     }
@@ -238,7 +247,7 @@ pub fn build(chart: Chart, edit chooser: any Chooser) -> Key {
 
   // Its ending lists only species that it fits in every trait, so no question could narrow them.
   claim every specimen: List<Int> {
-    if chart.is_valid(specimen) {
+    if succeeds and chart.is_valid(specimen) {
       every species in follow(result.couplets, result.start, specimen) {
         chart.fits(specimen, species)
       }
@@ -246,9 +255,12 @@ pub fn build(chart: Chart, edit chooser: any Chooser) -> Key {
   }
 
   // Every question is needed where it's asked, and no trait is paid for too soon.
-  claim wastes_nothing(chart, result.couplets, result.start, no_clues(chart))
+  claim if succeeds {
+    wastes_nothing(chart, result.couplets, result.start, no_clues(chart))
+  }
 
   var couplets = Couplets {}, leads = Map<Position, Lead>()
-  start = lead_from(chart, Position.start(chart), edit chooser, edit couplets, edit leads)
+  start =
+    lead_from(chart, Position.start(chart), edit chooser, edit couplets, edit leads, edit work)
   Key { couplets: couplets.list, start }
 }

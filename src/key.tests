@@ -1,19 +1,19 @@
 import ./chart { no, yes }
-import ./samples { chart_of }
+import ./samples { ample_work, chart_of }
 
 type FirstOpenTrait { chart: Chart }
 
 FirstOpenTrait is Chooser {
   spec fn chart(self) -> Chart { @chart }
 
-  fn choose(edit self, position: Position) -> Size {
+  fn choose(edit self, position: Position, edit _work: Work) -> Size {
     position.is_open.find(true) else panic("a trait is open")
   }
 }
 
 fn build_in_order(chart: Chart) -> Key {
-  var chooser = FirstOpenTrait { chart }
-  build(chart, edit chooser)
+  var chooser = FirstOpenTrait { chart }, work = ample_work()
+  build(chart, edit chooser, edit work)
 }
 
 fn ask(trait_index: Size, threshold: u8, at_most: Lead, above: Lead) -> Couplet {

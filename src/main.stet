@@ -4,9 +4,11 @@
 import cli
 import io
 import system
+import ./chart { Chart }
 import ./chart_file
 import ./report { Report }
 import ./search
+import ./work { Effort, OutOfEffort, Work }
 
 // Prints the two-way identification key with the lowest expected cost, for up to 16 species, and
 // the pairs that no trait reliably separates. The file is CSV, laid out like this:
@@ -19,17 +21,24 @@ import ./search
 // A trait's cells are yes, no or either, or else numbers or ranges.
 data Options {
   file: cli.FileOrDash,  // the CSV file, or - for standard input
+  effort: Effort = 30,   // give up after N units of work, each roughly a second's worth
 }
 
-Options is cli.Cli { file as "FILE" }
+Options is cli.Cli { file as "FILE", effort as "--effort N" }
 
 const exit_mistake: u8 = 1
 const exit_unreadable: u8 = 2
 const exit_output_lost: u8 = 3
+const exit_gave_up: u8 = 4
 
 // Prints the message on standard error, with any control characters escaped, and returns the code.
 fn report_error(exit_code: u8, message: Str) -> u8 {
   io.report(exit_code, "idkey: {system.unquoted_line(message)}")
+}
+
+fn report_for(chart: Chart, take work: Work) -> Report {
+  cheapest = search.cheapest_key(chart, edit work)
+  Report(chart, cheapest.key, cheapest.expected_cost, edit work)
 }
 
 fn main() -> u8 {
@@ -45,8 +54,10 @@ fn main() -> u8 {
     return report_error(exit_mistake, place + mistake.message)
   }
 
-  cheapest = search.cheapest_key(chart)
-  var report = Report(chart, cheapest.key, cheapest.expected_cost)
+  var report = report_for(chart, Work(options.effort)) catch OutOfEffort {} {
+    return report_error(exit_gave_up, "too many traits overlap, so remove some or raise --effort")
+  }
+
   while report.next_page() is some(page) {
     io.write_stdout(page) catch e {
       return report_error(exit_output_lost, "the output is incomplete: {e}")

@@ -215,6 +215,69 @@ test "each way to fail has its message and its exit code" with scenarios {
   })
 }
 
+fn two_wings(second: Str) -> Text { "species,frequency,wing\ncost,,1\nA,1,10-20\nB,1,{second}\n" }
+
+test "a small chart gets its key at the least effort and at the most" with scenarios {
+  footer = """
+    The expected cost spreads each species evenly over its range, or half and half for "either".
+    A trait is paid for once, however many questions use it.
+    """
+  overlapping = """
+    Key to 2 species, with an expected cost of 1
+    Measure wing to the nearest 1.
+
+    1a  wing: 14 or less    -> A
+    1b  wing: more than 14  -> go to 2
+    2a  wing: 20 or less    -> A or B
+    2b  wing: more than 20  -> B
+
+    Pairs that no trait reliably separates:
+      A and B (only some specimens can be told apart)
+
+    {footer}
+
+    """
+  apart = """
+    Key to 2 species, with an expected cost of 1
+    Measure wing to the nearest 1.
+
+    1a  wing: 30 or less    -> A
+    1b  wing: more than 30  -> B
+
+    Every pair of species can be told apart.
+
+    {footer}
+
+    """
+  command = "--effort {each(1, 1_000_000)} -"
+  with_tool(() => {
+    expect run_command(command, input: two_wings("15-25")) == CommandResult { stdout: overlapping }
+    expect run_command(command, input: two_wings("40-50")) == CommandResult { stdout: apart }
+  })
+}
+
+test "an effort that isn't a whole number from 1 to a million is refused" with scenarios {
+  effort = each("0", "2.5", "-1", "1000001", "1e3", "much", "99999999999999999999")
+  with_tool(() => {
+    result = run_command("--effort {effort} tits.csv")
+    expect result.exit_code == 2 and result.stdout == "" and result.stderr.contains("--effort")
+  })
+}
+
+test "a mistake in the file is reported at any effort" with scenarios {
+  with_tool(() => {
+    expect run_command("--effort {each(1, 1_000_000)} -", input: two_wings("25-15"))
+      == refusal(1, `line 4: wing of B: "25-15" has its larger end first`)
+  })
+}
+
+test "the help gives the effort and its default" with scenarios {
+  with_tool(() => {
+    help = run_command("--help").stdout
+    expect help.contains("--effort N") and help.contains("(30 by default)")
+  })
+}
+
 test "a byte that isn't UTF-8 is refused with its line" with scenarios {
   top = "species,frequency,wing\ncost,,1\nBlackcap,1,10-20\n"
   with_tool(() => {

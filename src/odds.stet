@@ -22,7 +22,7 @@ pub fn only(species: Member) -> Members {
   u16(1) << species
 }
 
-pub inline fn each_member(members: Members, visit: fn(Member)) {
+pub inline fn each_member<E>(members: Members, visit: fn(Member) fails E) {
   var rest = members
   while rest != 0 {
     invariant (rest & ~members) == 0

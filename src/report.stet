@@ -5,6 +5,7 @@ import ./key { Key }
 import ./layout { Condition, Entry, Target }
 import ./names
 import ./readings
+import ./work { Work }
 
 const page_bytes = 65_536
 
@@ -65,17 +66,23 @@ fn question_text(column: Trait, condition: Condition) -> Text {
   "{column.name}: {condition_text(condition, column.kind)}"
 }
 
-fn widest_question(chart: Chart, entries: [Entry]) -> Size {
+// Pays for printing each of these lines, and returns the width of the widest question.
+fn measure_lines(chart: Chart, entries: [Entry], edit work: Work) -> Size {
   proved require every entry in entries { entry.is_for(chart) }
 
   var widest: Size = 0
   for entry in entries {
-    column = chart.traits[entry.trait_index]
-    for condition in [entry.a.condition, entry.b.condition] {
-      widest = max(widest, unicode.display_width(question_text(column, condition)))
+    for line in [entry.a, entry.b] {
+      question = question_text(chart.traits[entry.trait_index], line.condition)
+      work.spend(:word_text, question.size)
+      widest = max(widest, unicode.display_width(question))
+
+      :names(listed) = line.target else continue
+      for species in listed { work.spend(:word_text, chart.species[species].name.size) }
     }
   }
 
+  work.spend(:pad_line, widest, times: 2 * entries.size)
   widest
 }
 
@@ -122,7 +129,8 @@ spec fn Report.parts_left(self) -> Int {
   Int(not @opening.is_empty()) + @entries.size - @entries_done + Int(not @closing.is_empty())
 }
 
-pub fn Report.new(chart: Chart, key: Key, expected_cost: F64) -> Report {
+// Pays for all of the pages at once, so that the effort can't run out partway through the key.
+pub fn Report.new(chart: Chart, key: Key, expected_cost: F64, edit work: Work) -> Report {
   proved require key.is_for(chart) and key.is_exact(chart)
   claim never panics
   claim terminates
@@ -135,7 +143,7 @@ pub fn Report.new(chart: Chart, key: Key, expected_cost: F64) -> Report {
   }
 
   entries = layout.entries_of(chart, key)
-  question_width = widest_question(chart, entries)
+  question_width = measure_lines(chart, entries, edit work)
   closing = "\n{lookalikes_section(chart)}\n{assumptions}"
   Report { chart, opening, entries, question_width, closing }
 }

@@ -1,9 +1,9 @@
-import ./samples { chart_of }
-import ./search
+import ./samples { ample_work, chart_of, cheapest_for }
 
 fn pages_for(chart: Chart) -> List<Text> {
-  cheapest = search.cheapest_key(chart)
-  var report = Report(chart, cheapest.key, cheapest.expected_cost), pages = List<Text>()
+  cheapest = cheapest_for(chart)
+  var work = ample_work(), pages = List<Text>()
+  var report = Report(chart, cheapest.key, cheapest.expected_cost, edit work)
   while report.next_page() is some(page) { pages.push(page) }
   pages
 }

@@ -1,5 +1,7 @@
-// Charts for the tests of several modules.
+// Charts, and the work to solve them, for the tests of several modules.
 import ./chart { Chart, Range, Reading, Species, Trait }
+import ./search { Cheapest }
+import ./work { Work }
 
 // Makes a chart from each trait's ranges.
 pub fn chart_of(columns: [List<(Reading, Reading)>]) -> Chart {
@@ -12,4 +14,11 @@ pub fn chart_of(columns: [List<(Reading, Reading)>]) -> Chart {
       ranges: column.map(((low, high)) => Range { low, high }),
     }),
   }
+}
+
+pub fn ample_work() -> Work { Work(1_000_000) }
+
+pub fn cheapest_for(chart: Chart) -> Cheapest {
+  var work = ample_work()
+  search.cheapest_key(chart, edit work)
 }

@@ -9,6 +9,7 @@ import ./clues { no_clues }
 import ./key { Chooser, Key }
 import ./odds { Odds, Outcome, PerSpecies, Shape, State }
 import ./position { Position }
+import ./work { Work }
 
 // Costs that differ by less than this fraction are tied. Otherwise rounding would send the search
 // through every order of some equally good traits.
@@ -57,30 +58,40 @@ fn Search.new(chart: Chart) -> Search {
   Search { bound: Bound(chart, odds), odds, costs: chart.traits.map(column => column.cost) }
 }
 
-fn Search.estimate(edit self, state: State) -> Estimate {
+fn Search.estimate(edit self, state: State, edit work: Work) -> Estimate {
   proved require state.is_for(@odds.chart)
   claim identical(@odds, old @odds)
-  claim result.is_for(@odds.chart, state)
+  claim if succeeds { result.is_for(@odds.chart, state) }
 
   if state.members.count_ones() == 1 { return ending }
+  work.spend(:look_up_state, state.observed.size)
   if @estimates.get(state) is some(known) { return known }
-  first = Estimate { cost: @bound.at(@odds, state) }
+  work.spend(:keep_state, state.observed.size)
+  first = Estimate { cost: @bound.at(@odds, state, edit work) }
   @estimates[state] = first
   first
 }
 
-fn Search.choice(edit self, state: State, shares: PerSpecies, t: Size, budget: Budget) -> Choice {
+fn Search.choice(
+  edit self,
+  state: State,
+  shares: PerSpecies,
+  t: Size,
+  budget: Budget,
+  edit work: Work,
+) -> Choice {
   proved require state.is_for(@odds.chart) and state.has_open(@odds.chart, t)
   claim identical(@odds, old @odds)
-  claim result.is_for(@odds.chart, state)
+  claim if succeeds { result.is_for(@odds.chart, state) }
 
   var choice = Choice { trait_index: t, at_least: @costs[t], branches: [] }
 
   // This one won't be tried, so its branches aren't needed.
   if exhausts(choice.at_least, budget) { return choice }
 
+  work.spend(:try_trait, state.members.count_ones())
   for outcome in take @odds.outcomes(state, shares, t) {
-    at_least = @estimate(outcome.state).cost
+    at_least = @estimate(outcome.state, edit work).cost
     choice.at_least += outcome.chance * at_least
     choice.branches.push(Branch { outcome, at_least })
   }
@@ -90,14 +101,19 @@ fn Search.choice(edit self, state: State, shares: PerSpecies, t: Size, budget: B
 
 // Returns the cheapest open trait of each shape. A key that began with another could swap the two
 // throughout, and so pay for the cheaper one always and for the dearer one only sometimes.
-fn Search.traits_to_try(self, state: State) -> List<Size> {
+fn Search.traits_to_try(self, state: State, edit work: Work) -> List<Size> {
   proved require state.is_for(@odds.chart)
-  claim every t in result { state.has_open(@odds.chart, t) }
-  claim if result.is_empty() { ending.is_for(@odds.chart, state) }
+  claim if succeeds {
+    every t in result { state.has_open(@odds.chart, t) }
+  }
 
+  claim if succeeds and result.is_empty() { ending.is_for(@odds.chart, state) }
+
+  work.spend(:check_trait, state.observed.size, times: @costs.size)
   var cheapest = Map<Shape, Size>()
   for t, cost in @costs {
     if not @odds.is_open(state, t) { continue }
+    work.spend(:shape_trait, state.members.count_ones())
     edit kept = cheapest.get_or_insert(@odds.shape(state, t), t)
     if cost < @costs[kept] { kept = t }
   }
@@ -106,16 +122,19 @@ fn Search.traits_to_try(self, state: State) -> List<Size> {
 }
 
 // Returns the choices that are worth comparing, with the most promising first.
-fn Search.choices(edit self, state: State, budget: Budget) -> List<Choice> {
+fn Search.choices(edit self, state: State, budget: Budget, edit work: Work) -> List<Choice> {
   proved require state.is_for(@odds.chart)
   claim identical(@odds, old @odds)
-  claim every choice in result { choice.is_for(@odds.chart, state) }
-  claim if result.is_empty() { ending.is_for(@odds.chart, state) }
+  claim if succeeds {
+    every choice in result { choice.is_for(@odds.chart, state) }
+  }
+
+  claim if succeeds and result.is_empty() { ending.is_for(@odds.chart, state) }
 
   shares = @odds.shares(state)
   var choices = List<Choice>()
-  for t in @traits_to_try(state) {
-    choice = @choice(state, shares, t, budget)
+  for t in @traits_to_try(state, edit work) {
+    choice = @choice(state, shares, t, budget, edit work)
 
     // Nothing is lost by observing a free trait at once.
     if @costs[t] == 0.0 { return [choice] }
@@ -127,19 +146,28 @@ fn Search.choices(edit self, state: State, budget: Budget) -> List<Choice> {
 }
 
 // Solves a choice's branches one by one, and gives up once it's sure to cost the whole budget.
-fn Search.evaluate(edit self, choice: Choice, budget: Budget, state: ProofOnly<State>) -> Estimate {
+fn Search.evaluate(
+  edit self,
+  choice: Choice,
+  budget: Budget,
+  state: ProofOnly<State>,
+  edit work: Work,
+) -> Estimate {
   proved require choice.is_for(@odds.chart, state)
   decreases (state.open_count(@odds.chart), 0)
   claim identical(@odds, old @odds)
-  claim result.is_for(@odds.chart, state)
-  claim budget is not none or result.is_solved
+  claim if succeeds { result.is_for(@odds.chart, state) }
+  claim if succeeds { budget is not none or result.is_solved }
 
   var cost = choice.at_least
   for branch in choice.branches {
     if exhausts(cost, budget) { break }
     chance = branch.outcome.chance
-    found =
-      @solve(branch.outcome.state, budget.map(limit => branch.at_least + (limit - cost) / chance))
+    found = @solve(
+      branch.outcome.state,
+      budget.map(limit => branch.at_least + (limit - cost) / chance),
+      edit work,
+    )
     cost += chance * (found.cost - branch.at_least)
     if not found.is_solved { return Estimate { cost } }
   }
@@ -149,17 +177,17 @@ fn Search.evaluate(edit self, choice: Choice, budget: Budget, state: ProofOnly<S
 }
 
 // Solves the state, unless it finds that it can't be done for less than the budget.
-fn Search.solve(edit self, state: State, budget: Budget) -> Estimate {
+fn Search.solve(edit self, state: State, budget: Budget, edit work: Work) -> Estimate {
   proved require state.is_for(@odds.chart)
   decreases (state.open_count(@odds.chart), 1)
   claim identical(@odds, old @odds)
-  claim result.is_for(@odds.chart, state)
-  claim budget is not none or result.is_solved
+  claim if succeeds { result.is_for(@odds.chart, state) }
+  claim if succeeds { budget is not none or result.is_solved }
 
-  known = @estimate(state)
+  known = @estimate(state, edit work)
   if known.is_solved or exhausts(known.cost, budget) { return known }
 
-  choices = @choices(state, budget)
+  choices = @choices(state, budget, edit work)
   var best = if choices.is_empty() { ending } else { Estimate { cost: F64.infinity() } }
   var to_beat = budget
   for at, choice in choices {
@@ -169,7 +197,7 @@ fn Search.solve(edit self, state: State, budget: Budget) -> Estimate {
       or (at == 0 and to_beat is none and choices.size > 0)
 
     if exhausts(known.cost, to_beat) { break }
-    tried = @evaluate(choice, to_beat, proof_only(state))
+    tried = @evaluate(choice, to_beat, proof_only(state), edit work)
     if tried.is_solved {
       best = tried
       to_beat = tried.cost * (1.0 - tie)
@@ -182,29 +210,32 @@ fn Search.solve(edit self, state: State, budget: Budget) -> Estimate {
   best
 }
 
-fn Search.solve_at(edit self, position: Position) -> Estimate {
+fn Search.solve_at(edit self, position: Position, edit work: Work) -> Estimate {
   proved require position.is_for(@odds.chart)
 
-  @solve(@odds.state_at(position), none)
+  @solve(@odds.state_at(position), none, edit work)
 }
 
 Search is Chooser {
   spec fn chart(self) -> Chart { @odds.chart }
 
-  fn choose(edit self, position: Position) -> Size {
-    @solve_at(position).first_trait else panic("a position that isn't an ending has a trait")
+  fn choose(edit self, position: Position, edit work: Work) -> Size {
+    @solve_at(position, edit work).first_trait
+      else panic("a position that isn't an ending has a trait")
   }
 }
 
 pub data Cheapest { key: Key, expected_cost: F64 }
 
-pub fn cheapest_key(chart: Chart) -> Cheapest {
+pub fn cheapest_key(chart: Chart, edit work: Work) -> Cheapest {
   claim never panics except ["deep recursion"]
   claim terminates
-  claim result.key.is_for(chart) and result.key.is_exact(chart)
-  claim key.wastes_nothing(chart, result.key.couplets, result.key.start, no_clues(chart))
+  claim if succeeds { result.key.is_for(chart) and result.key.is_exact(chart) }
+  claim if succeeds {
+    key.wastes_nothing(chart, result.key.couplets, result.key.start, no_clues(chart))
+  }
 
   var search = Search(chart)
-  built = key.build(chart, edit search)
-  Cheapest { key: built, expected_cost: search.solve_at(Position.start(chart)).cost }
+  built = key.build(chart, edit search, edit work)
+  Cheapest { key: built, expected_cost: search.solve_at(Position.start(chart), edit work).cost }
 }

@@ -2,11 +2,12 @@ import random
 import ./chart { Range, Species, Trait, max_species }
 import ./chart_file
 import ./model
+import ./samples { ample_work, cheapest_for }
 
 // Returns the name of the first trait to observe, and the expected cost.
 fn plan(text: Str) -> Text {
   chart = chart_file.parse(text)
-  Cheapest { key, expected_cost } = cheapest_key(chart)
+  Cheapest { key, expected_cost } = cheapest_for(chart)
   first = key.couplets.last() else panic("the key asks something")
   "{chart.traits[first.question.trait_index].name} {expected_cost.to_fixed(3)}"
 }
@@ -31,7 +32,7 @@ test "the lowest cost is the lowest of all two-way keys" (seed: u32) {
   world = model.random_world(seed)
   chart = chart_file.parse(world.csv())
   lowest = world.average(world.lowest_total())
-  expect (cheapest_key(chart).expected_cost - lowest).abs() <= lowest * 1e-12
+  expect (cheapest_for(chart).expected_cost - lowest).abs() <= lowest * 1e-12
 }
 
 // A chart that's too large for the model, with frequencies and costs of very different sizes.
@@ -77,13 +78,13 @@ fn plain_cost(chart: Chart, odds: Odds, state: State, edit known: Map<State, F64
 
 test "no bound is too high, and the search agrees with a plain one in every state" (seed: u32) {
   chart = larger_chart(seed)
-  var search = Search(chart), plain = Map<State, F64>()
+  var search = Search(chart), work = ample_work(), plain = Map<State, F64>()
   start = Position.start(chart)
   _ = plain_cost(chart, search.odds, search.odds.state_at(start), edit plain)
   for state in plain.keys().reversed() {
     lowest = plain[state]
-    expect search.bound.at(search.odds, state) <= lowest * (1.0 + 1e-13)
-    expect (search.solve(state, none).cost - lowest).abs() <= lowest * 1e-11
+    expect search.bound.at(search.odds, state, edit work) <= lowest * (1.0 + 1e-13)
+    expect (search.solve(state, none, edit work).cost - lowest).abs() <= lowest * 1e-11
   }
 }
 
@@ -93,8 +94,8 @@ test "equally good traits aren't tried in every order" {
     "species,frequency{names}\ncost,{cells}\nA,1{",yes".repeat(40)}\nB,1{",either".repeat(40)}"
   )
 
-  var search = Search(chart)
-  expect search.solve_at(Position.start(chart)).is_solved
+  var search = Search(chart), work = ample_work()
+  expect search.solve_at(Position.start(chart), edit work).is_solved
   expect search.estimates.size < 1000
 }
 
@@ -105,8 +106,8 @@ test "two species that are each variable in different features are solved quickl
     "species,frequency{names}\ncost,{",1".repeat(24)}\nA,1{fixed}{variable}\nB,1{variable}{fixed}"
   )
 
-  var search = Search(chart)
-  expect search.solve_at(Position.start(chart)).is_solved
+  var search = Search(chart), work = ample_work()
+  expect search.solve_at(Position.start(chart), edit work).is_solved
   expect search.estimates.size < 1000
 }
 
@@ -145,8 +146,8 @@ fn chart_with_copies(seed: Int, copies: Int) -> Chart {
 test "the work depends on how many traits of each kind are left, and not on which" (seed: u32) {
   copies = 5
   chart = chart_with_copies(seed, copies)
-  var search = Search(chart)
-  _ = search.solve_at(Position.start(chart))
+  var search = Search(chart), work = ample_work()
+  _ = search.solve_at(Position.start(chart), edit work)
   for _, states in search.estimates.keys().group_by(state => state.members) {
     expect states.size <= (copies + 1).pow(3)
   }
@@ -156,5 +157,5 @@ test "traits of one kind are still observed in the cheapest order" (seed: u32) {
   chart = chart_with_copies(seed, 2)
   var odds = Odds(chart), plain = Map<State, F64>()
   lowest = plain_cost(chart, odds, odds.state_at(Position.start(chart)), edit plain)
-  expect (cheapest_key(chart).expected_cost - lowest).abs() <= lowest * 1e-11
+  expect (cheapest_for(chart).expected_cost - lowest).abs() <= lowest * 1e-11
 }

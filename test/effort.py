@@ -19,7 +19,7 @@ S3,50,13.6-16.1,11.3-13.8,19.8-23.7,16.3-20.2,18.5-22.5,15.3-18.8,27.7-33.7,34.8
 # Returns the key, or None if the program gave up. The time limit leaves room for a slow machine.
 def run(chart, effort=None):
     command = [os.environ["PROGRAM"], "-"] + (["--effort", str(effort)] if effort else [])
-    seconds = 10 + 6 * (effort or 30)
+    seconds = 10 + 6 * min(effort or 30, 30)
     done = subprocess.run(command, input=chart, text=True, capture_output=True, timeout=seconds)
     if done.returncode == 4:
         assert (done.stdout, done.stderr) == ("", REFUSAL)
