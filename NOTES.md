@@ -23,6 +23,7 @@ None.
   and 15-25, the key still measures the wing.
 - At the default effort, a chart of up to 1,000 traits gets its key or is given up on in about a
   minute at most, and within 2 GB. One that needs under ten seconds gets its key.
+- A unit of effort also allows about 60 MB, so a chart that fills memory is given up on sooner.
 - Species and traits need distinct names, without control characters. A name is printed as it was
   written, but is judged by how it looks: invisible characters don't count, and any run of spaces,
   of any kind, is one space. Names that differ only in those ways, or in case, are the same.

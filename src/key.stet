@@ -179,9 +179,14 @@ fn lead_from(
     or couplets.list.size == old couplets.list.size
     or (result is :couplet(index) and index == couplets.list.size - 1)
 
-  if position.is_ending() { return :ending(position.candidates) }
+  if position.is_ending() {
+    work.keep(:ending, position.candidates.size)
+    return :ending(position.candidates)
+  }
+
   if leads.get(position) is some(lead) { return lead }
-  work.spend(:keep_position, chart.traits.size)
+  work.spend(:pose_question, chart.traits.size)
+  work.keep(:position, chart.traits.size)
 
   // More questions about a measurement are free, and can only help, so they come first.
   question = position.question_about(

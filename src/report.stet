@@ -74,11 +74,11 @@ fn measure_lines(chart: Chart, entries: [Entry], edit work: Work) -> Size {
   for entry in entries {
     for line in [entry.a, entry.b] {
       question = question_text(chart.traits[entry.trait_index], line.condition)
-      work.spend(:word_text, question.size)
+      work.spend(:word_question, question.size)
       widest = max(widest, unicode.display_width(question))
 
       :names(listed) = line.target else continue
-      for species in listed { work.spend(:word_text, chart.species[species].name.size) }
+      for species in listed { work.spend(:word_name, chart.species[species].name.size) }
     }
   }
 

@@ -66,7 +66,7 @@ fn Search.estimate(edit self, state: State, edit work: Work) -> Estimate {
   if state.members.count_ones() == 1 { return ending }
   work.spend(:look_up_state, state.observed.size)
   if @estimates.get(state) is some(known) { return known }
-  work.spend(:keep_state, state.observed.size)
+  work.keep(:state, state.observed.size)
   first = Estimate { cost: @bound.at(@odds, state, edit work) }
   @estimates[state] = first
   first
@@ -188,6 +188,11 @@ fn Search.solve(edit self, state: State, budget: Budget, edit work: Work) -> Est
   if known.is_solved or exhausts(known.cost, budget) { return known }
 
   choices = @choices(state, budget, edit work)
+  mark = work.mark()
+  for choice in choices {
+    for branch in choice.branches { work.hold(:branch, branch.outcome.state.observed.size) }
+  }
+
   var best = if choices.is_empty() { ending } else { Estimate { cost: F64.infinity() } }
   var to_beat = budget
   for at, choice in choices {
@@ -206,6 +211,7 @@ fn Search.solve(edit self, state: State, budget: Budget, edit work: Work) -> Est
     }
   }
 
+  work.release(since: mark)
   @estimates[state] = best
   best
 }

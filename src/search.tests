@@ -88,6 +88,14 @@ test "no bound is too high, and the search agrees with a plain one in every stat
   }
 }
 
+test "the search gives back the memory that it holds" (seed: u32) {
+  chart = larger_chart(seed)
+  var work = ample_work()
+  before = work.mark()
+  _ = cheapest_key(chart, edit work)
+  expect work.mark() == before
+}
+
 test "equally good traits aren't tried in every order" {
   (names, cells) = (List.filled_by(40, t => ",T{t}").join(""), each(",1", ",0").repeat(40))
   chart = chart_file.parse(

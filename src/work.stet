@@ -1,4 +1,5 @@
-// Counts the work that's done, so that the program can give up without reading a clock.
+// Counts the time and the memory that the work takes, so that the program can give up without
+// reading a clock. The figures were measured, and slow/default_effort.py checks them.
 //
 // No other module can see how much is left. They only learn that it has run out, by a failure that
 // goes up to main. So the effort can decide whether there's a key, but not which.
@@ -10,23 +11,37 @@ pub data OutOfEffort {}
 // A step is about a tenth of a nanosecond.
 const steps_per_effort = 10_000_000_000
 
+// This keeps the default effort within 2 GB, with room for the chart and for what's miscounted.
+const bytes_per_effort = 58_000_000
+
+// In both tables, an item is an observed trait unless the row says otherwise.
 pub table Job   | steps: u32 | steps_per_item: u32 {
-  look_up_state | 1_500      | 10
-  keep_state    | 3_000      | 100
-  weigh_species | 400        | 10
-  check_trait   | 20         | 2
-  shape_trait   | 1_000      | 200
-  try_trait     | 1_000      | 500
-  keep_position | 15_000     | 100
-  word_text     | 3_000      | 100
-  pad_line      | 1_000      | 20
+  look_up_state | 3_500      | 100
+  weigh_species | 1_600      | 250
+  check_trait   | 95         | 1
+  shape_trait   | 0          | 250  // for each species
+  try_trait     | 6_000      | 100  // for each species
+  pose_question | 15_000     | 500  // for each trait in the chart
+  word_question | 6_000      | 60   // for each byte
+  word_name     | 0          | 90   // for each byte
+  pad_line      | 0          | 4    // for each column
 }
 
-pub unique type Work { steps_left: Size }
+pub table Record | bytes: u32 | bytes_per_item: u32 {
+  state          | 120        | 9
+  branch         | 100        | 16
+  position       | 420        | 1   // for each trait in the chart
+  ending         | 0          | 24  // for each species
+}
 
-pub fn Work.new(effort: Effort) -> Work { Work.of_steps(effort * steps_per_effort) }
+// `bytes_held` is the part of `bytes_left` that's in use for now.
+pub unique type Work { steps_left: Size, bytes_left: Size, bytes_held: Size = 0 }
 
-pub fn Work.of_steps(steps: Size) -> Work { Work { steps_left: steps } }
+pub fn Work.new(effort: Effort) -> Work {
+  Work.of(steps: effort * steps_per_effort, bytes: effort * bytes_per_effort)
+}
+
+pub fn Work.of(steps: Size, bytes: Size) -> Work { Work { steps_left: steps, bytes_left: bytes } }
 
 // Pays for doing a job some number of times, each on this many items.
 pub fn Work.spend(edit self, job: Job, items: Size, times: Size = 1) {
@@ -34,3 +49,25 @@ pub fn Work.spend(edit self, job: Job, items: Size, times: Size = 1) {
   if steps > @steps_left { fail OutOfEffort {} }
   @steps_left -= Int(steps)
 }
+
+// Returns the record's size, if there's room for it.
+fn Work.room_for(self, record: Record, items: Size) -> Size {
+  claim if succeeds { result <= @bytes_left - @bytes_held }
+
+  bytes = i128(record.bytes) + i128(record.bytes_per_item) * items
+  if bytes > @bytes_left - @bytes_held { fail OutOfEffort {} }
+  Size(bytes)
+}
+
+// Pays for a record that stays to the end.
+pub fn Work.keep(edit self, record: Record, items: Size) { @bytes_left -= @room_for(record, items) }
+
+// Pays for a record until `release`.
+pub fn Work.hold(edit self, record: Record, items: Size) { @bytes_held += @room_for(record, items) }
+
+pub type Mark { bytes_held: Size }
+
+pub fn Work.mark(self) -> Mark { Mark { bytes_held: @bytes_held } }
+
+// Gives back all that has been held since the mark.
+pub fn Work.release(edit self, since: Mark) { @bytes_held = since.bytes_held }

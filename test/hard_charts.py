@@ -13,6 +13,11 @@ def scattered(rng, count):
     return [f"{low}-{low + rng.randint(450, 900)}" for low in lows]
 
 
+def nested(rng, count):
+    below, above = (sorted(rng.sample(range(1, 500), count)) for _ in range(2))
+    return [f"{500 - low}-{500 + high}" for low, high in zip(below, above)]
+
+
 def variable(rng, count):
     return rng.choices(["yes", "no", "either"], [1, 1, 18], k=count)
 
@@ -27,7 +32,7 @@ def draw(rng, kind, species, traits, is_free=False, species_name="S", first_trai
 
 
 # Yields each chart with a name. Free traits need little search, so their work is in building the
-# key, and with long names it's in the printing.
+# key, and with long names it's in the printing. Nested ranges take the most memory.
 def hard_charts(seed):
     rng = random.Random(seed)
     for kind in close, scattered, variable:
@@ -35,5 +40,6 @@ def hard_charts(seed):
             name = f"{species} species with {traits} {kind.__name__} traits"
             yield name, draw(rng, kind, species, traits)
             yield f"{name}, all free", draw(rng, kind, species, traits, is_free=True)
+    yield "4 species with 250 nested traits", draw(rng, nested, 4, 250)
     yield "long species names", draw(rng, close, 16, 5, species_name="S" * 1_000_000)
     yield "one long trait name", draw(rng, close, 16, 5, first_trait="T" * 1_000_000)
