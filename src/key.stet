@@ -3,7 +3,7 @@
 import ./chart { Chart, yes }
 import ./clues { Clues, no_clues }
 import ./position { Position, Question }
-import ./work { OutOfEffort, Work }
+import ./work { OutOfEffort, Work, never_ran_out }
 
 // Where an answer leads: to another couplet, by its index, or to the species that are left.
 pub type Lead = couplet(Size) | ending(List<Size>)
@@ -173,6 +173,7 @@ fn lead_from(
   claim (old couplets.list).is_prefix_of(couplets.list)
   claim all_finish(chart, couplets.list, leads)
   claim if succeeds { finishes(chart, couplets.list, result, position) }
+  claim if succeeds { never_ran_out() }
 
   // If it adds any couplets, it leads to the last.
   claim fails
@@ -263,6 +264,8 @@ pub fn build(chart: Chart, edit chooser: any Chooser, edit work: Work) -> Key {
   claim if succeeds {
     wastes_nothing(chart, result.couplets, result.start, no_clues(chart))
   }
+
+  claim if succeeds { never_ran_out() }
 
   var couplets = Couplets {}, leads = Map<Position, Lead>()
   start =

@@ -8,7 +8,7 @@ import ./chart { Chart }
 import ./chart_file
 import ./report { Report }
 import ./search
-import ./work { Effort, OutOfEffort, Work }
+import ./work { Effort, OutOfEffort, Work, never_ran_out }
 
 // Prints the two-way identification key with the lowest expected cost, for up to 16 species, and
 // the pairs that no trait reliably separates. The file is CSV, laid out like this:
@@ -43,6 +43,11 @@ fn report_for(chart: Chart, take work: Work) -> Report {
 
 fn main() -> u8 {
   claim never panics except ["deep recursion"]
+  claim never uses Clock
+
+  // No key is printed if the effort ran out anywhere, so none is cut short or settled for.
+  claim before io.write_stdout(_) { never_ran_out() }
+  claim if result == exit_gave_up { io.write_stdout never called }
 
   options = cli.read<Options>("idkey") catch e { return cli.report(e) }
   contents = io.reader_or_stdin(options.file.path()).read_all() catch e {

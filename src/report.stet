@@ -5,7 +5,7 @@ import ./key { Key }
 import ./layout { Condition, Entry, Target }
 import ./names
 import ./readings
-import ./work { Work }
+import ./work { Work, never_ran_out }
 
 const page_bytes = 65_536
 
@@ -69,6 +69,7 @@ fn question_text(column: Trait, condition: Condition) -> Text {
 // Pays for printing each of these lines, and returns the width of the widest question.
 fn measure_lines(chart: Chart, entries: [Entry], edit work: Work) -> Size {
   proved require every entry in entries { entry.is_for(chart) }
+  claim if succeeds { never_ran_out() }
 
   var widest: Size = 0
   for entry in entries {

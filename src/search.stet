@@ -9,7 +9,7 @@ import ./clues { no_clues }
 import ./key { Chooser, Key }
 import ./odds { Odds, Outcome, PerSpecies, Shape, State }
 import ./position { Position }
-import ./work { Work }
+import ./work { Work, never_ran_out }
 
 // Costs that differ by less than this fraction are tied. Otherwise rounding would send the search
 // through every order of some equally good traits.
@@ -62,6 +62,7 @@ fn Search.estimate(edit self, state: State, edit work: Work) -> Estimate {
   proved require state.is_for(@odds.chart)
   claim identical(@odds, old @odds)
   claim if succeeds { result.is_for(@odds.chart, state) }
+  claim if succeeds { never_ran_out() }
 
   if state.members.count_ones() == 1 { return ending }
   work.spend(:look_up_state, state.observed.size)
@@ -130,6 +131,7 @@ fn Search.choices(edit self, state: State, budget: Budget, edit work: Work) -> L
   }
 
   claim if succeeds and result.is_empty() { ending.is_for(@odds.chart, state) }
+  claim if succeeds { never_ran_out() }
 
   shares = @odds.shares(state)
   var choices = List<Choice>()
@@ -145,6 +147,15 @@ fn Search.choices(edit self, state: State, budget: Budget, edit work: Work) -> L
   choices
 }
 
+// A state's choices stay in memory while the states below it are solved.
+fn hold_branches(choices: [Choice], edit work: Work) {
+  claim if succeeds { never_ran_out() }
+
+  for choice in choices {
+    for branch in choice.branches { work.hold(:branch, branch.outcome.state.observed.size) }
+  }
+}
+
 // Solves a choice's branches one by one, and gives up once it's sure to cost the whole budget.
 fn Search.evaluate(
   edit self,
@@ -158,9 +169,12 @@ fn Search.evaluate(
   claim identical(@odds, old @odds)
   claim if succeeds { result.is_for(@odds.chart, state) }
   claim if succeeds { budget is not none or result.is_solved }
+  claim if succeeds { never_ran_out() }
 
   var cost = choice.at_least
   for branch in choice.branches {
+    invariant never_ran_out()
+
     if exhausts(cost, budget) { break }
     chance = branch.outcome.chance
     found = @solve(
@@ -183,19 +197,18 @@ fn Search.solve(edit self, state: State, budget: Budget, edit work: Work) -> Est
   claim identical(@odds, old @odds)
   claim if succeeds { result.is_for(@odds.chart, state) }
   claim if succeeds { budget is not none or result.is_solved }
+  claim if succeeds { never_ran_out() }
 
   known = @estimate(state, edit work)
   if known.is_solved or exhausts(known.cost, budget) { return known }
 
   choices = @choices(state, budget, edit work)
   mark = work.mark()
-  for choice in choices {
-    for branch in choice.branches { work.hold(:branch, branch.outcome.state.observed.size) }
-  }
-
+  hold_branches(choices, edit work)
   var best = if choices.is_empty() { ending } else { Estimate { cost: F64.infinity() } }
   var to_beat = budget
   for at, choice in choices {
+    invariant never_ran_out()
     invariant identical(@odds, old @odds) and best.is_for(@odds.chart, state)
     invariant budget is not none
       or best.is_solved
@@ -240,6 +253,8 @@ pub fn cheapest_key(chart: Chart, edit work: Work) -> Cheapest {
   claim if succeeds {
     key.wastes_nothing(chart, result.key.couplets, result.key.start, no_clues(chart))
   }
+
+  claim if succeeds { never_ran_out() }
 
   var search = Search(chart)
   built = key.build(chart, edit search, edit work)

@@ -43,20 +43,26 @@ pub fn Work.new(effort: Effort) -> Work {
 
 pub fn Work.of(steps: Size, bytes: Size) -> Work { Work { steps_left: steps, bytes_left: bytes } }
 
+// Returns the price, or fails if it's more than is left.
+fn afford(price: i128, left: Int) -> Size {
+  proved require price >= 0 and left <= 1 << 56
+  claim fails == (price > left)
+  claim if succeeds { result == price }
+
+  if price > left { fail OutOfEffort {} }
+  Size(price)
+}
+
+pub spec fn never_ran_out() -> Bool { afford never failed _ }
+
 // Pays for doing a job some number of times, each on this many items.
 pub fn Work.spend(edit self, job: Job, items: Size, times: Size = 1) {
   steps = i128(times) * (i128(job.steps) + i128(job.steps_per_item) * items)
-  if steps > @steps_left { fail OutOfEffort {} }
-  @steps_left -= Int(steps)
+  @steps_left -= afford(steps, @steps_left)
 }
 
-// Returns the record's size, if there's room for it.
 fn Work.room_for(self, record: Record, items: Size) -> Size {
-  claim if succeeds { result <= @bytes_left - @bytes_held }
-
-  bytes = i128(record.bytes) + i128(record.bytes_per_item) * items
-  if bytes > @bytes_left - @bytes_held { fail OutOfEffort {} }
-  Size(bytes)
+  afford(i128(record.bytes) + i128(record.bytes_per_item) * items, @bytes_left - @bytes_held)
 }
 
 // Pays for a record that stays to the end.
