@@ -33,6 +33,13 @@ test "overlapping ranges end together only where they overlap" {
   }
 }
 
+test "building a key takes time and memory, even with no search" {
+  chart = chart_of([[(10, 20), (15, 25)]])
+  (steps, bytes) = each((0, 1_000_000), (1_000_000, 0))
+  var chooser = FirstOpenTrait { chart }, work = Work.of(steps, bytes)
+  expect build(chart, edit chooser, edit work) fails OutOfEffort {}
+}
+
 test "two branches that go on in the same way share their couplets" {
   // The first two species are both left at either end of the third one's range.
   nested = chart_of([[(1, 9), (1, 9), (4, 6)], [(yes, yes), (no, no), (no, no)]])

@@ -271,6 +271,36 @@ test "a mistake in the file is reported at any effort" with scenarios {
   })
 }
 
+// Returns all that would be printed, or none if the program would give up.
+fn output_within(chart: Chart, take work: Work) -> Text? {
+  var report = report_for(chart, work) catch OutOfEffort {} { return none }
+  var output = ""
+  while report.next_page() is some(page) { output.add(page) }
+  output
+}
+
+test "effort decides only whether there's a key, and more of it never loses one" (seed: u32) {
+  chart = chart_file.parse(random_sheet(seed).csv())
+  (ample, is_memory_short) = (1 << 40, each(false, true))
+  key = output_within(chart, Work.of(steps: ample, bytes: ample)) else panic("the chart is small")
+
+  // This closes in on the least that's enough, where a key that was settled for would show.
+  var too_little = -1, enough: Size = ample, rng = random.new(seed)
+  for round in 0..50 {
+    limit: Size = if round <= 40 {
+      (too_little + enough + 1) / 2
+    } else {
+      rng.between(0, 3 * enough)
+    }
+
+    work = if is_memory_short { Work.of(ample, bytes: limit) } else { Work.of(limit, bytes: ample) }
+    output = output_within(chart, work)
+    expect output is none or output == key
+    if output is none { too_little = max(too_little, limit) } else { enough = min(enough, limit) }
+    expect too_little < enough
+  }
+}
+
 test "the help gives the effort and its default" with scenarios {
   with_tool(() => {
     help = run_command("--help").stdout

@@ -1,4 +1,5 @@
 import ./samples { ample_work, chart_of, cheapest_for }
+import ./work { OutOfEffort }
 
 fn pages_for(chart: Chart) -> List<Text> {
   cheapest = cheapest_for(chart)
@@ -32,4 +33,15 @@ test "a key is whole and lined up, wherever its pages end" {
 
     {assumptions}
     """
+}
+
+test "long names are paid for before the first page" {
+  var chart = chart_of([[(1, 1), (2, 2)]])
+  cheapest = cheapest_for(chart)
+  var work = Work.of(steps: 1_000_000, bytes: 0)
+  _ = Report(chart, cheapest.key, cheapest.expected_cost, edit work)
+
+  long = "x".repeat(100_000)
+  if each(false, true) { chart.species[1].name = long } else { chart.traits[0].name = long }
+  expect Report(chart, cheapest.key, cheapest.expected_cost, edit work) fails OutOfEffort {}
 }
