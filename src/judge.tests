@@ -3,7 +3,7 @@ import ./chart { Range, Species, Trait, max_species }
 import ./chart_file
 import ./model
 import ./position { Question }
-import ./samples { cheapest_for }
+import ./samples { cheapest_for, misleading_chart, vague_chart }
 
 fn judge_of(chart: Chart) -> Judge {
   Judge {
@@ -66,15 +66,35 @@ fn random_chart(seed: Int) -> Chart {
   Chart { species, traits }
 }
 
+fn check_is_cheapest(chart: Chart) {
+  judge = judge_of(chart)
+  cheapest = cheapest_for(chart)
+  lowest = judge.lowest_cost()
+  expect judge.cost_of(cheapest.key) == lowest
+  expect (cheapest.expected_cost - judge.average(lowest)).abs() <= judge.average(lowest) * 1e-12
+}
+
 test "no key is cheaper than the program's, with up to sixteen species and twelve traits" (
   seed: u32,
 ) {
   set_time_limit(120s)
-  judge = judge_of(random_chart(seed))
-  cheapest = cheapest_for(judge.chart)
-  lowest = judge.lowest_cost()
-  expect judge.cost_of(cheapest.key) == lowest
-  expect (cheapest.expected_cost - judge.average(lowest)).abs() <= judge.average(lowest) * 1e-12
+  check_is_cheapest(random_chart(seed))
+}
+
+// The judge's time doubles with each trait, so these two draw only a few charts.
+test "no key is cheaper than the program's, when over twelve traits look better than the best" {
+  set_time_limit(120s)
+  check_is_cheapest(misleading_chart(each(0..8), vague_count: 13))
+}
+
+// Adding up such a key, a reading at a time, would take the judge days. So this checks its cost
+// only.
+test "the program's cost is the lowest, when a path observes over twelve traits" {
+  set_time_limit(120s)
+  (species_count, trait_count) = each((2, 15), (3, 14))
+  judge = judge_of(vague_chart(each(0..4), species_count, trait_count))
+  lowest = judge.average(judge.lowest_cost())
+  expect (cheapest_for(judge.chart).expected_cost - lowest).abs() <= lowest * 1e-12
 }
 
 // The judge only takes small whole numbers, so this carries its verdicts over to others.

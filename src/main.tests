@@ -215,13 +215,65 @@ test "each way to fail has its message and its exit code" with scenarios {
   })
 }
 
+const footer = """
+  The expected cost spreads each species evenly over its range, or half and half for "either".
+  A trait is paid for once, however many questions use it.
+  """
+
+test "the best of thirteen traits is found, though it looks the least promising" with scenarios {
+  chart = """
+    species,frequency,t1,t2,t3,t4,t5,t6,t7,t8,t9,t10,t11,t12,t13
+    cost,,1,2,3,2,3,2,2,2,2,2,1,2,1
+    A,9,either,yes,yes,yes,yes,either,yes,yes,yes,no,either,either,either
+    B,7,no,either,no,either,no,no,either,either,either,no,no,yes,yes
+    C,7,yes,either,no,no,no,no,yes,yes,either,no,either,no,either
+    D,2,either,yes,no,either,yes,no,yes,no,either,either,no,yes,no
+    """
+  key = """
+    Key to 4 species, with an expected cost of 4.44
+
+    1a  t5: yes  -> go to 2
+    1b  t5: no   -> go to 3
+    2a  t8: yes  -> A
+    2b  t8: no   -> D
+    3a  t1: yes  -> C
+    3b  t1: no   -> B
+
+    Every pair of species can be told apart.
+
+    {footer}
+
+    """
+  with_tool(() => { expect key_for(chart) == key })
+}
+
+test "the thirteenth trait is paid for only once" with scenarios {
+  chart = """
+    species,frequency,t1,t2,t3,t4,t5,t6,t7,t8,t9,t10,t11,t12,t13
+    cost,,5,8,1,6,1,9,5,8,9,8,4,8,4
+    A,1,no,no,yes,either,yes,either,yes,either,yes,no,no,either,no
+    B,1,no,no,yes,either,yes,either,yes,either,yes,no,no,yes,either
+    """
+  key = """
+    Key to 2 species, with an expected cost of 10
+
+    1a  t13: yes  -> B
+    1b  t13: no   -> go to 2
+    2a  t12: yes  -> A or B
+    2b  t12: no   -> A
+
+    Pairs that no trait reliably separates:
+      A and B (only some specimens can be told apart)
+
+    {footer}
+
+    """
+  with_tool(() => { expect key_for(chart) == key })
+}
+
 fn two_wings(second: Str) -> Text { "species,frequency,wing\ncost,,1\nA,1,10-20\nB,1,{second}\n" }
 
 test "a small chart gets its key at the least effort and at the most" with scenarios {
-  footer = """
-    The expected cost spreads each species evenly over its range, or half and half for "either".
-    A trait is paid for once, however many questions use it.
-    """
   overlapping = """
     Key to 2 species, with an expected cost of 1
     Measure wing to the nearest 1.

@@ -1,4 +1,5 @@
 // Charts, and the work to solve them, for the tests of several modules.
+import random
 import ./chart { Chart, Range, Reading, Species, Trait }
 import ./search { Cheapest }
 import ./work { Work }
@@ -14,6 +15,34 @@ pub fn chart_of(columns: [List<(Reading, Reading)>]) -> Chart {
       ranges: column.map(((low, high)) => Range { low, high }),
     }),
   }
+}
+
+// Every trait overlaps for every species, and seldom rules one out, so a path may observe them all.
+// Readings are from 0 to 5.
+pub fn vague_chart(seed: Int, species_count: Size, trait_count: Size) -> Chart {
+  var rng = random.new(seed), columns = List<List<(Reading, Reading)>>()
+  while columns.size < trait_count {
+    ranges: List<(Reading, Reading)> =
+      List.filled_by(species_count, _ => (rng.below(2), 5 - rng.below(2)))
+    if ranges.any(range => range != ranges[0]) { columns.push(ranges) }
+  }
+
+  var chart = chart_of(columns)
+  for edit species in chart.species { species.frequency = F64(rng.between(1, 9)) }
+  for edit column in chart.traits { column.cost = F64(rng.between(2, 5)) }
+  chart
+}
+
+// Four species with this many vague traits, and two dear ones that together part them all. A bound
+// counts only one of those two, so the vague traits look like the better start even when they
+// aren't.
+pub fn misleading_chart(seed: Int, vague_count: Size) -> Chart {
+  var rng = random.new(seed), chart = vague_chart(seed, 4, vague_count)
+  var dear = chart_of([[(0, 2), (1, 2), (3, 5), (3, 4)], [(0, 2), (3, 5), (0, 1), (4, 5)]])
+  for edit column in dear.traits { column.cost = F64(rng.between(6, 12)) }
+  chart.traits.extend(dear.traits)
+  rng.shuffle(edit chart.traits)
+  chart
 }
 
 pub fn ample_work() -> Work { Work(1_000_000) }
