@@ -2,7 +2,7 @@ import random
 import ./chart { Range, Species, Trait, max_species }
 import ./chart_file
 import ./model
-import ./samples { ample_work, cheapest_for }
+import ./samples { ample_work, cheapest_for, misleading_chart, vague_chart }
 
 // Returns the name of the first trait to observe, and the expected cost.
 fn plan(text: Str) -> Text {
@@ -76,16 +76,49 @@ fn plain_cost(chart: Chart, odds: Odds, state: State, edit known: Map<State, F64
   lowest
 }
 
-test "no bound is too high, and the search agrees with a plain one in every state" (seed: u32) {
-  chart = larger_chart(seed)
+// Compares the search and its bounds with the plain one, in each state from this one on.
+fn check_states_from(chart: Chart, first: State) {
   var search = Search(chart), work = ample_work(), plain = Map<State, F64>()
-  start = Position.start(chart)
-  _ = plain_cost(chart, search.odds, search.odds.state_at(start), edit plain)
+  _ = plain_cost(chart, search.odds, first, edit plain)
   for state in plain.keys().reversed() {
     lowest = plain[state]
     expect search.bound.at(search.odds, state, edit work) <= lowest * (1.0 + 1e-13)
     expect (search.solve(state, none, edit work).cost - lowest).abs() <= lowest * 1e-11
   }
+}
+
+test "no bound is too high, and the search agrees with a plain one in every state" (seed: u32) {
+  chart = larger_chart(seed)
+  check_states_from(chart, Odds(chart).state_at(Position.start(chart)))
+}
+
+test "no bound is too high near the end of a path through 70 overlapping traits" (seed: u32) {
+  var rng = random.new(seed), order: List<Size> = List.filled_by(70, t => t)
+  rng.shuffle(edit order)
+  check_states_from(vague_chart(seed, 3, 70), State {
+    members: 0b111,
+    observed: order[5..].sorted(),
+  })
+}
+
+// No plain search could finish, so this trusts the search from the second trait on.
+test "of 40 overlapping traits, none is a cheaper start than the one that's chosen" {
+  set_time_limit(120s)
+  var chart = misleading_chart(each(0..8), vague_count: 38)
+
+  // With costs this close, the search is soon done.
+  for edit column in chart.traits { column.cost = column.cost.clamp(5.0, 6.0) }
+  var search = Search(chart), work = ample_work()
+  start = search.odds.state_at(Position.start(chart))
+  chosen = search.solve(start, none, edit work)
+  costs = List.filled_by(chart.traits.size, t => {
+    outcomes = search.odds.outcomes(start, search.odds.shares(start), t)
+    chart.traits[t].cost
+      + outcomes.sum(next => next.chance * search.solve(next.state, none, edit work).cost)
+  })
+
+  expect costs.all(cost => cost >= chosen.cost * (1.0 - 1e-11))
+  expect chosen.first_trait is some(t) and costs[t] <= chosen.cost * (1.0 + 1e-11)
 }
 
 test "the search gives back the memory that it holds" (seed: u32) {
