@@ -7,7 +7,8 @@ species, and reports the pairs that no trait reliably separates.
     tmp/idkey examples/tits.csv
 
 Give `-` as the file to read standard input. It exits with 1 for a mistake in the file, with 2 for a
-wrong command line or a file that can't be read, and with 3 if the output can't be written.
+wrong command line or a file that can't be read, with 3 if the output can't be written, and with 4
+if it gives up because the chart needs more work than `--effort N` allows.
 
 ## The file
 
@@ -64,6 +65,9 @@ is a species. This is examples/tits.csv, whose figures are only an illustration:
     The expected cost spreads each species evenly over its range, or half and half for "either".
     A trait is paid for once, however many questions use it.
 
+- **It's only for specimens that fit a species in the file.** It has no "none of these" endings, so
+  any other specimen still reaches a name. With wings of 10-20 and 40-50, one of 29 is named as the
+  first species.
 - **It keeps asking** while any answer to any question could rule out a candidate. An ending lists
   every species that's still possible there.
 - **A species that straddles a threshold goes down both branches.** Its frequency is divided by how
@@ -71,16 +75,27 @@ is a species. This is examples/tits.csv, whose figures are only an illustration:
   range 10-20, and `either` is half and half. Within a species, traits vary independently.
 - **Reusing a measurement is free.** A trait is paid for the first time that a path asks about it.
 
-The search is branch and bound, and never settles for a key that's merely good. Sixteen species with
-200 features, or with 20 features and 10 measurements, usually take under a second. Time and memory
-grow exponentially when many traits overlap for most species. In our trials, 8 such measurements
-took 3 seconds, 10 took 16 seconds and gave a key of 167,000 lines, and 12 weren't done in a minute.
-Nor were 24 features with `either` in half of the cells.
+## Effort
 
-A few close species are enough for that. With every measurement overlapping, four species with 20
-took 18 seconds, and three with 30 had used 3 GB and weren't done after 100 seconds. Traits that
-tell the same thing about the species cost little, however many there are, so two species with
-1,000 variable features take under a second.
+The search is branch and bound, and never settles for a key that's merely good. Sixteen species with
+200 features, or with 20 features and 10 measurements, usually take under a second. But the work
+grows exponentially when many traits overlap for most species. Sixteen close species with nine
+measurements can need a key of over a million lines, and three with 30 can take gigabytes to search.
+Traits that tell the same thing about the species cost little, however many there are.
+
+    tmp/idkey --effort 120 close-species.csv
+
+`--effort N` sets how much work it may do, in searching, building the key and wording it. N is a
+whole number from 1 to 1000000, and is 30 if it isn't given. At the limit it prints nothing on
+standard output, says that too many traits overlap, and exits with 4. Remove some of those traits,
+or raise the effort.
+
+- **A unit is roughly a second's worth of work, and allows about 60 MB.** At the default, a chart of
+  up to 1,000 traits gets its key or is given up on within about a minute and 2 GB. Reading the file
+  isn't counted, and a mistake in it is reported at any effort.
+- **Effort decides only whether you get a key, and never which.** The work is counted, and isn't
+  timed, so the same file and effort always have the same outcome. If one effort gives a key, every
+  greater one gives the same output.
 
 ## What's proved, and what's tested
 
@@ -102,11 +117,14 @@ A specimen *fits* a species if each of its readings is in that species' range.
   value, and a threshold is written as exactly its own. Frequencies and costs are floating point.
 - **A chart that's accepted** has no blank name, no two species or traits whose names differ only in
   case, spacing or invisible characters, and some frequency above 0.
+- **Giving up prints nothing on standard output,** and nothing is printed there if the effort ran
+  out at any point. No clock is read.
 - **No file makes the command panic,** unless it runs out of stack or memory. Reading, searching,
-  building the key and wording it all come to an end, though that may take very long.
+  building the key and wording it all come to an end.
 
 The proofs about the key and the pairs start from the chart that was read, and stop before its
-lines are put into words.
+lines are put into words. Those about the key are about any key that's built. They don't say that
+an effort is enough to build one.
 
 ### That no other key is cheaper
 
@@ -117,8 +135,10 @@ The tests have a slow judge, src/judge.stet, which works in exact integers and s
 the search. It's proved that no exact two-way key costs less than the judge's lowest cost, for any
 chart that it takes, which is one with readings from 0 to 5. The tests then check that the
 program's key costs just that much, and that the program gives that cost, on drawn charts of up to
-sixteen species and twelve traits. What a key costs is defined in that file, and is compared with a
-list of every specimen on small charts.
+sixteen species and twelve traits, and of four species and fifteen overlapping traits. For two or
+three species whose paths observe fourteen or fifteen traits, they check only the cost that the
+program gives. What a key costs is defined in that file, and is compared with a list of every
+specimen on small charts.
 
 Other tests of cost:
 
@@ -126,10 +146,12 @@ Other tests of cost:
 - The lowest cost stays the same when ranges are widened to as many as 18 digits, and frequencies
   and costs are put in much larger or smaller units.
 - With sixteen species and 40 or 200 features, none of them `either`, the built program's key is
-  compared with every order of questions. For more than twelve traits that overlap, only the printed
-  cost is checked against the printed key, and not that it's the lowest.
+  compared with every order of questions. With sixteen species and more than twelve traits that
+  overlap, only the printed cost is checked against the printed key, and not that it's the lowest.
 - In every state of a drawn chart, the search and its bounds are compared with a search that skips
   nothing. So is the lowest cost of charts in which several traits tell the same thing.
+- With 70 overlapping traits, that comparison covers the last five of a path. With 40, the search's
+  first trait is compared with every other start, taking its word for the rest.
 
 ### Only tested
 
@@ -138,4 +160,8 @@ Other tests of cost:
 - **The words that are printed.** The tests follow the text with every specimen of small drawn
   files, which have mixed decimal places and awkward names, and with every range of some
   sixteen-species charts. Both check the questions and the pairs too.
+- **The effort.** That a greater one gives the same output is tested on drawn charts, down to the
+  least that's enough. What a unit takes in time and memory was measured on one machine, with drawn
+  charts that are hard to search, to build or to print. `slow/default_effort.py tmp/idkey` holds
+  such charts to a minute and 2 GB.
 - That a trait which costs 0 comes first, where a threshold goes in a gap, and the exit codes.
