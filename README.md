@@ -150,7 +150,7 @@ Other tests of cost:
   overlap, only the printed cost is checked against the printed key, and not that it's the lowest.
 - In every state of a drawn chart, the search and its bounds are compared with a search that skips
   nothing. So is the lowest cost of charts in which several traits tell the same thing.
-- With 70 overlapping traits, that comparison covers the last five of a path. With 40, the search's
+- With 70 overlapping traits, that comparison covers the last five of a path. With 30, the search's
   first trait is compared with every other start, taking its word for the rest.
 
 ### Only tested

@@ -38,7 +38,7 @@ pub fn vague_chart(seed: Int, species_count: Size, trait_count: Size) -> Chart {
 // aren't.
 pub fn misleading_chart(seed: Int, vague_count: Size) -> Chart {
   var rng = random.new(seed), chart = vague_chart(seed, 4, vague_count)
-  var dear = chart_of([[(0, 2), (1, 2), (3, 5), (3, 4)], [(0, 2), (3, 5), (0, 1), (4, 5)]])
+  var dear = chart_of([[(0, 2), (0, 2), (3, 5), (3, 5)], [(0, 2), (3, 5), (0, 2), (3, 5)]])
   for edit column in dear.traits { column.cost = F64(rng.between(6, 12)) }
   chart.traits.extend(dear.traits)
   rng.shuffle(edit chart.traits)

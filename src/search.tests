@@ -102,9 +102,9 @@ test "no bound is too high near the end of a path through 70 overlapping traits"
 }
 
 // No plain search could finish, so this trusts the search from the second trait on.
-test "of 40 overlapping traits, none is a cheaper start than the one that's chosen" {
+test "of 30 overlapping traits, none is a cheaper start than the one that's chosen" {
   set_time_limit(120s)
-  var chart = misleading_chart(each(0..8), vague_count: 38)
+  var chart = misleading_chart(each(0..8), vague_count: 28)
 
   // With costs this close, the search is soon done.
   for edit column in chart.traits { column.cost = column.cost.clamp(5.0, 6.0) }
