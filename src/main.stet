@@ -44,6 +44,7 @@ fn report_for(chart: Chart, take work: Work) -> Report {
 fn main() -> u8 {
   claim never panics except ["deep recursion"]
   claim never uses Clock
+  claim never uses Stdout except [io.write_stdout, cli.read, cli.report]
 
   // No key is printed if the effort ran out anywhere, so none is cut short or settled for.
   claim before io.write_stdout(_) { never_ran_out() }
