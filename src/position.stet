@@ -227,6 +227,7 @@ pub proof fn Position.question_narrows(self, chart: Chart, clues: Clues, questio
     clues.after(question, :at_most).allow(chart, species) == (range.low <= question.threshold)
       and clues.after(question, :above).allow(chart, species) == (range.high > question.threshold)
   } by {
+    // A candidate is allowed already, so only its range in this trait matters.
     clues.answer_keeps(chart, question, species)
   }
 }

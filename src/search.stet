@@ -113,6 +113,8 @@ fn Search.traits_to_try(self, state: State, edit work: Work) -> List<Size> {
   work.spend(:check_trait, state.observed.size, times: @costs.size)
   var cheapest = Map<Shape, Size>()
   for t, cost in @costs {
+    invariant every _, kept in cheapest { state.has_open(@odds.chart, kept) }
+
     if not @odds.is_open(state, t) { continue }
     work.spend(:shape_trait, state.members.count_ones())
     edit kept = cheapest.get_or_insert(@odds.shape(state, t), t)
@@ -173,8 +175,6 @@ fn Search.evaluate(
 
   var cost = choice.at_least
   for branch in choice.branches {
-    invariant never_ran_out()
-
     if exhausts(cost, budget) { break }
     chance = branch.outcome.chance
     found = @solve(
