@@ -4,12 +4,16 @@
 None.
 
 ## Rules that must always hold
-1. A valid specimen, which is one that fits a species in the file, never loses its true name.
-2. The key doesn't give up early. An ending lists every species that fits the specimen, and no
-   other, so no question is left that could narrow it.
-   Nor does it ask a question that can't narrow the candidates, even a free one.
-3. No other key that keeps those two rules has a lower expected cost, and the printed cost is the
-   printed key's.
+1. A valid specimen, which is one that fits a species in the file, never loses its true name,
+   however rare that is.
+2. The key doesn't give up early. Without `--sure`, an ending lists every species that fits the
+   specimen, and no other, so no question is left that could narrow it. With `--sure P`, it lists
+   every species that the answers leave possible, and if a question could still narrow it, its first
+   name is right for at least P% of the specimens that reach it.
+   Nor does a key ask a question that can't narrow the candidates, even a free one.
+3. No other key that keeps those two rules has a lower expected cost. With `--sure`, that's among
+   the keys that ask all that they can about a measurement, and stop as soon as they're sure enough
+   between traits. The printed cost and percentages are the printed key's.
 4. A pair is reported exactly when one specimen could fit both species.
 5. A file with a mistake in it is refused, with the place of the mistake, and is never guessed at.
    That's so at any effort.
@@ -35,12 +39,17 @@ None.
   species with a frequency of 0 is still in the key, and adds nothing to its cost.
 - A measurement has at most 18 digits, once it's written with all of its column's decimal places.
 - A file may have one species, or no traits. If no question can help, the key says so.
-- Once a key has paid for a measurement, it asks all that it can about it before going on. A trait
-  that costs 0 is asked before any other, if it can narrow the candidates.
+- Once a key has paid for a measurement, it asks all that it can about it before going on, however
+  sure it is. A trait that costs 0 is asked before any other, if it can narrow the candidates. With
+  `--sure`, that's only so where every candidate has a frequency of 0.
+- With `--sure`, two figures agree to twelve digits if they differ by at most 1e-12 of the larger.
+  That's so however small they are, so a very rare species still comes before a rarer one.
 - A threshold between two ranges is in the middle of the gap, rounded down.
-- Branches that go on in the same way share their couplets. A "go to" always points forward.
+- Branches share their couplets when all that's printed below them is the same, even if their shares
+  differ before rounding. A "go to" always points forward.
 - A species' name is printed in quotes, as in CSV, if it begins with `go to` or a quote, or has the
-  word that joins its list: `or` in an ending, and `and` in a pair.
+  word that joins its list: `or` in an ending, and `and` in a pair. No word joins the names
+  under "Not always named first". A share comes after the closing quote.
 - Of several equally cheap keys, the same file always gives the same one.
 - The expected cost is rounded to four decimal places, or to four digits if that shows more.
   Below 1e-97 it's written with an exponent. It's worked out in floating point, so only about its
