@@ -3,7 +3,7 @@ import ./chart { Range, Species, Trait, max_species }
 import ./chart_file
 import ./model
 import ./position { Question }
-import ./samples { cheapest_for, misleading_chart, vague_chart }
+import ./samples { cheapest_for, ends_at, misleading_chart, vague_chart }
 
 fn judge_of(chart: Chart) -> Judge {
   Judge {
@@ -22,8 +22,8 @@ test "a key that starts with the dearer trait is found out" {
     judge_of(chart_file.parse("species,frequency,wing,gene\ncost,,4,10\nA,1,0-3,yes\nB,1,2-5,no"))
   by_gene = Couplet {
     question: Question { trait_index: 1, threshold: 0 },
-    at_most: :ending([0]),
-    above: :ending([1]),
+    at_most: ends_at([0]),
+    above: ends_at([1]),
   }
 
   expect judge.average(judge.cost_of(Key { couplets: [by_gene], start: :couplet(0) })) == 10.0

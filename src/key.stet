@@ -2,11 +2,12 @@
 // whatever is chosen, so a fault in the search can make a key dearer, but never wrong.
 import ./chart { Chart, yes }
 import ./clues { Clues, no_clues }
+import ./ending { Name, species_in }
 import ./position { Position, Question }
 import ./work { OutOfEffort, Work, never_ran_out }
 
 // Where an answer leads: to another couplet, by its index, or to the species that are left.
-pub type Lead = couplet(Size) | ending(List<Size>)
+pub type Lead = couplet(Size) | ending(List<Name>)
 
 // One question of a key, with a lead for each answer.
 pub data Couplet { question: Question, at_most: Lead, above: Lead }
@@ -38,7 +39,7 @@ pub spec fn follow(couplets: [Couplet], lead: Lead, specimen: [Int]) -> [Size] {
   decreases couplets.size
 
   match lead {
-    :ending(species) => species
+    :ending(names) => species_in(names)
     :couplet(index) => {
       couplet = couplets.get(index) else return []
       follow(couplets[..index], couplet.lead_for(specimen), specimen)
@@ -75,7 +76,7 @@ spec fn Lead.is_within(self, couplet_count: Int) -> Bool {
 spec fn Lead.is_for(self, chart: Chart, couplet_count: Int) -> Bool {
   match self {
     :couplet(index) => index < couplet_count
-    :ending(listed) => every species in listed { species < chart.species.size }
+    :ending(names) => every name in names { name.species < chart.species.size }
   }
 }
 
@@ -182,7 +183,7 @@ fn lead_from(
 
   if position.is_ending() {
     work.keep(:ending, position.candidates.size)
-    return :ending(position.candidates)
+    return :ending(ending.without_shares(position.candidates))
   }
 
   if leads.get(position) is some(lead) { return lead }

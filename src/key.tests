@@ -1,5 +1,5 @@
 import ./chart { no, yes }
-import ./samples { ample_work, chart_of }
+import ./samples { ample_work, chart_of, ends_at }
 
 type FirstOpenTrait { chart: Chart }
 
@@ -21,14 +21,14 @@ fn ask(trait_index: Size, threshold: u8, at_most: Lead, above: Lead) -> Couplet 
 }
 
 test "there's nothing to ask of one species, or of two that are the same" {
-  expect build_in_order(chart_of([[(1, 5)]])) == Key { couplets: [], start: :ending([0]) }
+  expect build_in_order(chart_of([[(1, 5)]])) == Key { couplets: [], start: ends_at([0]) }
   expect build_in_order(chart_of([[(1, 5), (1, 5)]]))
-    == Key { couplets: [], start: :ending([0, 1]) }
+    == Key { couplets: [], start: ends_at([0, 1]) }
 }
 
 test "overlapping ranges end together only where they overlap" {
   expect build_in_order(chart_of([[(10, 20), (15, 25)]])) == Key {
-    couplets: [ask(0, 20, :ending([0, 1]), :ending([1])), ask(0, 14, :ending([0]), :couplet(0))],
+    couplets: [ask(0, 20, ends_at([0, 1]), ends_at([1])), ask(0, 14, ends_at([0]), :couplet(0))],
     start: :couplet(1),
   }
 }
@@ -44,6 +44,6 @@ test "two branches that go on in the same way share their couplets" {
   // The first two species are both left at either end of the third one's range.
   nested = chart_of([[(1, 9), (1, 9), (4, 6)], [(yes, yes), (no, no), (no, no)]])
   key = build_in_order(nested)
-  expect key.couplets.count(couplet => couplet == ask(1, 0, :ending([0]), :ending([1]))) == 1
+  expect key.couplets.count(couplet => couplet == ask(1, 0, ends_at([0]), ends_at([1]))) == 1
   expect key.couplets.size == 4
 }

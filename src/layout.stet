@@ -1,11 +1,12 @@
 // Numbers a key's couplets and says what each of its lines is to read, short of the very words.
 import ./chart { Chart, Reading, no, yes }
+import ./ending { Name, species_in }
 import ./key { Couplet, Key, Lead, follow }
 
 // What a line says of a trait: "yes", "no", "62 or less" or "more than 62".
 pub type Condition = is_yes | is_no | or_less(Reading) | more_than(Reading)
 
-pub type Target = go_to(Int) | names(List<Size>)
+pub type Target = go_to(Int) | names(List<Name>)
 
 pub data Line { condition: Condition, target: Target }
 
@@ -32,12 +33,12 @@ pub spec fn read_from(entries: [Entry], number: Int, specimen: [Int]) -> [Size] 
   line = if entry.a.condition.is_true_of(reading) { entry.a } else { entry.b }
   match line.target {
     :go_to(next) => if next > number { read_from(entries, next, specimen) } else { [] }
-    :names(species) => species
+    :names(listed) => species_in(listed)
   }
 }
 
 pub spec fn Target.is_for(self, chart: Chart) -> Bool {
-  self is not :names(listed) or every species in listed { species < chart.species.size }
+  self is not :names(listed) or every name in listed { name.species < chart.species.size }
 }
 
 pub spec fn Entry.is_for(self, chart: Chart) -> Bool {

@@ -1,6 +1,7 @@
 // Writes what the naturalist reads.
 import unicode
 import ./chart { Chart, Kind, Trait }
+import ./ending { Name, Percent }
 import ./key { Key }
 import ./layout { Condition, Entry, Target }
 import ./names
@@ -47,10 +48,20 @@ fn name_in_list(name: Str, joiner: Str) -> Text {
   if is_plain { name } else { `"` + name.replace(`"`, `""`) + `"` }
 }
 
-fn names_text(chart: Chart, listed: [Size], joiner: Str) -> Text {
-  proved require every species in listed { species < chart.species.size }
+// A species that's listed with others is never certain, nor impossible.
+table share_text(share: Percent?) -> Text {
+  none          => ""
+  some(0)       => " (<1%)"
+  some(100)     => " (>99%)"
+  some(percent) => " ({percent}%)"
+}
 
-  listed.map(species => name_in_list(chart.species[species].name, joiner)).join(" {joiner} ")
+fn names_text(chart: Chart, listed: [Name], joiner: Str) -> Text {
+  proved require every name in listed { name.species < chart.species.size }
+
+  listed
+    .map(name => name_in_list(chart.species[name.species].name, joiner) + share_text(name.share))
+    .join(" {joiner} ")
 }
 
 fn target_text(chart: Chart, target: Target) -> Text {
@@ -79,7 +90,9 @@ fn measure_lines(chart: Chart, entries: [Entry], edit work: Work) -> Size {
       widest = max(widest, unicode.display_width(question))
 
       :names(listed) = line.target else continue
-      for species in listed { work.spend(:word_name, chart.species[species].name.size) }
+      for name in listed {
+        work.spend(:word_name, chart.species[name.species].name.size)
+      }
     }
   }
 
@@ -107,7 +120,7 @@ fn lookalikes_section(chart: Chart) -> Text {
   var section = "Pairs that no trait reliably separates:\n"
   for pair in pairs {
     extent = if chart.are_twins(pair) { "no specimen" } else { "only some specimens" }
-    both = names_text(chart, [pair.first, pair.second], "and")
+    both = names_text(chart, ending.without_shares([pair.first, pair.second]), "and")
     section.add("  {both} ({extent} can be told apart)\n")
   }
 

@@ -45,3 +45,13 @@ test "long names are paid for before the first page" {
   if each(false, true) { chart.species[1].name = long } else { chart.traits[0].name = long }
   expect Report(chart, cheapest.key, cheapest.expected_cost, edit work) fails OutOfEffort {}
 }
+
+test "a share follows its name, outside any quotes, and is never 0% or 100%" {
+  var chart = chart_of([[(1, 1), (1, 1)]])
+  chart.species[0].name = "A"
+  chart.species[1].name = "B or C"
+  (first, second, expected): (Percent, Percent, Str) =
+    each((99, 1, `"B or C" (99%) or A (1%)`), (100, 0, `"B or C" (>99%) or A (<1%)`))
+  listed: List<Name> = [Name { species: 1, share: first }, Name { species: 0, share: second }]
+  expect target_text(chart, :names(listed)) == expected
+}

@@ -1,6 +1,8 @@
 // Charts, and the work to solve them, for the tests of several modules.
 import random
 import ./chart { Chart, Range, Reading, Species, Trait }
+import ./ending
+import ./key { Lead }
 import ./search { Cheapest }
 import ./work { Work }
 
@@ -44,6 +46,8 @@ pub fn misleading_chart(seed: Int, vague_count: Size) -> Chart {
   rng.shuffle(edit chart.traits)
   chart
 }
+
+pub fn ends_at(listed: [Size]) -> Lead { :ending(ending.without_shares(listed)) }
 
 pub fn ample_work() -> Work { Work(1_000_000) }
 
