@@ -9,6 +9,11 @@ pub data Name { species: u8, share: Percent? = none }
 
 pub spec fn species_in(names: [Name]) -> [Size] { names.map(name => Size(name.species)) }
 
+// Whether these are the candidates' names, in any order.
+pub spec fn are_names_of(names: [Name], candidates: [Size]) -> Bool {
+  every species: Size { species_in(names).has(species) == candidates.has(species) }
+}
+
 pub fn without_shares(listed: [Size]) -> List<Name> {
   require every species in listed { species < max_species }
   claim species_in(result) == listed

@@ -6,6 +6,7 @@
 // which traits were observed, and not on the readings or their order. That's what a State holds.
 import ./chart { Chart, Range, max_species }
 import ./position { Position }
+import ./weight { Weight }
 
 // A set of species, with one bit for each.
 pub type Members = u16
@@ -35,6 +36,8 @@ pub inline fn each_member<E>(members: Members, visit: fn(Member) fails E) {
 
 // A number for each species.
 pub type PerSpecies = [F64; max_species]
+
+pub type Weights = [Weight; max_species]
 
 // `observed` is in order. It leaves out the traits in which all the members have the same range,
 // since those tell nothing about them, and that lets more paths meet in one state.
@@ -250,6 +253,22 @@ pub fn Odds.shares(self, state: State) -> PerSpecies {
 
   for edit share in shares { share /= total }
   shares
+}
+
+// Returns a weight in proportion to each species' specimens in this state. `shares` is good enough
+// for a cost, but these keep twelve digits and more, and a species that's never met has none.
+pub fn Odds.weights(self, state: State) -> Weights {
+  proved require state.is_for(@chart)
+  claim never panics
+
+  var weights: Weights = [Weight(0.0); max_species]
+  each_member(state.members, species => {
+    var weight = Weight(@frequencies[species])
+    for t in state.observed { weight = weight.divided_by(@columns[t].widths[species]) }
+    weights[species] = weight
+  })
+
+  weights
 }
 
 fn Odds.state_after(self, state: State, trait_index: Size, members: Members) -> State {
