@@ -44,6 +44,12 @@ pub spec fn Chart.is_valid(self, specimen: [Int]) -> Bool {
   any species in 0..@species.size { @fits(specimen, species) }
 }
 
+pub spec fn Chart.names_all(self, specimen: [Int], listed: [Size]) -> Bool {
+  every species: Size {
+    if @fits(specimen, species) { listed.has(species) }
+  }
+}
+
 // Whether the list has every species that fits the specimen, and no other.
 pub spec fn Chart.names_exactly(self, specimen: [Int], listed: [Size]) -> Bool {
   every species: Size { listed.has(species) == @fits(specimen, species) }

@@ -66,9 +66,19 @@ pub spec fn Clues.are_narrowed_by(self, chart: Chart, question: Question) -> Boo
     }
 }
 
-// Whether asking this would pay for a new trait, while one that's paid for has more to tell.
-pub spec fn Clues.would_pay_early(self, chart: Chart, question: Question) -> Bool {
-  not @has_paid_for(question.trait_index) and any other: Question {
+// Whether a trait that's paid for has more to tell.
+pub spec fn Clues.have_more_to_tell(self, chart: Chart) -> Bool {
+  any other: Question {
     @has_paid_for(other.trait_index) and @are_narrowed_by(chart, other)
   }
+}
+
+pub spec fn Clues.would_pay_early(self, chart: Chart, question: Question) -> Bool {
+  not @has_paid_for(question.trait_index) and @have_more_to_tell(chart)
+}
+
+// Whether an ending here has used all that's paid for, and lists just the species that are left.
+pub spec fn Clues.may_end_with(self, chart: Chart, listed: [Size]) -> Bool {
+  not @have_more_to_tell(chart)
+    and every species: Size { listed.has(species) == @allow(chart, species) }
 }

@@ -1,8 +1,9 @@
 // Builds a key from a choice of which trait to observe at each position. The claims here hold
-// whatever is chosen, so a fault in the search can make a key dearer, but never wrong.
+// whatever is chosen, so a fault in the search can make a key dearer or less sure, but can't make
+// it lose a name.
 import ./chart { Chart, yes }
 import ./clues { Clues, no_clues }
-import ./ending { Name, species_in }
+import ./ending { Name, are_names_of, species_in }
 import ./position { Position, Question }
 import ./work { OutOfEffort, Work, never_ran_out }
 
@@ -19,11 +20,20 @@ pub data Key { couplets: List<Couplet>, start: Lead }
 pub trait Chooser {
   spec chart(self) -> Chart
 
-  choose(edit self, position: Position, edit work: Work) -> Size fails OutOfEffort
+  // Whether it goes on for as long as any question can narrow the candidates.
+  spec is_full(self) -> Bool
+
+  // Returns none to end the key here.
+  choose(edit self, position: Position, edit work: Work) -> Size? fails OutOfEffort
     proved require position.is_for(@chart())
     proved require not position.is_ending() and position.trait_in_hand() is none
-    claim identical(@chart(), (old self).chart())
-    claim if succeeds { result < position.is_open.size and position.is_open[result] }
+    claim identical(@chart(), (old self).chart()) and @is_full() == (old self).is_full()
+    claim if succeeds and result is some(t) { t < position.is_open.size and position.is_open[t] }
+    claim if succeeds and result is none { not @is_full() }
+
+  names_at(self, position: Position, edit work: Work) -> List<Name> fails OutOfEffort
+    proved require position.is_for(@chart()) and position.trait_in_hand() is none
+    claim if succeeds { are_names_of(result, position.candidates) }
 }
 
 pub spec fn Couplet.lead_for(self, specimen: [Int]) -> Lead {
@@ -47,6 +57,15 @@ pub spec fn follow(couplets: [Couplet], lead: Lead, specimen: [Int]) -> [Size] {
   }
 }
 
+// Whether each valid specimen ends up at every species that it fits, and perhaps at others too.
+pub spec fn Key.loses_no_name(self, chart: Chart) -> Bool {
+  every specimen: List<Int> {
+    if chart.is_valid(specimen) {
+      chart.names_all(specimen, follow(@couplets, @start, specimen))
+    }
+  }
+}
+
 // Whether each valid specimen ends up at every species that it fits, and no other.
 pub spec fn Key.is_exact(self, chart: Chart) -> Bool {
   every specimen: List<Int> {
@@ -57,11 +76,16 @@ pub spec fn Key.is_exact(self, chart: Chart) -> Bool {
 }
 
 // Whether each question on each path from this lead can narrow the candidates, and pays for a new
-// trait only when those that are paid for have no more to tell.
+// trait only when those that are paid for have no more to tell. A path ends only then too, and with
+// just the species that its answers leave possible.
 pub spec fn wastes_nothing(chart: Chart, couplets: [Couplet], lead: Lead, clues: Clues) -> Bool {
   decreases couplets.size
 
-  :couplet(index) = lead else return true
+  index = match lead {
+    :couplet(index) => index
+    :ending(names) => return clues.may_end_with(chart, species_in(names))
+  }
+
   Couplet { question, at_most, above } = couplets.get(index) else return false
   clues.are_narrowed_by(chart, question)
     and not clues.would_pay_early(chart, question)
@@ -98,16 +122,23 @@ pub spec fn Key.is_for(self, chart: Chart) -> Bool {
     and (@start is not :couplet(index) or index == @couplets.size - 1)
 }
 
-// Whether the lead takes each specimen that can be at this position to just the species it fits,
-// and wastes nothing, whichever path led here.
-spec fn finishes(chart: Chart, couplets: [Couplet], lead: Lead, position: Position) -> Bool {
+// Whether the lead takes each specimen that can be at this position to the species it fits, and in
+// a full key to no others, and wastes nothing, whichever path led here.
+spec fn finishes(
+  chart: Chart,
+  is_full: Bool,
+  couplets: [Couplet],
+  lead: Lead,
+  position: Position,
+) -> Bool {
   lead.is_for(chart, couplets.size)
     and (every clues: Clues {
       if position.sums_up(chart, clues) { wastes_nothing(chart, couplets, lead, clues) }
     })
     and every specimen: List<Int> {
       if position.describes(chart, specimen) {
-        chart.names_exactly(specimen, follow(couplets, lead, specimen))
+        listed = follow(couplets, lead, specimen)
+        chart.names_all(specimen, listed) and (not is_full or chart.names_exactly(specimen, listed))
       }
     }
 }
@@ -153,9 +184,30 @@ proof fn later_couplets_change_nothing(chart: Chart, earlier: [Couplet], later: 
   }
 }
 
-spec fn all_finish(chart: Chart, couplets: [Couplet], leads: Map<Position, Lead>) -> Bool {
+spec fn all_finish(
+  chart: Chart,
+  is_full: Bool,
+  couplets: [Couplet],
+  leads: Map<Position, Lead>,
+) -> Bool {
   are_for(chart, couplets)
-    and every position, lead in leads { finishes(chart, couplets, lead, position) }
+    and every position, lead in leads { finishes(chart, is_full, couplets, lead, position) }
+}
+
+fn ending_at(chart: Chart, position: Position, chooser: any Chooser, edit work: Work) -> Lead {
+  proved require position.is_for(chart) and identical(chooser.chart(), chart)
+  proved require position.trait_in_hand() is none
+  proved require position.is_ending() or not chooser.is_full()
+  claim every couplets: List<Couplet> {
+    if succeeds {
+      finishes(chart, chooser.is_full(), couplets, result, position)
+    }
+  }
+
+  claim if succeeds { result is :ending(_) and never_ran_out() }
+
+  work.keep(:ending, position.candidates.size)
+  :ending(chooser.names_at(position, edit work))
 }
 
 // Adds the rest of the key from this position on. `leads` has the positions that are done.
@@ -168,12 +220,15 @@ fn lead_from(
   edit work: Work,
 ) -> Lead {
   proved require position.is_for(chart) and identical(chooser.chart(), chart)
-  proved require all_finish(chart, couplets.list, leads)
+  proved require all_finish(chart, chooser.is_full(), couplets.list, leads)
   decreases position.room()
-  claim identical(chooser.chart(), chart)
+  claim identical(chooser.chart(), chart) and chooser.is_full() == (old chooser).is_full()
   claim (old couplets.list).is_prefix_of(couplets.list)
-  claim all_finish(chart, couplets.list, leads)
-  claim if succeeds { finishes(chart, couplets.list, result, position) }
+  claim all_finish(chart, chooser.is_full(), couplets.list, leads)
+  claim if succeeds {
+    finishes(chart, chooser.is_full(), couplets.list, result, position)
+  }
+
   claim if succeeds { never_ran_out() }
 
   // If it adds any couplets, it leads to the last.
@@ -181,20 +236,15 @@ fn lead_from(
     or couplets.list.size == old couplets.list.size
     or (result is :couplet(index) and index == couplets.list.size - 1)
 
-  if position.is_ending() {
-    work.keep(:ending, position.candidates.size)
-    return :ending(ending.without_shares(position.candidates))
-  }
-
+  if position.is_ending() { return ending_at(chart, position, chooser, edit work) }
   if leads.get(position) is some(lead) { return lead }
   work.spend(:pose_question, chart.traits.size)
-  work.keep(:position, chart.traits.size)
 
-  // More questions about a measurement are free, and can only help, so they come first.
-  question = position.question_about(
-    chart,
-    position.trait_in_hand() else chooser.choose(position, edit work),
-  )
+  // More questions about a measurement are free, so they come first, however sure the key is.
+  chosen = position.trait_in_hand() else chooser.choose(position, edit work)
+  trait_index = chosen else return ending_at(chart, position, chooser, edit work)
+  work.keep(:position, chart.traits.size)
+  question = position.question_about(chart, trait_index)
   prove every clues: Clues {
     if position.sums_up(chart, clues) {
       clues.are_narrowed_by(chart, question) and not clues.would_pay_early(chart, question)
@@ -239,7 +289,7 @@ fn lead_from(
 
 pub fn build(chart: Chart, edit chooser: any Chooser, edit work: Work) -> Key {
   proved require identical(chooser.chart(), chart)
-  claim identical(chooser.chart(), chart)
+  claim identical(chooser.chart(), chart) and chooser.is_full() == (old chooser).is_full()
 
   claim if succeeds { result.is_for(chart) }
 
@@ -252,16 +302,18 @@ pub fn build(chart: Chart, edit chooser: any Chooser, edit work: Work) -> Key {
     }
   }
 
-  // Its ending lists only species that it fits in every trait, so no question could narrow them.
+  // In a full key, its ending lists only species that it fits in every trait, so no question could
+  // narrow them.
   claim every specimen: List<Int> {
-    if succeeds and chart.is_valid(specimen) {
+    if succeeds and chooser.is_full() and chart.is_valid(specimen) {
       every species in follow(result.couplets, result.start, specimen) {
         chart.fits(specimen, species)
       }
     }
   }
 
-  // Every question is needed where it's asked, and no trait is paid for too soon.
+  // Every question is needed where it's asked, no trait is paid for too soon, and every ending
+  // lists just the species that its answers leave possible.
   claim if succeeds {
     wastes_nothing(chart, result.couplets, result.start, no_clues(chart))
   }

@@ -1,18 +1,25 @@
 import ./chart { no, yes }
 import ./samples { ample_work, chart_of, ends_at }
 
-type FirstOpenTrait { chart: Chart }
+// It stops once there are no more than `few` candidates.
+type FirstOpenTrait { chart: Chart, few: Size = 0 }
 
 FirstOpenTrait is Chooser {
   spec fn chart(self) -> Chart { @chart }
 
-  fn choose(edit self, position: Position, edit _work: Work) -> Size {
-    position.is_open.find(true) else panic("a trait is open")
+  spec fn is_full(self) -> Bool { @few == 0 }
+
+  fn choose(edit self, position: Position, edit _work: Work) -> Size? {
+    if position.candidates.size <= @few { none } else { position.is_open.find(true) }
+  }
+
+  fn names_at(self, position: Position, edit _work: Work) -> List<Name> {
+    ending.without_shares(position.candidates)
   }
 }
 
-fn build_in_order(chart: Chart) -> Key {
-  var chooser = FirstOpenTrait { chart }, work = ample_work()
+fn build_in_order(chart: Chart, few: Size = 0) -> Key {
+  var chooser = FirstOpenTrait { chart, few }, work = ample_work()
   build(chart, edit chooser, edit work)
 }
 
@@ -46,4 +53,17 @@ test "two branches that go on in the same way share their couplets" {
   key = build_in_order(nested)
   expect key.couplets.count(couplet => couplet == ask(1, 0, ends_at([0]), ends_at([1]))) == 1
   expect key.couplets.size == 4
+}
+
+test "a key may stop at the start or between traits, but not partway through a measurement" {
+  chart = chart_of([[(10, 20), (15, 25), (40, 50)], [(yes, yes), (no, no), (no, no)]])
+  expect build_in_order(chart, few: 3) == Key { couplets: [], start: ends_at([0, 1, 2]) }
+  expect build_in_order(chart, few: 2) == Key {
+    couplets: [
+      ask(0, 20, ends_at([0, 1]), ends_at([1])),
+      ask(0, 14, ends_at([0]), :couplet(0)),
+      ask(0, 32, :couplet(1), ends_at([2])),
+    ],
+    start: :couplet(2),
+  }
 }

@@ -6,6 +6,7 @@
 import ./bound { Bound }
 import ./chart { Chart }
 import ./clues { no_clues }
+import ./ending { Name }
 import ./key { Chooser, Key }
 import ./odds { Odds, Outcome, PerSpecies, Shape, State }
 import ./position { Position }
@@ -19,7 +20,7 @@ const tie = 1e-12
 // lower bound. After that it's the cost of starting with `first_trait`, which an ending lacks.
 data Estimate { cost: F64, is_solved: Bool = false, first_trait: Size? = none }
 
-const ending = Estimate { cost: 0.0, is_solved: true }
+const at_end = Estimate { cost: 0.0, is_solved: true }
 
 // Whether, if it's solved, it starts with an open trait, or else none is open.
 spec fn Estimate.is_for(self, chart: Chart, state: State) -> Bool {
@@ -64,7 +65,7 @@ fn Search.estimate(edit self, state: State, edit work: Work) -> Estimate {
   claim if succeeds { result.is_for(@odds.chart, state) }
   claim if succeeds { never_ran_out() }
 
-  if state.members.count_ones() == 1 { return ending }
+  if state.members.count_ones() == 1 { return at_end }
   work.spend(:look_up_state, state.observed.size)
   if @estimates.get(state) is some(known) { return known }
   work.keep(:state, state.observed.size)
@@ -108,7 +109,7 @@ fn Search.traits_to_try(self, state: State, edit work: Work) -> List<Size> {
     every t in result { state.has_open(@odds.chart, t) }
   }
 
-  claim if succeeds and result.is_empty() { ending.is_for(@odds.chart, state) }
+  claim if succeeds and result.is_empty() { at_end.is_for(@odds.chart, state) }
 
   work.spend(:check_trait, state.observed.size, times: @costs.size)
   var cheapest = Map<Shape, Size>()
@@ -132,7 +133,7 @@ fn Search.choices(edit self, state: State, budget: Budget, edit work: Work) -> L
     every choice in result { choice.is_for(@odds.chart, state) }
   }
 
-  claim if succeeds and result.is_empty() { ending.is_for(@odds.chart, state) }
+  claim if succeeds and result.is_empty() { at_end.is_for(@odds.chart, state) }
   claim if succeeds { never_ran_out() }
 
   shares = @odds.shares(state)
@@ -205,7 +206,7 @@ fn Search.solve(edit self, state: State, budget: Budget, edit work: Work) -> Est
   choices = @choices(state, budget, edit work)
   mark = work.mark()
   hold_branches(choices, edit work)
-  var best = if choices.is_empty() { ending } else { Estimate { cost: F64.infinity() } }
+  var best = if choices.is_empty() { at_end } else { Estimate { cost: F64.infinity() } }
   var to_beat = budget
   for at, choice in choices {
     invariant never_ran_out()
@@ -238,9 +239,14 @@ fn Search.solve_at(edit self, position: Position, edit work: Work) -> Estimate {
 Search is Chooser {
   spec fn chart(self) -> Chart { @odds.chart }
 
-  fn choose(edit self, position: Position, edit work: Work) -> Size {
+  spec fn is_full(self) -> Bool { true }
+
+  fn choose(edit self, position: Position, edit work: Work) -> Size? {
     @solve_at(position, edit work).first_trait
-      else panic("a position that isn't an ending has a trait")
+  }
+
+  fn names_at(self, position: Position, edit _work: Work) -> List<Name> {
+    ending.without_shares(position.candidates)
   }
 }
 
