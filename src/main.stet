@@ -37,7 +37,7 @@ fn report_error(exit_code: u8, message: Str) -> u8 {
 }
 
 fn report_for(chart: Chart, take work: Work) -> Report {
-  cheapest = search.cheapest_key(chart, edit work)
+  cheapest = search.cheapest_key(chart, none, edit work)
   Report(chart, cheapest.key, cheapest.expected_cost, edit work)
 }
 

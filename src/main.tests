@@ -1,7 +1,7 @@
 // These tests run the real main on a simulated machine.
 import random
 import server/scenarios { CommandResult, run_command }
-import ./model
+import ./model { can_narrow, species_among }
 import ./reader { PrintedKey, PrintedPair }
 import ./sheet { Sheet, disguise, random_sheet, undisguise }
 
@@ -157,17 +157,6 @@ test "what can't be seen in a species' name doesn't change how the key looks" (s
   with_tool(() => {
     expect undisguise(key_for(pasted.csv())) == key_for(sheet.csv())
   })
-}
-
-fn species_among(specimens: [model.Specimen]) -> Set<Int> {
-  Set.of(specimens.flat_map(specimen => specimen.species))
-}
-
-// Whether some question about this trait has an answer that would rule out a species.
-fn can_narrow(specimens: [model.Specimen], trait_index: Int) -> Bool {
-  specimens
-    .group_by(specimen => specimen.readings[trait_index])
-    .any((_, alike) => species_among(alike) != species_among(specimens))
 }
 
 // Checks every path from this couplet on, given the specimens that reach it.

@@ -8,8 +8,9 @@ const width_multiple = 12
 pub data Column { cost: Int, is_feature: Bool, ranges: List<(Int, Int)> }
 pub data World { frequencies: List<Int>, columns: List<Column> }
 
-// `weight` is in proportion to how often these readings are met.
-pub data Specimen { readings: List<Int>, species: List<Int>, weight: Int }
+// `weight` is in proportion to how often these readings are met. `chances` has, for each species, a
+// number in proportion to how many of its own specimens have them.
+pub data Specimen { readings: List<Int>, species: List<Int>, weight: Int, chances: List<Int> }
 
 pub fn random_world(seed: Int) -> World {
   var rng = random.new(seed), frequencies: List<Int> = [rng.between(1, 9)], columns = List<Column>()
@@ -52,18 +53,19 @@ pub fn World.specimens(self) -> List<Specimen> {
   var specimens = List<Specimen>()
   for code in 0..4.pow(@columns.size) {
     readings: List<Int> = List.filled_by(@columns.size, t => code / 4.pow(t) % 4)
-    var specimen = Specimen { readings, species: [], weight: 0 }
+    var specimen = Specimen { readings, species: [], weight: 0, chances: [] }
     for species, frequency in @frequencies {
-      var weight = frequency, fits = true
+      var chance = 1, fits = true
       for t, column in @columns {
         (low, high) = column.ranges[species]
         fits = fits and low <= readings[t] <= high
-        weight *= width_multiple / (high - low + 1)
+        chance *= width_multiple / (high - low + 1)
       }
 
+      specimen.chances.push(if fits { chance } else { 0 })
       if not fits { continue }
       specimen.species.push(species)
-      specimen.weight += weight
+      specimen.weight += frequency * chance
     }
 
     if not specimen.species.is_empty() { specimens.push(specimen) }
@@ -124,4 +126,80 @@ pub fn World.lowest_total(self) -> Int {
 
 pub fn World.average(self, total: Int) -> F64 {
   F64(total) / F64(@specimens().sum(one => one.weight))
+}
+
+pub fn species_among(specimens: [Specimen]) -> Set<Int> {
+  Set.of(specimens.flat_map(specimen => specimen.species))
+}
+
+// Whether some question about this trait has an answer that would rule out a species.
+pub fn can_narrow(specimens: [Specimen], trait_index: Int) -> Bool {
+  specimens
+    .group_by(specimen => specimen.readings[trait_index])
+    .any((_, alike) => species_among(alike) != species_among(specimens))
+}
+
+// In proportion to how many of these specimens are of this species.
+pub fn World.weight_of(self, species: Int, specimens: [Specimen]) -> Int {
+  @frequencies[species] * specimens.sum(specimen => specimen.chances[species])
+}
+
+// Whether these specimens have shares, and one of those is at least this percentage.
+pub fn World.is_sure(self, specimens: [Specimen], percent: Int) -> Bool {
+  total = specimens.sum(specimen => specimen.weight)
+  total > 0 and species_among(specimens)
+    .any(species => { 100 * @weight_of(species, specimens) >= percent * total })
+}
+
+// `paid` has a bit for each trait. It tries every question that can narrow the candidates, out of
+// those that the key may ask next.
+fn World.cheapest_sure_from(
+  self,
+  percent: Int,
+  reached: [Specimen],
+  paid: Int,
+  edit known: Map<(List<List<Int>>, Int), Int>,
+) -> Int {
+  point = (reached.map(specimen => specimen.readings), paid)
+  if known.get(point) is some(total) { return total }
+
+  useful = List.filled_by(@columns.size, t => t).filter(t => can_narrow(reached, t))
+  unfinished = useful.filter(t => (paid & (1 << t)) != 0)
+  if unfinished.is_empty() and @is_sure(reached, percent) { return 0 }
+
+  var totals = List<Int>()
+  for t in if unfinished.is_empty() { useful } else { unfinished } {
+    price = if unfinished.is_empty() {
+      @columns[t].cost * reached.sum(one => one.weight)
+    } else {
+      0
+    }
+
+    for threshold in 0..3 {
+      low = reached.filter(specimen => specimen.readings[t] <= threshold)
+      high = reached.filter(specimen => specimen.readings[t] > threshold)
+      if low.is_empty() or high.is_empty() or species_among(low) == species_among(high) { continue }
+      totals.push(
+        price
+          + @cheapest_sure_from(percent, low, paid | (1 << t), edit known)
+          + @cheapest_sure_from(percent, high, paid | (1 << t), edit known)
+      )
+    }
+  }
+
+  expect totals.is_empty() == useful.is_empty()
+  known[point] = totals.min() else 0
+  known[point]
+}
+
+// The same as `lowest_total`, for a key that stops when it's this sure.
+pub fn World.lowest_sure_total(self, percent: Int) -> Int {
+  var known = Map<(List<List<Int>>, Int), Int>()
+  @cheapest_sure_from(percent, @specimens(), 0, edit known)
+}
+
+// Half of these are shares that small charts often meet exactly.
+pub fn random_sureness(seed: Int) -> Int {
+  var rng = random.new(seed + (1 << 33))
+  if rng.chance(0.5) { rng.between(51, 99) } else { [60, 75, 80, 90][rng.below(4)] }
 }

@@ -227,6 +227,15 @@ pub fn Odds.state_at(self, position: Position) -> State {
   State { members, observed }
 }
 
+pub fn Odds.is_ever_met(self, state: State) -> Bool {
+  proved require state.is_for(@chart)
+  claim never panics
+
+  var is_met = false
+  each_member(state.members, species => is_met |= @frequencies[species] > 0.0)
+  is_met
+}
+
 // Returns the chance that a specimen in this state is each species. It works in logarithms, since
 // a product of many widths may be too large for a float.
 pub fn Odds.shares(self, state: State) -> PerSpecies {
@@ -235,8 +244,7 @@ pub fn Odds.shares(self, state: State) -> PerSpecies {
 
   // Species that are never met add nothing to the expected cost. Where only they are left, they
   // count equally, so that their part of the key is still a good one.
-  var is_ever_met = false
-  each_member(state.members, species => is_ever_met |= @frequencies[species] > 0.0)
+  is_ever_met = @is_ever_met(state)
 
   var shares: PerSpecies = [0.0; max_species], largest = -F64.infinity(), total = 0.0
   each_member(state.members, species => {

@@ -4,6 +4,7 @@ import ./chart { Chart, Range, Reading, Species, Trait }
 import ./ending
 import ./key { Lead }
 import ./search { Cheapest }
+import ./sure { Sureness }
 import ./work { Work }
 
 // Makes a chart from each trait's ranges.
@@ -51,7 +52,7 @@ pub fn ends_at(listed: [Size]) -> Lead { :ending(ending.without_shares(listed)) 
 
 pub fn ample_work() -> Work { Work(1_000_000) }
 
-pub fn cheapest_for(chart: Chart) -> Cheapest {
+pub fn cheapest_for(chart: Chart, sureness: Sureness? = none) -> Cheapest {
   var work = ample_work()
-  search.cheapest_key(chart, edit work)
+  search.cheapest_key(chart, sureness, edit work)
 }

@@ -35,6 +35,13 @@ test "the lowest cost is the lowest of all two-way keys" (seed: u32) {
   expect (cheapest_for(chart).expected_cost - lowest).abs() <= lowest * 1e-12
 }
 
+test "with a sureness, it's the lowest of all keys that stop in that way" (seed: u32) {
+  (world, sureness) = (model.random_world(seed), model.random_sureness(seed))
+  chart = chart_file.parse(world.csv())
+  lowest = world.average(world.lowest_sure_total(sureness))
+  expect (cheapest_for(chart, sureness).expected_cost - lowest).abs() <= lowest * 1e-12
+}
+
 // A chart that's too large for the model, with frequencies and costs of very different sizes.
 fn larger_chart(seed: Int) -> Chart {
   var rng = random.new(seed), species = List<Species>(), traits = List<Trait>()
@@ -125,7 +132,7 @@ test "the search gives back the memory that it holds" (seed: u32) {
   chart = larger_chart(seed)
   var work = ample_work()
   before = work.mark()
-  _ = cheapest_key(chart, edit work)
+  _ = cheapest_key(chart, if each(false, true) { 90 } else { none }, edit work)
   expect work.mark() == before
 }
 
