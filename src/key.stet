@@ -97,7 +97,7 @@ spec fn Lead.is_within(self, couplet_count: Int) -> Bool {
   if self is :couplet(index) { index < couplet_count } else { true }
 }
 
-spec fn Lead.is_for(self, chart: Chart, couplet_count: Int) -> Bool {
+pub spec fn Lead.is_for(self, chart: Chart, couplet_count: Int) -> Bool {
   match self {
     :couplet(index) => index < couplet_count
     :ending(names) => every name in names { name.species < chart.species.size }

@@ -1,5 +1,5 @@
 import ./chart { no, yes }
-import ./samples { ample_work, chart_of, ends_at }
+import ./samples { ample_work, ask, chart_of, ends_at }
 
 // It stops once there are no more than `few` candidates.
 type FirstOpenTrait { chart: Chart, few: Size = 0 }
@@ -21,10 +21,6 @@ FirstOpenTrait is Chooser {
 fn build_in_order(chart: Chart, few: Size = 0) -> Key {
   var chooser = FirstOpenTrait { chart, few }, work = ample_work()
   build(chart, edit chooser, edit work)
-}
-
-fn ask(trait_index: Size, threshold: u8, at_most: Lead, above: Lead) -> Couplet {
-  Couplet { question: Question { trait_index, threshold }, at_most, above }
 }
 
 test "there's nothing to ask of one species, or of two that are the same" {

@@ -2,7 +2,8 @@
 import random
 import ./chart { Chart, Range, Reading, Species, Trait }
 import ./ending
-import ./key { Lead }
+import ./key { Couplet, Lead }
+import ./position { Question }
 import ./search { Cheapest }
 import ./sure { Sureness }
 import ./work { Work }
@@ -46,6 +47,10 @@ pub fn misleading_chart(seed: Int, vague_count: Size) -> Chart {
   chart.traits.extend(dear.traits)
   rng.shuffle(edit chart.traits)
   chart
+}
+
+pub fn ask(trait_index: Size, threshold: u8, at_most: Lead, above: Lead) -> Couplet {
+  Couplet { question: Question { trait_index, threshold }, at_most, above }
 }
 
 pub fn ends_at(listed: [Size]) -> Lead { :ending(ending.without_shares(listed)) }

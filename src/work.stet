@@ -22,6 +22,7 @@ pub table Job   | steps: u32 | steps_per_item: u32 {
   shape_trait   | 0          | 250  // for each species
   try_trait     | 6_000      | 100  // for each species
   pose_question | 15_000     | 500  // for each trait in the chart
+  weigh_couplet | 0          | 600  // for each species
   word_question | 6_000      | 60   // for each byte
   word_name     | 0          | 90   // for each byte
   pad_line      | 0          | 4    // for each column
