@@ -71,13 +71,20 @@ fn entry_of(chart: Chart, key: Key, number: Size) -> Entry {
 }
 
 pub fn entries_of(chart: Chart, key: Key) -> List<Entry> {
-  proved require key.is_for(chart) and key.is_exact(chart)
+  proved require key.is_for(chart)
   claim result.size == key.couplets.size
   claim every at, entry in result { entry.number == at + 1 and entry.is_for(chart) }
 
-  // A reader who starts at 1 with a valid specimen ends up at just the species that it fits.
+  // A reader who starts at 1 with a valid specimen ends up where the key leads it.
   claim every specimen: List<Int> {
     if chart.is_valid(specimen) and key.start is :couplet(_) {
+      read_from(result, 1, specimen) == follow(key.couplets, key.start, specimen)
+    }
+  }
+
+  // In a full key, that's at just the species that it fits.
+  claim every specimen: List<Int> {
+    if key.is_exact(chart) and chart.is_valid(specimen) and key.start is :couplet(_) {
       chart.names_exactly(specimen, read_from(result, 1, specimen))
     }
   }

@@ -8,6 +8,7 @@ import ./chart { Chart }
 import ./chart_file
 import ./report { Report }
 import ./search
+import ./sure { Sureness }
 import ./work { Effort, OutOfEffort, Work, never_ran_out }
 
 // Prints the two-way identification key with the lowest expected cost, for up to 16 species, and
@@ -21,10 +22,11 @@ import ./work { Effort, OutOfEffort, Work, never_ran_out }
 // A trait's cells are yes, no or either, or else numbers or ranges.
 data Options {
   file: cli.FileOrDash,  // the CSV file, or - for standard input
+  sure: Sureness?,       // stop once one species is P% likely, for a shorter key
   effort: Effort = 30,   // give up after N units of work, each roughly a second's worth
 }
 
-Options is cli.Cli { file as "FILE", effort as "--effort N" }
+Options is cli.Cli { file as "FILE", sure as "--sure P", effort as "--effort N" }
 
 const exit_mistake: u8 = 1
 const exit_unreadable: u8 = 2
@@ -36,9 +38,9 @@ fn report_error(exit_code: u8, message: Str) -> u8 {
   io.report(exit_code, "idkey: {system.unquoted_line(message)}")
 }
 
-fn report_for(chart: Chart, take work: Work) -> Report {
-  cheapest = search.cheapest_key(chart, none, edit work)
-  Report(chart, cheapest.key, cheapest.expected_cost, edit work)
+fn report_for(chart: Chart, sureness: Sureness?, take work: Work) -> Report {
+  cheapest = search.cheapest_key(chart, sureness, edit work)
+  Report(chart, cheapest.key, cheapest.expected_cost, sureness, edit work)
 }
 
 fn main() -> u8 {
@@ -60,7 +62,7 @@ fn main() -> u8 {
     return report_error(exit_mistake, place + mistake.message)
   }
 
-  var report = report_for(chart, Work(options.effort)) catch OutOfEffort {} {
+  var report = report_for(chart, options.sure, Work(options.effort)) catch OutOfEffort {} {
     return report_error(exit_gave_up, "too many traits overlap, so remove some or raise --effort")
   }
 

@@ -52,8 +52,8 @@ test "a chart is read from a file or from standard input" with scenarios {
 }
 
 // Returns what's printed for a chart that's accepted.
-fn key_for(chart: Str) -> Text {
-  result = run_command("-", input: chart)
+fn key_for(chart: Str, options: Str = "") -> Text {
+  result = run_command("{options} -", input: chart)
   expect result.exit_code == 0 and result.stderr == ""
   result.stdout
 }
@@ -313,8 +313,8 @@ test "a mistake in the file is reported at any effort" with scenarios {
 }
 
 // Returns all that would be printed, or none if the program would give up.
-fn output_within(chart: Chart, take work: Work) -> Text? {
-  var report = report_for(chart, work) catch OutOfEffort {} { return none }
+fn output_within(chart: Chart, sureness: Sureness?, take work: Work) -> Text? {
+  var report = report_for(chart, sureness, work) catch OutOfEffort {} { return none }
   var output = ""
   while report.next_page() is some(page) { output.add(page) }
   output
@@ -322,8 +322,10 @@ fn output_within(chart: Chart, take work: Work) -> Text? {
 
 test "effort decides only whether there's a key, and more of it never loses one" (seed: u32) {
   chart = chart_file.parse(random_sheet(seed).csv())
+  sureness: Sureness? = if each(false, true) { model.random_sureness(seed) } else { none }
   (ample, is_memory_short) = (1 << 40, each(false, true))
-  key = output_within(chart, Work.of(steps: ample, bytes: ample)) else panic("the chart is small")
+  key = output_within(chart, sureness, Work.of(steps: ample, bytes: ample))
+    else panic("the chart is small")
 
   // This closes in on the least that's enough, where a key that was settled for would show.
   var too_little = -1, enough: Size = ample, rng = random.new(seed)
@@ -335,7 +337,7 @@ test "effort decides only whether there's a key, and more of it never loses one"
     }
 
     work = if is_memory_short { Work.of(ample, bytes: limit) } else { Work.of(limit, bytes: ample) }
-    output = output_within(chart, work)
+    output = output_within(chart, sureness, work)
     expect output is none or output == key
     if output is none { too_little = max(too_little, limit) } else { enough = min(enough, limit) }
     expect too_little < enough
@@ -381,5 +383,228 @@ test "the first bad byte gets the line that another mistake would get there" (se
     place = slip.trim_prefix("idkey: ").cut(':').0
     scenarios.write_file("bad.csv", concat([above, row[..cut], bad, row[cut..], "\n", bad]))
     expect run_command("bad.csv") == refusal(1, "{place}: the file has to be saved as UTF-8")
+  })
+}
+
+const warblers = """
+  species,frequency,streaked,long notch
+  cost,,1,8
+  Marsh,4,no,no
+  Reed,76,no,yes
+  Sedge,20,yes,either
+  """
+
+test "a key stops when it's just as sure as it was asked to be" with scenarios {
+  key = """
+    Key to 3 species, with an expected cost of 1
+    It stops when 95% sure. The first name is right for 96.0% of specimens.
+
+    1a  streaked: yes  -> Sedge
+    1b  streaked: no   -> Reed (95%) or Marsh (5%)
+
+    Every pair of species can be told apart.
+
+    Not always named first:
+      Marsh (first for 0.0% of its specimens)
+
+    {footer}
+
+    """
+  with_tool(() => { expect key_for(warblers, "--sure 95") == key })
+}
+
+test "a key goes on when it's not quite sure enough" with scenarios {
+  key = """
+    Key to 3 species, with an expected cost of 7.4
+    It stops when 96% sure. The first name is right for 100.0% of specimens.
+
+    1a  streaked: yes    -> Sedge
+    1b  streaked: no     -> go to 2
+    2a  long notch: yes  -> Reed
+    2b  long notch: no   -> Marsh
+
+    Every pair of species can be told apart.
+
+    {footer}
+
+    """
+  with_tool(() => { expect key_for(warblers, "--sure 96 --effort 1") == key })
+}
+
+test "a measurement is finished, however sure its first answer makes the key" with scenarios {
+  chart = """
+    species,frequency,wing
+    cost,,1
+    A,1,10-19
+    B,14,15-34
+    """
+  key = """
+    Key to 2 species, with an expected cost of 1
+    It stops when 95% sure. The first name is right for 96.6% of specimens.
+    Measure wing to the nearest 1.
+
+    1a  wing: 14 or less    -> A
+    1b  wing: more than 14  -> go to 2
+    2a  wing: 19 or less    -> B (88%) or A (13%)
+    2b  wing: more than 19  -> B
+
+    Pairs that no trait reliably separates:
+      A and B (only some specimens can be told apart)
+
+    Not always named first:
+      A (first for 50.0% of its specimens)
+
+    {footer}
+
+    """
+  with_tool(() => { expect key_for(chart, "--sure 95") == key })
+}
+
+test "a key that's sure at the start asks nothing, even for free" with scenarios {
+  chart = """
+    species,frequency,crest,bar
+    cost,,0,2
+    A,0,yes,yes
+    B,1,yes,no
+    C,999,no,no
+    """
+  key = """
+    Key to 3 species, with an expected cost of 0
+    It stops when 99% sure. The first name is right for 99.9% of specimens.
+
+    No question is needed. Every specimen is C (>99%) or B (<1%) or A (<1%).
+
+    Every pair of species can be told apart.
+
+    Not always named first:
+      A (first for 0.0% of its specimens)
+      B (first for 0.0% of its specimens)
+
+    {footer}
+
+    """
+  with_tool(() => { expect key_for(chart, "--sure 99") == key })
+}
+
+test "the cheapest key that stops needn't be the full key cut short" with scenarios {
+  chart = """
+    species,frequency,crest,notch,bar
+    cost,,1,6,2
+    A,10,no,no,no
+    B,5,either,yes,yes
+    C,2,yes,no,yes
+    """
+  key = """
+    Key to 3 species, with an expected cost of 2.5882
+    It stops when 80% sure. The first name is right for 85.2% of specimens.
+
+    1a  crest: yes  -> go to 2
+    1b  crest: no   -> A (80%) or B (20%)
+    2a  notch: yes  -> B
+    2b  notch: no   -> C
+
+    Every pair of species can be told apart.
+
+    Not always named first:
+      B (first for 50.0% of its specimens)
+
+    {footer}
+
+    """
+  with_tool(() => { expect key_for(chart, "--sure 80") == key })
+}
+
+test "a free trait is passed over if it would leave the key less sure" with scenarios {
+  chart = """
+    species,frequency,crest,cap,bar
+    cost,,0,2,2
+    A,2,no,yes,either
+    B,5,either,no,no
+    C,1,no,no,yes
+    """
+  key = """
+    Key to 3 species, with an expected cost of 2
+    It stops when 80% sure. The first name is right for 87.5% of specimens.
+
+    1a  cap: yes  -> A
+    1b  cap: no   -> B (83%) or C (17%)
+
+    Every pair of species can be told apart.
+
+    Not always named first:
+      C (first for 0.0% of its specimens)
+
+    {footer}
+
+    """
+  with_tool(() => { expect key_for(chart, "--sure 80") == key })
+}
+
+test "a key goes on without shares where no candidate is ever met" with scenarios {
+  chart = """
+    species,frequency,crest,bar
+    cost,,1,2
+    A,1,no,no
+    B,1,no,no
+    Y,0,yes,either
+    Z,0,yes,no
+    """
+  key = """
+    Key to 4 species, with an expected cost of 1
+    It stops when 51% sure. The first name is right for 50.0% of specimens.
+
+    1a  crest: yes  -> go to 2
+    1b  crest: no   -> A (50%) or B (50%)
+    2a  bar: yes    -> Y
+    2b  bar: no     -> Y or Z
+
+    Pairs that no trait reliably separates:
+      A and B (no specimen can be told apart)
+      Y and Z (only some specimens can be told apart)
+
+    Not always named first:
+      B (first for 0.0% of its specimens)
+      Z (first for 0.0% of its specimens)
+
+    {footer}
+
+    """
+  with_tool(() => { expect key_for(chart, "--sure 51") == key })
+}
+
+test "a sureness that isn't a whole number from 51 to 99 is refused" with scenarios {
+  sureness = each("50", "100", "0", "-95", "95.5", "0.95", "95%", "9e1", "very", "")
+  with_tool(() => {
+    result = run_command("tits.csv --sure {sureness}")
+    expect result.exit_code == 2 and result.stdout == "" and result.stderr.contains("--sure")
+  })
+}
+
+test "the help gives the sureness" with scenarios {
+  with_tool(() => { expect run_command("--help").stdout.contains("--sure P") })
+}
+
+test "a mistake in the file is refused in the same way with --sure" with scenarios {
+  with_tool(() => {
+    expect run_command("--sure 95 -", input: two_wings("25-15"))
+      == refusal(1, `line 4: wing of B: "25-15" has its larger end first`)
+  })
+}
+
+test "if no question could help, the key says that, whether or not it's sure" with scenarios {
+  options = "--sure {each(51, 99)}"
+  with_tool(() => {
+    expect key_for("species,frequency,spots\ncost,,1\nA,1,2-4\nB,3,2-4", options)
+      .contains("\n\nNo question can help. Every specimen is B (75%) or A (25%).\n")
+    expect key_for("species,frequency\ncost,\nA,1", options)
+      .contains("for 100.0% of specimens.\n\nNo question can help. Every specimen is A.\n")
+  })
+}
+
+test "a name that's not always first is quoted only for how it begins" with scenarios {
+  with_tool(() => {
+    printed = key_for("species,frequency\ncost,\nA,1\nB or C and D,1\ngo to 1,1", "--sure 90")
+    expect printed.contains("\n  B or C and D (first for 0.0% ")
+    expect printed.contains("\n  \"go to 1\" (first for 0.0% ")
   })
 }

@@ -1,11 +1,15 @@
 // Writes what the naturalist reads.
 import unicode
+import ./accuracy { Accuracy, Risk }
 import ./chart { Chart, Kind, Trait }
 import ./ending { Name, Percent }
+import ./figures { percent_rounded_down }
 import ./key { Key }
 import ./layout { Condition, Entry, Target }
 import ./names
+import ./position { Position }
 import ./readings
+import ./sure { Sureness }
 import ./work { Work, never_ran_out }
 
 const page_bytes = 65_536
@@ -42,9 +46,10 @@ fn condition_text(condition: Condition, kind: Kind) -> Text {
 }
 
 // Puts a name in quotes, as CSV does, if it could be taken for two names or for a "go to".
-fn name_in_list(name: Str, joiner: Str) -> Text {
+fn name_in_list(name: Str, joiner: Str?) -> Text {
   seen = names.as_seen(name)
-  is_plain = not (seen.words().has(joiner) or seen.starts_with("go to") or seen.starts_with(`"`))
+  has_joiner = joiner is some(word) and seen.words().has(word)
+  is_plain = not (has_joiner or seen.starts_with("go to") or seen.starts_with(`"`))
   if is_plain { name } else { `"` + name.replace(`"`, `""`) + `"` }
 }
 
@@ -91,7 +96,7 @@ fn measure_lines(chart: Chart, entries: [Entry], edit work: Work) -> Size {
 
       :names(listed) = line.target else continue
       for name in listed {
-        work.spend(:word_name, chart.species[name.species].name.size)
+        work.spend(:word_name, chart.species[name.species].name.size + share_text(name.share).size)
       }
     }
   }
@@ -127,6 +132,18 @@ fn lookalikes_section(chart: Chart) -> Text {
   section
 }
 
+fn risks_section(chart: Chart, risks: [Risk]) -> Text {
+  proved require every risk in risks { risk.species < chart.species.size }
+
+  var section = "Not always named first:\n"
+  for risk in risks {
+    name = name_in_list(chart.species[risk.species].name, none)
+    section.add("  {name} (first for {percent_rounded_down(risk.named_first)} of its specimens)\n")
+  }
+
+  section
+}
+
 // What's left to print. It's worded a page at a time, since a key's text can be far larger than the
 // key.
 pub type Report {
@@ -144,21 +161,37 @@ spec fn Report.parts_left(self) -> Int {
 }
 
 // Pays for all of the pages at once, so that the effort can't run out partway through the key.
-pub fn Report.new(chart: Chart, key: Key, expected_cost: F64, edit work: Work) -> Report {
-  proved require key.is_for(chart) and key.is_exact(chart)
+pub fn Report.new(
+  chart: Chart,
+  key: Key,
+  expected_cost: F64,
+  sureness: Sureness?,
+  edit work: Work,
+) -> Report {
+  proved require key.is_for(chart) and key.loses_no_name(chart)
+  proved require sureness is not none or key.is_exact(chart)
   claim never panics
   claim terminates
 
   var opening =
     "Key to {chart.species.size} species, with an expected cost of {format_cost(expected_cost)}\n"
+  var closing = "\n{lookalikes_section(chart)}\n"
+  if sureness is some(percent) {
+    Accuracy { overall, risks } = Accuracy(chart, key, edit work)
+    opening.add("It stops when {percent}% sure. ")
+    opening.add("The first name is right for {percent_rounded_down(overall)} of specimens.\n")
+    if not risks.is_empty() { closing.add("{risks_section(chart, risks)}\n") }
+  }
+
+  closing.add(assumptions)
   opening.add("{precision_notes(chart, key)}\n")
   if key.start is :ending(listed) {
-    opening.add("No question can help. Every specimen is {target_text(chart, :names(listed))}.\n")
+    reason = if Position.start(chart).is_ending() { "can help" } else { "is needed" }
+    opening.add("No question {reason}. Every specimen is {target_text(chart, :names(listed))}.\n")
   }
 
   entries = layout.entries_of(chart, key)
   question_width = measure_lines(chart, entries, edit work)
-  closing = "\n{lookalikes_section(chart)}\n{assumptions}"
   Report { chart, opening, entries, question_width, closing }
 }
 

@@ -4,7 +4,7 @@ import ./work { OutOfEffort }
 fn pages_for(chart: Chart) -> List<Text> {
   cheapest = cheapest_for(chart)
   var work = ample_work(), pages = List<Text>()
-  var report = Report(chart, cheapest.key, cheapest.expected_cost, edit work)
+  var report = Report(chart, cheapest.key, cheapest.expected_cost, none, edit work)
   while report.next_page() is some(page) { pages.push(page) }
   pages
 }
@@ -39,11 +39,11 @@ test "long names are paid for before the first page" {
   var chart = chart_of([[(1, 1), (2, 2)]])
   cheapest = cheapest_for(chart)
   var work = Work.of(steps: 1_000_000, bytes: 0)
-  _ = Report(chart, cheapest.key, cheapest.expected_cost, edit work)
+  _ = Report(chart, cheapest.key, cheapest.expected_cost, none, edit work)
 
   long = "x".repeat(100_000)
   if each(false, true) { chart.species[1].name = long } else { chart.traits[0].name = long }
-  expect Report(chart, cheapest.key, cheapest.expected_cost, edit work) fails OutOfEffort {}
+  expect Report(chart, cheapest.key, cheapest.expected_cost, none, edit work) fails OutOfEffort {}
 }
 
 test "a share follows its name, outside any quotes, and is never 0% or 100%" {
