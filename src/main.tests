@@ -2,7 +2,7 @@
 import random
 import server/scenarios { CommandResult, run_command }
 import ./model { can_narrow, species_among }
-import ./reader { PrintedKey, PrintedPair }
+import ./reader { Destination, PrintedKey, PrintedPair }
 import ./sheet { Sheet, disguise, random_sheet, undisguise }
 
 const tits = """
@@ -94,9 +94,9 @@ test "a small cost isn't rounded to nothing" with scenarios {
   })
 }
 
-fn printed_key(sheet: Sheet) -> PrintedKey {
+fn printed_key(sheet: Sheet, options: Str = "") -> PrintedKey {
   var printed = ""
-  with_tool(() => printed = key_for(sheet.csv()))
+  with_tool(() => printed = key_for(sheet.csv(), options))
   reader.read_key(sheet, printed)
 }
 
@@ -114,13 +114,12 @@ test "the printed key names each specimen exactly, at the lowest cost" (seed: u3
   }
 
   expect taken.size == key.leads.size
+  expect key.risks.is_empty() and key.why_no_question is "" | "can help"
   expect total == world.lowest_total()
   expect (key.cost - world.average(total)).abs() <= 0.000_050_001
 }
 
-test "the key says how finely to take each measurement that it uses" (seed: u32) with scenarios {
-  sheet = random_sheet(seed)
-  key = printed_key(sheet)
+fn notes_for(sheet: Sheet, key: PrintedKey) -> List<Text> {
   var notes = List<Text>()
   for t, column in sheet.world.columns {
     if column.is_feature or not key.leads.any((_, lead) => lead.trait_index == t) { continue }
@@ -129,7 +128,13 @@ test "the key says how finely to take each measurement that it uses" (seed: u32)
     notes.push("Measure {sheet.traits[t]} to the nearest {step}.")
   }
 
-  expect key.notes == notes
+  notes
+}
+
+test "the key says how finely to take each measurement that it uses" (seed: u32) with scenarios {
+  sheet = random_sheet(seed)
+  key = printed_key(sheet)
+  expect key.notes == notes_for(sheet, key)
 }
 
 test "the printed pairs are those that share a specimen, and say if they share all" (seed: u32)
@@ -607,4 +612,117 @@ test "a name that's not always first is quoted only for how it begins" with scen
     expect printed.contains("\n  B or C and D (first for 0.0% ")
     expect printed.contains("\n  \"go to 1\" (first for 0.0% ")
   })
+}
+
+// What's found by following a printed key. `named_first` adds up each species' chances.
+data Findings {
+  cost: Int = 0,
+  named_first: List<Int>,
+  behind: Set<Int> = Set(),
+  couplets: Set<Int> = Set(),
+}
+
+// The ending that the ticket asks for, where these specimens arrive.
+fn expected_ending(world: model.World, reached: [model.Specimen]) -> Destination {
+  listed = species_among(reached)
+    .keys()
+    .sorted_by(species => (-world.weight_of(species, reached), species))
+  total = reached.sum(specimen => specimen.weight)
+  if listed.size == 1 or total == 0 { return :species(listed, []) }
+  shares: List<Text> = listed.map(species => {
+    match (200 * world.weight_of(species, reached) + total) / (2 * total) {
+      0 => "<1"
+      100 => ">99"
+      percent => "{percent}"
+    }
+  })
+
+  :species(listed, shares)
+}
+
+// Checks every path from here on, given the specimens that arrive.
+fn check_sure_paths(
+  sheet: Sheet,
+  key: PrintedKey,
+  percent: Int,
+  destination: Destination,
+  reached: [model.Specimen],
+  paid: [Int],
+  edit found: Findings,
+) {
+  world = sheet.world
+  is_midway = paid.any(t => can_narrow(reached, t))
+  is_done = every t in 0..world.columns.size { not can_narrow(reached, t) }
+  if is_done or (not is_midway and world.is_sure(reached, percent)) {
+    expect destination == expected_ending(world, reached)
+    :species(listed, _) = destination else panic("it's an ending")
+    found.named_first[listed[0]] += reached.sum(specimen => specimen.chances[listed[0]])
+    found.behind.extend(listed[1..])
+    return
+  }
+
+  :go_to(number) = destination else panic("the key stops too soon")
+  found.couplets.add(number)
+  pair = [key.leads["{number}a"], key.leads["{number}b"]]
+  sides = pair.map(lead => reached.filter(specimen => lead.is_true_of(sheet, specimen)))
+  expect sides.all(side => not side.is_empty()) and sides[0].size + sides[1].size == reached.size
+  expect species_among(sides[0]) != species_among(sides[1])
+
+  asked = pair[0].trait_index
+  expect paid.has(asked) == is_midway
+  weight = reached.sum(specimen => specimen.weight)
+  if not is_midway { found.cost += weight * world.columns[asked].cost }
+
+  // Where there are no shares, it goes on as the full key does.
+  if weight == 0 and not is_midway { check_questions(sheet, key, number, reached, paid) }
+
+  for side, lead in pair {
+    if lead.destination is :go_to(next) { expect next > number }
+    check_sure_paths(sheet, key, percent, lead.destination, sides[side], paid + [asked], edit found)
+  }
+}
+
+fn rounded_down(part: Int, whole: Int) -> Text {
+  tenths = 1000 * part / whole
+  "{tenths / 10}.{tenths % 10}%"
+}
+
+fn check_sure_key(sheet: Sheet, percent: Int) {
+  (world, key) = (sheet.world, printed_key(sheet, "--sure {percent}"))
+  specimens = world.specimens()
+  var found = Findings { named_first: world.frequencies.map(_ => 0) }
+  check_sure_paths(sheet, key, percent, key.start, specimens, [], edit found)
+  expect found.cost == world.lowest_sure_total(percent)
+  expect (key.cost - world.average(found.cost)).abs() <= 0.000_050_001
+
+  // Every couplet is used, and no two read the same.
+  distinct = Set.of(found.couplets.map(number => (key.leads["{number}a"], key.leads["{number}b"])))
+  expect 2 * distinct.size == key.leads.size
+  if key.leads.is_empty() {
+    can_help = any t in 0..world.columns.size { can_narrow(specimens, t) }
+    expect key.why_no_question == if can_help { "is needed" } else { "can help" }
+  }
+
+  var right = 0, risks = List<Text>()
+  for species, name in sheet.species {
+    right += world.frequencies[species] * found.named_first[species]
+    if not found.behind.has(species) { continue }
+    figure = rounded_down(found.named_first[species], specimens.sum(one => one.chances[species]))
+    needs_quotes = name.starts_with("go to") or name.starts_with(`"`)
+    shown = if needs_quotes { `"` + name.replace(`"`, `""`) + `"` } else { name }
+    risks.push("  {shown} (first for {figure} of its specimens)")
+  }
+
+  overall = rounded_down(right, specimens.sum(specimen => specimen.weight))
+  expect key.notes[0]
+    == "It stops when {percent}% sure. The first name is right for {overall} of specimens."
+  expect key.notes[1..] == notes_for(sheet, key)
+  expect key.risks == risks
+  expect key.pairs == printed_key(sheet).pairs
+}
+
+test "a key with --sure stops just where it should, at the lowest cost, and its figures are true" (
+  seed: u32,
+) with scenarios {
+  check_sure_key(random_sheet(seed), model.random_sureness(seed))
 }

@@ -3,7 +3,8 @@
 import ./model { Specimen }
 import ./sheet { Sheet }
 
-pub type Destination = go_to(Int) | species(List<Int>)
+// `shares` are as they're printed, such as "95" or "<1".
+pub type Destination = go_to(Int) | species(List<Int>, shares: List<Text>)
 
 // One printed lead, such as "2a  wing: 6.2 or less  -> Blue Tit or Coal Tit".
 pub data PrintedLead { trait_index: Int, condition: Text, destination: Destination }
@@ -14,8 +15,10 @@ pub data PrintedKey {
   cost: F64,
   notes: List<Text>,
   start: Destination,
+  why_no_question: Text = "",
   leads: Map<Text, PrintedLead>,
   pairs: List<PrintedPair>,
+  risks: List<Text>,  // the lines under "Not always named first"
 }
 
 fn number_in(text: Str) -> Int { text.to_int() else panic("{text} isn't a number") }
@@ -49,7 +52,17 @@ fn read_species(sheet: Sheet, list: Str, joiner: Str) -> List<Int> {
 
 fn read_destination(sheet: Sheet, text: Str) -> Destination {
   if text.strip_prefix("go to ") is some(number) { return :go_to(number_in(number)) }
-  :species(read_species(sheet, text, " or "))
+
+  // No name in a sheet has a percent sign.
+  var names = "", shares = List<Text>(), rest = text
+  while rest.cut_text("%)") is (piece, some(after)) {
+    (name, some(share)) = piece.cut_last('(') else panic("{text} has a stray percent sign")
+    names.add(name.strip_suffix(" ") else panic("{text} has no space before a share"))
+    shares.push(share)
+    rest = after
+  }
+
+  :species(read_species(sheet, names + rest, " or "), shares)
 }
 
 fn read_lead(sheet: Sheet, line: Str) -> (Text, PrintedLead) {
@@ -78,9 +91,19 @@ fn read_pairs(sheet: Sheet, section: Str) -> List<PrintedPair> {
   })
 }
 
+fn read_risks(section: Str) -> List<Text> {
+  lines = section.lines()
+  expect lines.size > 1 and lines[0] == "Not always named first:"
+  lines[1..].map(line => copy line)
+}
+
 pub fn read_key(sheet: Sheet, printed: Str) -> PrintedKey {
-  [heading, couplets, pairs, _] =
-    printed.split_text("\n\n").list() else panic("{printed} isn't a key")
+  (heading, couplets, pairs, risks) = match printed.split_text("\n\n").list() {
+    [heading, couplets, pairs, _] => (heading, couplets, pairs, List<Text>())
+    [heading, couplets, pairs, risks, _] => (heading, couplets, pairs, read_risks(risks))
+    else => panic("{printed} isn't a key")
+  }
+
   title = "Key to {sheet.species.size} species, with an expected cost of "
   var key = PrintedKey {
     cost: heading.lines()[0].strip_prefix(title)?.to_float() else panic("{heading} has no cost"),
@@ -88,9 +111,12 @@ pub fn read_key(sheet: Sheet, printed: Str) -> PrintedKey {
     start: :go_to(1),
     leads: Map(),
     pairs: read_pairs(sheet, pairs),
+    risks,
   }
 
-  if between(couplets, "No question can help. Every specimen is ", ".") is some(names) {
+  if between(couplets, "No question ", ".")?.cut_text(". Every specimen is ")
+      is some((reason, some(names))) {
+    key.why_no_question = reason
     key.start = read_destination(sheet, names)
   } else {
     key.leads = Map.of(couplets.lines(), line => read_lead(sheet, line))
@@ -125,7 +151,7 @@ pub fn PrintedKey.walk(self, sheet: Sheet, specimen: Specimen) -> (List<Text>, L
   loop {
     number = match destination {
       :go_to(next) => next
-      :species(listed) => return (path, listed)
+      :species(listed, _) => return (path, listed)
     }
 
     labels: List<Text> = ["{number}a", "{number}b"]
