@@ -2,6 +2,8 @@
 // that's too high would make it skip the cheapest key.
 import ./chart { Chart, max_species }
 import ./odds { Members, Odds, PerSpecies, State, each_member, only }
+import ./figures
+import ./sure { Sureness }
 import ./work { Work }
 
 // An observation of one species that may rule out a rival, with the chances that it does or not.
@@ -102,12 +104,14 @@ fn Bound.by_hardest_rival(self, state: State, shares: PerSpecies, edit work: Wor
 }
 
 // A key has to learn the species, apart from the choice among its lookalikes. It can't buy that
-// much information for less than the open traits with the best value would charge.
+// much information for less than the open traits with the best value would charge. Any ending may
+// leave as much doubt as a choice among `doubt` equally likely species does.
 fn Bound.by_information(
   self,
   odds: Odds,
   state: State,
   shares: PerSpecies,
+  doubt: F64,
   edit work: Work,
 ) -> F64 {
   proved require @is_for(odds.chart) and state.is_for(odds.chart)
@@ -116,7 +120,9 @@ fn Bound.by_information(
   each_member(state.members, species => {
     share = shares[species]
     largest_ending = 1 + (@lookalikes[species] & state.members).count_ones()
-    if share > 0.0 { needed -= share * (share * F64(largest_ending)).ln() }
+    if share > 0.0 {
+      needed -= share * (share * max(F64(largest_ending), doubt)).ln()
+    }
   })
 
   for source in @sources {
@@ -136,5 +142,27 @@ pub fn Bound.at(self, odds: Odds, state: State, edit work: Work) -> F64 {
 
   work.spend(:weigh_species, state.observed.size, times: state.members.count_ones())
   shares = odds.shares(state)
-  max(@by_hardest_rival(state, shares, edit work), @by_information(odds, state, shares, edit work))
+  max(
+    @by_hardest_rival(state, shares, edit work),
+    @by_information(odds, state, shares, 1.0, edit work),
+  )
+}
+
+// The bound for a key that stops when it's this sure. Such an ending leaves the most doubt if its
+// first name is only just likely enough, and the others share the rest equally.
+pub fn Bound.until_sure(
+  self,
+  odds: Odds,
+  state: State,
+  shares: PerSpecies,
+  sureness: Sureness,
+  edit work: Work,
+) -> F64 {
+  proved require @is_for(odds.chart) and state.is_for(odds.chart)
+  claim never panics
+
+  first = F64(sureness) / 100.0 * (1.0 - figures.tolerance)
+  each_other = (1.0 - first) / F64(state.members.count_ones() - 1)
+  entropy = -first * first.ln() - (1.0 - first) * each_other.ln()
+  @by_information(odds, state, shares, entropy.exp(), edit work)
 }

@@ -9,6 +9,7 @@ import ./chart_file
 import ./report { Report }
 import ./search
 import ./sure { Sureness }
+import ./sure_search
 import ./work { Effort, OutOfEffort, Work, never_ran_out }
 
 // Prints the two-way identification key with the lowest expected cost, for up to 16 species, and
@@ -39,7 +40,11 @@ fn report_error(exit_code: u8, message: Str) -> u8 {
 }
 
 fn report_for(chart: Chart, sureness: Sureness?, take work: Work) -> Report {
-  cheapest = search.cheapest_key(chart, sureness, edit work)
+  cheapest = match sureness {
+    none => search.cheapest_key(chart, edit work)
+    some(percent) => sure_search.cheapest_key(chart, percent, edit work)
+  }
+
   Report(chart, cheapest.key, cheapest.expected_cost, sureness, edit work)
 }
 

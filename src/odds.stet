@@ -167,6 +167,19 @@ fn Odds.differ_in(self, members: Members, trait_index: Size) -> Bool {
   (members & ~@columns[trait_index].alike[members.trailing_zeros()]) != 0
 }
 
+pub fn Odds.differing_traits(self, members: Members) -> List<Size> {
+  proved require State { members, observed: [] }.is_for(@chart)
+  claim never panics
+  claim every t in result { t < @chart.traits.size }
+
+  var differing = List<Size>()
+  for t in 0..@columns.size {
+    if @differ_in(members, t) { differing.push(t) }
+  }
+
+  differing
+}
+
 pub fn Odds.is_open(self, state: State, trait_index: Size) -> Bool {
   proved require state.is_for(@chart) and trait_index < @chart.traits.size
   claim never panics
@@ -279,7 +292,7 @@ pub fn Odds.weights(self, state: State) -> Weights {
   weights
 }
 
-fn Odds.state_after(self, state: State, trait_index: Size, members: Members) -> State {
+pub fn Odds.state_after(self, state: State, trait_index: Size, members: Members) -> State {
   proved require state.is_for(@chart) and state.has_open(@chart, trait_index)
   proved require members != 0 and (members & ~state.members) == 0
   claim result.members == members
@@ -333,4 +346,32 @@ pub fn Odds.outcomes(self, state: State, shares: PerSpecies, trait_index: Size) 
   }
 
   outcomes
+}
+
+// Visits each set of members that observing a trait can leave, with its chance, unless that's 0.
+// It's quicker than `outcomes`, but a set comes twice if its readings aren't all together.
+pub inline fn Odds.each_result<E>(
+  self,
+  state: State,
+  shares: PerSpecies,
+  trait_index: Size,
+  visit: fn(Members, F64) fails E,
+) {
+  proved require state.is_for(@chart) and trait_index < @chart.traits.size
+
+  column = @columns[trait_index]
+  var per_reading = shares, width = 0.0
+  each_member(state.members, species => per_reading[species] /= column.widths[species])
+  for at, band in column.bands {
+    members = band.members & state.members
+    width += band.width
+    if column.bands.get(at + 1) is some(next) and (next.members & state.members) == members {
+      continue
+    }
+
+    var chance = 0.0
+    each_member(members, species => chance += per_reading[species] * width)
+    if chance > 0.0 { visit(members, chance) }
+    width = 0.0
+  }
 }

@@ -1,11 +1,12 @@
 // Charts, and the work to solve them, for the tests of several modules.
 import random
-import ./chart { Chart, Range, Reading, Species, Trait }
+import ./chart { Chart, Range, Reading, Species, Trait, max_species }
 import ./ending
 import ./key { Couplet, Lead }
 import ./position { Question }
 import ./search { Cheapest }
 import ./sure { Sureness }
+import ./sure_search
 import ./work { Work }
 
 // Makes a chart from each trait's ranges.
@@ -49,6 +50,60 @@ pub fn misleading_chart(seed: Int, vague_count: Size) -> Chart {
   chart
 }
 
+// A chart that's too large for the model, with frequencies and costs of very different sizes.
+pub fn larger_chart(seed: Int) -> Chart {
+  var rng = random.new(seed), species = List<Species>(), traits = List<Trait>()
+  amounts = [1.0, 1.0, 1.0, 2.0, 3.5, 0.0, 1e-9, 1e12][..rng.between(1, 8)]
+  for _ in 0..rng.between(2, max_species) {
+    species.push(Species { name: "species", frequency: amounts[rng.below(amounts.size)] })
+  }
+
+  for _ in 0..rng.between(4, 7) {
+    (spread, width) = [(2, 1), (2, 1), (2, 2), (30, 8), (30, 40)][rng.below(5)]
+    ranges = species.map(_ => {
+      low = rng.below(spread)
+      Range { low, high: low + rng.below(width) }
+    })
+
+    cost = amounts[rng.below(amounts.size)]
+    traits.push(Trait { name: "trait", cost, kind: :measurement(0), ranges })
+  }
+
+  Chart { species, traits }
+}
+
+// Two to four species and three kinds of trait, each of which is there this many times. A copy may
+// have another cost, start at another reading or run the other way, as when yes and no are swapped.
+pub fn chart_with_copies(seed: Int, copies: Int) -> Chart {
+  var rng = random.new(seed), traits = List<Trait>()
+  species = List.filled_by(rng.between(2, 4), _ => {
+    Species { name: "species", frequency: [1.0, 1.0, 2.0, 9.0][rng.below(4)] }
+  })
+
+  for _ in 0..3 {
+    (spread, width) = [(1, 2), (1, 2), (2, 2), (3, 6)][rng.below(4)]
+    ends = species.map(_ => {
+      low = rng.below(spread)
+      (low, low + rng.below(width))
+    })
+
+    for _ in 0..copies {
+      (origin, is_mirrored) = (rng.between(-50, 50), rng.chance(0.5))
+      ranges = ends.map(((low, high)) => if is_mirrored {
+        Range { low: origin - high, high: origin - low }
+      } else {
+        Range { low: origin + low, high: origin + high }
+      })
+
+      cost = [1.0, 1.0, 1.0, 1.25, 3.0][rng.below(5)]
+      traits.push(Trait { name: "trait", cost, kind: :measurement(0), ranges })
+    }
+  }
+
+  rng.shuffle(edit traits)
+  Chart { species, traits }
+}
+
 pub fn ask(trait_index: Size, threshold: u8, at_most: Lead, above: Lead) -> Couplet {
   Couplet { question: Question { trait_index, threshold }, at_most, above }
 }
@@ -59,5 +114,8 @@ pub fn ample_work() -> Work { Work(1_000_000) }
 
 pub fn cheapest_for(chart: Chart, sureness: Sureness? = none) -> Cheapest {
   var work = ample_work()
-  search.cheapest_key(chart, sureness, edit work)
+  match sureness {
+    none => search.cheapest_key(chart, edit work)
+    some(percent) => sure_search.cheapest_key(chart, percent, edit work)
+  }
 }

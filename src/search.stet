@@ -3,34 +3,30 @@
 // A key pays for a trait once, and knowing more never makes the rest dearer. So some cheapest key
 // asks all that it can about a trait as soon as it has paid for it, and only the order of the
 // traits has to be searched.
-//
-// A key that stops when it's sure enough has to ask in that way. Knowing more can make the rest of
-// it dearer, since an answer may leave it less sure.
 import ./bound { Bound }
 import ./chart { Chart }
 import ./clues { no_clues }
 import ./ending { Name }
 import ./key { Chooser, Key }
-import ./odds { Odds, Outcome, PerSpecies, Shape, State, Weights }
+import ./odds { Odds, Outcome, PerSpecies, Shape, State }
 import ./position { Position }
-import ./sure { Sureness }
 import ./work { Work, never_ran_out }
 
 // Costs that differ by less than this fraction are tied. Otherwise rounding would send the search
 // through every order of some equally good traits.
-const tie = 1e-12
+pub const tie = 1e-12
 
 // What's known of the lowest expected cost from a state on. Until the state is solved, `cost` is a
 // lower bound. After that it's the cost of starting with `first_trait`, which an ending lacks.
-data Estimate { cost: F64, is_solved: Bool = false, first_trait: Size? = none }
+pub data Estimate { cost: F64, is_solved: Bool = false, first_trait: Size? = none }
 
-const at_end = Estimate { cost: 0.0, is_solved: true }
+pub const at_end = Estimate { cost: 0.0, is_solved: true }
 
-// Whether, if it's solved, it starts with an open trait, or else the key may end here.
-spec fn Estimate.is_for(self, chart: Chart, sureness: Sureness?, state: State) -> Bool {
+// Whether, if it's solved, it starts with an open trait, or else none is open.
+spec fn Estimate.is_for(self, chart: Chart, state: State) -> Bool {
   not @is_solved or match @first_trait {
     some(t) => state.has_open(chart, t)
-    none => sureness is not none or every t in 0..chart.traits.size { not state.has_open(chart, t) }
+    none => every t in 0..chart.traits.size { not state.has_open(chart, t) }
   }
 }
 
@@ -48,70 +44,37 @@ spec fn Choice.is_for(self, chart: Chart, state: State) -> Bool {
 
 // A cost that the search needn't reach, since it has a key for that much. It's none, and not
 // infinity, when there's no limit, so that no rounding could leave such a state unsolved.
-type Budget = F64?
+pub type Budget = F64?
 
-fn exhausts(cost: F64, budget: Budget) -> Bool { budget is some(limit) and cost >= limit }
+pub fn exhausts(cost: F64, budget: Budget) -> Bool { budget is some(limit) and cost >= limit }
 
-// `sureness` is none for the full key.
-type Search {
-  odds: Odds,
-  sureness: Sureness?,
-  bound: Bound,
-  costs: List<F64>,
+pub type Search {
+  pub readonly odds: Odds,
+  pub readonly bound: Bound,
+  pub readonly costs: List<F64>,
   estimates: Map<State, Estimate> = Map(),
 }
   claim @bound.is_for(@odds.chart) and @costs.size == @odds.chart.traits.size
-  claim every state, estimate in @estimates { estimate.is_for(@odds.chart, @sureness, state) }
+  claim every state, estimate in @estimates { estimate.is_for(@odds.chart, state) }
 
-fn Search.new(chart: Chart, sureness: Sureness? = none) -> Search {
-  claim identical(result.odds.chart, chart) and result.sureness == sureness
+pub fn Search.new(chart: Chart) -> Search {
+  claim identical(result.odds.chart, chart)
 
   odds = Odds(chart)
-  Search {
-    bound: Bound(chart, odds),
-    odds,
-    sureness,
-    costs: chart.traits.map(column => column.cost),
-  }
-}
-
-// Where no candidate is ever met there are no shares, and the key goes on as the full one does.
-fn Search.may_stop_from(self, state: State) -> Bool {
-  proved require state.is_for(@odds.chart)
-
-  @sureness is not none and @odds.is_ever_met(state)
-}
-
-fn Search.weigh(self, state: State, edit work: Work) -> Weights {
-  proved require state.is_for(@odds.chart)
-
-  work.spend(:weigh_species, state.observed.size, times: state.members.count_ones())
-  @odds.weights(state)
-}
-
-fn Search.first_estimate(self, state: State, edit work: Work) -> Estimate {
-  proved require state.is_for(@odds.chart)
-  claim if succeeds { result.is_for(@odds.chart, @sureness, state) }
-  claim if succeeds { never_ran_out() }
-
-  if @sureness is some(sureness) and sure.shares_of(@weigh(state, edit work)) is some(shares) {
-    return if sure.is_sure_enough(shares, sureness) { at_end } else { Estimate { cost: 0.0 } }
-  }
-
-  Estimate { cost: @bound.at(@odds, state, edit work) }
+  Search { bound: Bound(chart, odds), odds, costs: chart.traits.map(column => column.cost) }
 }
 
 fn Search.estimate(edit self, state: State, edit work: Work) -> Estimate {
   proved require state.is_for(@odds.chart)
-  claim identical(@odds, old @odds) and @sureness == old @sureness
-  claim if succeeds { result.is_for(@odds.chart, @sureness, state) }
+  claim identical(@odds, old @odds)
+  claim if succeeds { result.is_for(@odds.chart, state) }
   claim if succeeds { never_ran_out() }
 
   if state.members.count_ones() == 1 { return at_end }
   work.spend(:look_up_state, state.observed.size)
   if @estimates.get(state) is some(known) { return known }
   work.keep(:state, state.observed.size)
-  first = @first_estimate(state, edit work)
+  first = Estimate { cost: @bound.at(@odds, state, edit work) }
   @estimates[state] = first
   first
 }
@@ -125,7 +88,7 @@ fn Search.choice(
   edit work: Work,
 ) -> Choice {
   proved require state.is_for(@odds.chart) and state.has_open(@odds.chart, t)
-  claim identical(@odds, old @odds) and @sureness == old @sureness
+  claim identical(@odds, old @odds)
   claim if succeeds { result.is_for(@odds.chart, state) }
 
   var choice = Choice { trait_index: t, at_least: @costs[t], branches: [] }
@@ -151,7 +114,7 @@ fn Search.traits_to_try(self, state: State, edit work: Work) -> List<Size> {
     every t in result { state.has_open(@odds.chart, t) }
   }
 
-  claim if succeeds and result.is_empty() { at_end.is_for(@odds.chart, @sureness, state) }
+  claim if succeeds and result.is_empty() { at_end.is_for(@odds.chart, state) }
 
   work.spend(:check_trait, state.observed.size, times: @costs.size)
   var cheapest = Map<Shape, Size>()
@@ -170,12 +133,12 @@ fn Search.traits_to_try(self, state: State, edit work: Work) -> List<Size> {
 // Returns the choices that are worth comparing, with the most promising first.
 fn Search.choices(edit self, state: State, budget: Budget, edit work: Work) -> List<Choice> {
   proved require state.is_for(@odds.chart)
-  claim identical(@odds, old @odds) and @sureness == old @sureness
+  claim identical(@odds, old @odds)
   claim if succeeds {
     every choice in result { choice.is_for(@odds.chart, state) }
   }
 
-  claim if succeeds and result.is_empty() { at_end.is_for(@odds.chart, @sureness, state) }
+  claim if succeeds and result.is_empty() { at_end.is_for(@odds.chart, state) }
   claim if succeeds { never_ran_out() }
 
   shares = @odds.shares(state)
@@ -183,8 +146,8 @@ fn Search.choices(edit self, state: State, budget: Budget, edit work: Work) -> L
   for t in @traits_to_try(state, edit work) {
     choice = @choice(state, shares, t, budget, edit work)
 
-    // Nothing is lost by observing a free trait at once, unless it may leave the key less sure.
-    if @costs[t] == 0.0 and not @may_stop_from(state) { return [choice] }
+    // Nothing is lost by observing a free trait at once.
+    if @costs[t] == 0.0 { return [choice] }
     choices.push(choice)
   }
 
@@ -211,8 +174,8 @@ fn Search.evaluate(
 ) -> Estimate {
   proved require choice.is_for(@odds.chart, state)
   decreases (state.open_count(@odds.chart), 0)
-  claim identical(@odds, old @odds) and @sureness == old @sureness
-  claim if succeeds { result.is_for(@odds.chart, @sureness, state) }
+  claim identical(@odds, old @odds)
+  claim if succeeds { result.is_for(@odds.chart, state) }
   claim if succeeds { budget is not none or result.is_solved }
   claim if succeeds { never_ran_out() }
 
@@ -237,8 +200,8 @@ fn Search.evaluate(
 fn Search.solve(edit self, state: State, budget: Budget, edit work: Work) -> Estimate {
   proved require state.is_for(@odds.chart)
   decreases (state.open_count(@odds.chart), 1)
-  claim identical(@odds, old @odds) and @sureness == old @sureness
-  claim if succeeds { result.is_for(@odds.chart, @sureness, state) }
+  claim identical(@odds, old @odds)
+  claim if succeeds { result.is_for(@odds.chart, state) }
   claim if succeeds { budget is not none or result.is_solved }
   claim if succeeds { never_ran_out() }
 
@@ -252,9 +215,7 @@ fn Search.solve(edit self, state: State, budget: Budget, edit work: Work) -> Est
   var to_beat = budget
   for at, choice in choices {
     invariant never_ran_out()
-    invariant identical(@odds, old @odds)
-      and @sureness == old @sureness
-      and best.is_for(@odds.chart, @sureness, state)
+    invariant identical(@odds, old @odds) and best.is_for(@odds.chart, state)
     invariant budget is not none
       or best.is_solved
       or (at == 0 and to_beat is none and choices.size > 0)
@@ -274,7 +235,7 @@ fn Search.solve(edit self, state: State, budget: Budget, edit work: Work) -> Est
   best
 }
 
-fn Search.solve_at(edit self, position: Position, edit work: Work) -> Estimate {
+pub fn Search.solve_at(edit self, position: Position, edit work: Work) -> Estimate {
   proved require position.is_for(@odds.chart)
 
   @solve(@odds.state_at(position), none, edit work)
@@ -283,32 +244,30 @@ fn Search.solve_at(edit self, position: Position, edit work: Work) -> Estimate {
 Search is Chooser {
   spec fn chart(self) -> Chart { @odds.chart }
 
-  spec fn is_full(self) -> Bool { @sureness is none }
+  spec fn is_full(self) -> Bool { true }
 
   fn choose(edit self, position: Position, edit work: Work) -> Size? {
     @solve_at(position, edit work).first_trait
   }
 
-  fn names_at(self, position: Position, edit work: Work) -> List<Name> {
-    if @sureness is none { return ending.without_shares(position.candidates) }
-    sure.likeliest_first(position.candidates, @weigh(@odds.state_at(position), edit work))
+  fn names_at(self, position: Position, edit _work: Work) -> List<Name> {
+    ending.without_shares(position.candidates)
   }
 }
 
 pub data Cheapest { key: Key, expected_cost: F64 }
 
-pub fn cheapest_key(chart: Chart, sureness: Sureness?, edit work: Work) -> Cheapest {
+pub fn cheapest_key(chart: Chart, edit work: Work) -> Cheapest {
   claim never panics except ["deep recursion"]
   claim terminates
-  claim if succeeds { result.key.is_for(chart) and result.key.loses_no_name(chart) }
-  claim if succeeds and sureness is none { result.key.is_exact(chart) }
+  claim if succeeds { result.key.is_for(chart) and result.key.is_exact(chart) }
   claim if succeeds {
     key.wastes_nothing(chart, result.key.couplets, result.key.start, no_clues(chart))
   }
 
   claim if succeeds { never_ran_out() }
 
-  var search = Search(chart, sureness)
+  var search = Search(chart)
   built = key.build(chart, edit search, edit work)
   Cheapest { key: built, expected_cost: search.solve_at(Position.start(chart), edit work).cost }
 }

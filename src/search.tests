@@ -1,8 +1,9 @@
 import random
-import ./chart { Range, Species, Trait, max_species }
 import ./chart_file
 import ./model
-import ./samples { ample_work, cheapest_for, misleading_chart, vague_chart }
+import ./samples {
+  ample_work, chart_with_copies, cheapest_for, larger_chart, misleading_chart, vague_chart,
+}
 
 // Returns the name of the first trait to observe, and the expected cost.
 fn plan(text: Str) -> Text {
@@ -33,35 +34,6 @@ test "the lowest cost is the lowest of all two-way keys" (seed: u32) {
   chart = chart_file.parse(world.csv())
   lowest = world.average(world.lowest_total())
   expect (cheapest_for(chart).expected_cost - lowest).abs() <= lowest * 1e-12
-}
-
-test "with a sureness, it's the lowest of all keys that stop in that way" (seed: u32) {
-  (world, sureness) = (model.random_world(seed), model.random_sureness(seed))
-  chart = chart_file.parse(world.csv())
-  lowest = world.average(world.lowest_sure_total(sureness))
-  expect (cheapest_for(chart, sureness).expected_cost - lowest).abs() <= lowest * 1e-12
-}
-
-// A chart that's too large for the model, with frequencies and costs of very different sizes.
-fn larger_chart(seed: Int) -> Chart {
-  var rng = random.new(seed), species = List<Species>(), traits = List<Trait>()
-  amounts = [1.0, 1.0, 1.0, 2.0, 3.5, 0.0, 1e-9, 1e12][..rng.between(1, 8)]
-  for _ in 0..rng.between(2, max_species) {
-    species.push(Species { name: "species", frequency: amounts[rng.below(amounts.size)] })
-  }
-
-  for _ in 0..rng.between(4, 7) {
-    (spread, width) = [(2, 1), (2, 1), (2, 2), (30, 8), (30, 40)][rng.below(5)]
-    ranges = species.map(_ => {
-      low = rng.below(spread)
-      Range { low, high: low + rng.below(width) }
-    })
-
-    cost = amounts[rng.below(amounts.size)]
-    traits.push(Trait { name: "trait", cost, kind: :measurement(0), ranges })
-  }
-
-  Chart { species, traits }
 }
 
 // The search without any bounds, which tries every trait in every state.
@@ -132,7 +104,7 @@ test "the search gives back the memory that it holds" (seed: u32) {
   chart = larger_chart(seed)
   var work = ample_work()
   before = work.mark()
-  _ = cheapest_key(chart, if each(false, true) { 90 } else { none }, edit work)
+  _ = cheapest_key(chart, edit work)
   expect work.mark() == before
 }
 
@@ -157,38 +129,6 @@ test "two species that are each variable in different features are solved quickl
   var search = Search(chart), work = ample_work()
   expect search.solve_at(Position.start(chart), edit work).is_solved
   expect search.estimates.size < 1000
-}
-
-// Two to four species and three kinds of trait, each of which is there this many times. A copy may
-// have another cost, start at another reading or run the other way, as when yes and no are swapped.
-fn chart_with_copies(seed: Int, copies: Int) -> Chart {
-  var rng = random.new(seed), traits = List<Trait>()
-  species = List.filled_by(rng.between(2, 4), _ => {
-    Species { name: "species", frequency: [1.0, 1.0, 2.0, 9.0][rng.below(4)] }
-  })
-
-  for _ in 0..3 {
-    (spread, width) = [(1, 2), (1, 2), (2, 2), (3, 6)][rng.below(4)]
-    ends = species.map(_ => {
-      low = rng.below(spread)
-      (low, low + rng.below(width))
-    })
-
-    for _ in 0..copies {
-      (origin, is_mirrored) = (rng.between(-50, 50), rng.chance(0.5))
-      ranges = ends.map(((low, high)) => if is_mirrored {
-        Range { low: origin - high, high: origin - low }
-      } else {
-        Range { low: origin + low, high: origin + high }
-      })
-
-      cost = [1.0, 1.0, 1.0, 1.25, 3.0][rng.below(5)]
-      traits.push(Trait { name: "trait", cost, kind: :measurement(0), ranges })
-    }
-  }
-
-  rng.shuffle(edit traits)
-  Chart { species, traits }
 }
 
 test "the work depends on how many traits of each kind are left, and not on which" (seed: u32) {

@@ -16,7 +16,7 @@ pub fn shares_of(weights: Weights) -> PerSpecies? {
   }
 
   if largest.is_zero() { return none }
-  parts = arrays.map(weights, weight => if weight.is_zero() { 0.0 } else { weight.over(largest) })
+  parts = arrays.map(weights, weight => weight.over(largest))
   total = parts.sum()
   arrays.map(parts, part => part / total)
 }

@@ -21,6 +21,10 @@ pub table Job   | steps: u32 | steps_per_item: u32 {
   check_trait   | 95         | 1
   shape_trait   | 0          | 250  // for each species
   try_trait     | 6_000      | 100  // for each species
+  look_up_label | 800        | 0
+  share_species | 700        | 50
+  split_species | 600        | 60   // for each species
+  sort_trait    | 2_000      | 250  // for each species
   pose_question | 15_000     | 500  // for each trait in the chart
   weigh_couplet | 0          | 600  // for each species
   word_question | 6_000      | 60   // for each byte
@@ -31,6 +35,9 @@ pub table Job   | steps: u32 | steps_per_item: u32 {
 pub table Record | bytes: u32 | bytes_per_item: u32 {
   state          | 120        | 9
   branch         | 100        | 16
+  group          | 400        | 0
+  kind           | 70         | 10  // for each trait of that shape
+  sure_state     | 70         | 0
   position       | 420        | 1   // for each trait in the chart
   ending         | 0          | 24  // for each species
 }

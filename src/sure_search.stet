@@ -1,0 +1,355 @@
+// Finds the cheapest key that stops when it's sure enough.
+//
+// It's branch and bound over the same states as the full key's search. But an answer can leave this
+// key less sure, so a free trait needn't come first, and only a weak bound holds. It may have to
+// visit nearly every state, so it's laid out to look one up without building it.
+import ./chart { Chart }
+import ./clues { no_clues }
+import ./ending { Name }
+import ./key { Chooser }
+import ./odds { Members, PerSpecies, Shape, State }
+import ./position { Position }
+import ./search { Budget, Cheapest, Estimate, Search, at_end, exhausts, tie }
+import ./sure { Sureness }
+import ./work { Work, never_ran_out }
+
+// A state with no more traits than this left to observe is solved outright. That's quicker than
+// coming back to it with one budget after another.
+const few_traits = 12
+
+// What's known of the lowest expected cost from a state on. Until it's solved, it's a lower bound.
+data Known { cost: F64, is_solved: Bool }
+
+const stopped = Known { cost: 0.0, is_solved: true }
+
+// A bit for each trait, in a chart that has no more than `most_bits`.
+type TraitBits = u64
+
+const most_bits = 64
+
+fn bits_of(traits: [Size]) -> TraitBits {
+  proved require every t in traits { t < most_bits }
+
+  var bits: TraitBits = 0
+  for t in traits { bits |= u64(1) << t }
+  bits
+}
+
+// The states that have the same members, by their labels. If the chart's traits have bits, those in
+// which the members differ are in `differing`.
+type Group { differing: TraitBits, states: Map<u64, Known> = Map() }
+
+// A result of an observation, whose state isn't solved yet.
+data Branch { members: Members, chance: F64, at_least: F64 }
+
+data Choice { at_least: F64, branches: List<Branch> }
+
+// Its methods take the full key's search, for its odds, its costs and its bound.
+type SureSearch {
+  sureness: Sureness,
+  trait_count: Size,
+  groups: Map<Members, Group> = Map(),
+  // The traits in which some members differ, by shape, with the cheapest first.
+  kinds: Map<Members, List<List<Size>>> = Map(),
+  // A number for each list of observed traits, if the chart has too many traits for bits.
+  labels: Map<List<Size>, u64> = Map(),
+}
+  claim every _, kinds in @kinds { are_below(kinds, @trait_count) }
+
+spec fn are_below(kinds: [List<Size>], trait_count: Int) -> Bool {
+  every kind in kinds {
+    every t in kind { t < trait_count }
+  }
+}
+
+spec fn SureSearch.is_for(self, full: Search) -> Bool { @trait_count == full.costs.size }
+
+fn Group.new(full: Search, members: Members, edit work: Work) -> Group {
+  proved require State { members, observed: [] }.is_for(full.odds.chart)
+  claim if succeeds { never_ran_out() }
+
+  work.keep(:group, 0)
+  if full.costs.size > most_bits { return Group { differing: 0 } }
+  work.spend(:check_trait, 0, times: full.costs.size)
+  Group { differing: bits_of(full.odds.differing_traits(members)) }
+}
+
+// Returns a number that tells this state from the others in its group.
+fn label_of(edit labels: Map<List<Size>, u64>, full: Search, state: State, edit work: Work) -> u64 {
+  proved require state.is_for(full.odds.chart)
+  claim if succeeds { never_ran_out() }
+
+  if full.costs.size <= most_bits { return bits_of(state.observed) }
+  work.spend(:look_up_state, state.observed.size)
+  if labels.get(state.observed) is some(label) { return label }
+  work.keep(:state, state.observed.size)
+  label = u64(labels.size)
+  labels[state.observed] = label
+  label
+}
+
+fn shares_in(full: Search, state: State, edit work: Work) -> PerSpecies? {
+  proved require state.is_for(full.odds.chart)
+  claim if succeeds { never_ran_out() }
+
+  work.spend(:share_species, state.observed.size, times: state.members.count_ones())
+  sure.shares_of(full.odds.weights(state))
+}
+
+// A state that has no shares is never reached, and adds nothing to the cost.
+fn first_estimate(full: Search, sureness: Sureness, state: State, edit work: Work) -> Known {
+  proved require state.is_for(full.odds.chart)
+  claim if succeeds { never_ran_out() }
+
+  work.keep(:sure_state, 0)
+  shares = shares_in(full, state, edit work) else return stopped
+  if sure.is_sure_enough(shares, sureness) { return stopped }
+  cost = full.bound.until_sure(full.odds, state, shares, sureness, edit work)
+  Known { cost, is_solved: false }
+}
+
+// Returns what's known of the state in which observing a trait leaves these members. `observed` has
+// the bits of this state's traits, and of that one.
+fn SureSearch.known_after(
+  edit self,
+  full: Search,
+  state: State,
+  t: Size,
+  members: Members,
+  observed: TraitBits?,
+  edit work: Work,
+) -> Known {
+  proved require state.is_for(full.odds.chart) and state.has_open(full.odds.chart, t)
+  proved require members != 0 and (members & ~state.members) == 0
+  claim @trait_count == old @trait_count
+  claim if succeeds { never_ran_out() }
+
+  work.spend(:look_up_label, 0)
+  edit group = @groups.get_or_insert_by(members, () => Group(full, members, edit work))
+  label = match observed {
+    some(bits) => bits & group.differing
+    none => label_of(edit @labels, full, full.odds.state_after(state, t, members), edit work)
+  }
+
+  group.states.get_or_insert_by(label, () => {
+    first_estimate(full, @sureness, full.odds.state_after(state, t, members), edit work)
+  })
+}
+
+fn SureSearch.choice(
+  edit self,
+  full: Search,
+  state: State,
+  shares: PerSpecies,
+  t: Size,
+  edit work: Work,
+) -> Choice {
+  proved require state.is_for(full.odds.chart) and state.has_open(full.odds.chart, t)
+  claim @trait_count == old @trait_count
+  claim if succeeds {
+    every branch in result.branches {
+      branch.members != 0 and (branch.members & ~state.members) == 0
+    }
+  }
+
+  claim if succeeds { never_ran_out() }
+
+  work.spend(:split_species, state.members.count_ones())
+  observed: TraitBits? = if full.costs.size <= most_bits {
+    bits_of(state.observed) | bits_of([t])
+  } else {
+    none
+  }
+
+  var choice = Choice { at_least: full.costs[t], branches: [] }
+  full.odds.each_result(state, shares, t, (members, chance) => {
+    if members.count_ones() <= 1 { return }
+    known = @known_after(full, state, t, members, observed, edit work)
+    choice.at_least += chance * known.cost
+    if not known.is_solved {
+      choice.branches.push(Branch { members, chance, at_least: known.cost })
+    }
+  })
+
+  choice
+}
+
+fn kinds_of(full: Search, state: State, edit work: Work) -> List<List<Size>> {
+  proved require state.is_for(full.odds.chart)
+  claim if succeeds { are_below(result, full.costs.size) }
+  claim if succeeds { never_ran_out() }
+
+  differing = full.odds.differing_traits(state.members).sorted_by(t => full.costs[t])
+  work.spend(:sort_trait, state.members.count_ones(), times: differing.size)
+  var kinds = Map<Shape, List<Size>>()
+  for t in differing { kinds.get_or_insert(full.odds.shape(state, t), []).push(t) }
+  for _, kind in kinds { work.keep(:kind, kind.size) }
+  kinds.values()
+}
+
+// Returns the cheapest open trait of each shape, for the same reason as the full key's search does.
+// Swapping two such traits changes no share, so the key stops in the same places.
+fn SureSearch.traits_to_try(edit self, full: Search, state: State, edit work: Work) -> List<Size> {
+  proved require @is_for(full) and state.is_for(full.odds.chart)
+  claim @is_for(full)
+  claim if succeeds {
+    every t in result { state.has_open(full.odds.chart, t) }
+  }
+
+  claim if succeeds { never_ran_out() }
+
+  work.spend(:check_trait, state.observed.size, times: full.costs.size)
+  kinds = @kinds.get_or_insert_by(state.members, () => kinds_of(full, state, edit work))
+  kinds.filter_map(kind => kind.first_where(t => full.odds.is_open(state, t)))
+}
+
+// Works out the cost of observing this trait next, and gives up once it's sure to cost the whole
+// budget.
+fn SureSearch.evaluate(
+  edit self,
+  full: Search,
+  state: State,
+  shares: PerSpecies,
+  t: Size,
+  budget: Budget,
+  edit work: Work,
+) -> Known {
+  proved require @is_for(full)
+    and state.is_for(full.odds.chart)
+    and state.has_open(full.odds.chart, t)
+  decreases (state.open_count(full.odds.chart), 0)
+  claim @is_for(full)
+  claim if succeeds { budget is not none or result.is_solved }
+  claim if succeeds { never_ran_out() }
+
+  if exhausts(full.costs[t], budget) { return Known { cost: full.costs[t], is_solved: false } }
+  choice = @choice(full, state, shares, t, edit work)
+  var cost = choice.at_least
+  for Branch { members, chance, at_least } in choice.branches {
+    if exhausts(cost, budget) { break }
+    next = full.odds.state_after(state, t, members)
+    found = @solve(full, next, budget.map(limit => at_least + (limit - cost) / chance), edit work)
+    cost += chance * (found.cost - at_least)
+    if not found.is_solved { return Known { cost, is_solved: false } }
+  }
+
+  Known { cost, is_solved: not exhausts(cost, budget) }
+}
+
+// Finds the best trait to observe next, unless the state can't be done for less than the budget.
+fn SureSearch.best_start(
+  edit self,
+  full: Search,
+  state: State,
+  budget: Budget,
+  edit work: Work,
+) -> Estimate {
+  proved require @is_for(full) and state.is_for(full.odds.chart)
+  decreases (state.open_count(full.odds.chart), 1)
+  claim @is_for(full)
+  claim if succeeds and result.first_trait is some(t) { state.has_open(full.odds.chart, t) }
+  claim if succeeds { budget is not none or result.is_solved }
+  claim if succeeds { never_ran_out() }
+
+  shares = shares_in(full, state, edit work) else return at_end
+  if sure.is_sure_enough(shares, @sureness) { return at_end }
+
+  traits = @traits_to_try(full, state, edit work)
+  mark = work.mark()
+  work.hold(:branch, state.observed.size + traits.size)
+  var best = if traits.is_empty() { at_end } else { Estimate { cost: F64.infinity() } }
+  var to_beat = budget
+  for at, t in traits {
+    invariant never_ran_out() and @is_for(full)
+    invariant best.first_trait is not some(first) or state.has_open(full.odds.chart, first)
+    invariant budget is not none
+      or best.is_solved
+      or (at == 0 and to_beat is none and traits.size > 0)
+
+    tried = @evaluate(full, state, shares, t, to_beat, edit work)
+    if tried.is_solved {
+      best = Estimate { cost: tried.cost, is_solved: true, first_trait: t }
+      to_beat = tried.cost * (1.0 - tie)
+    } else if not best.is_solved {
+      best.cost = min(best.cost, tried.cost)
+    }
+  }
+
+  work.release(since: mark)
+  best
+}
+
+// Solves the state, unless it finds that it can't be done for less than the budget.
+fn SureSearch.solve(
+  edit self,
+  full: Search,
+  state: State,
+  budget: Budget,
+  edit work: Work,
+) -> Known {
+  proved require @is_for(full) and state.is_for(full.odds.chart)
+  decreases (state.open_count(full.odds.chart), 2)
+  claim @is_for(full)
+  claim if succeeds { budget is not none or result.is_solved }
+  claim if succeeds { never_ran_out() }
+
+  label = label_of(edit @labels, full, state, edit work)
+  if @groups.get(state.members)?.states.get(label) is some(known)
+      and (known.is_solved or exhausts(known.cost, budget)) {
+    return known
+  }
+
+  is_near_end = full.costs.size - state.observed.size <= few_traits
+  Estimate { cost, is_solved, .. } =
+    @best_start(full, state, if is_near_end { none } else { budget }, edit work)
+  edit group = @groups.get_or_insert_by(state.members, () => Group(full, state.members, edit work))
+  group.states[label] = Known { cost, is_solved }
+  Known { cost, is_solved }
+}
+
+type SureChooser { full: Search, search: SureSearch }
+  claim @search.is_for(@full)
+
+SureChooser is Chooser {
+  spec fn chart(self) -> Chart { @full.odds.chart }
+
+  spec fn is_full(self) -> Bool { false }
+
+  fn choose(edit self, position: Position, edit work: Work) -> Size? {
+    state = @full.odds.state_at(position)
+
+    // Where no candidate is ever met there are no shares, and the key goes on as the full one does.
+    if not @full.odds.is_ever_met(state) { return @full.solve_at(position, edit work).first_trait }
+    @search.best_start(@full, state, none, edit work).first_trait
+  }
+
+  fn names_at(self, position: Position, edit work: Work) -> List<Name> {
+    state = @full.odds.state_at(position)
+    work.spend(:pose_question, position.is_open.size)
+    work.spend(:share_species, state.observed.size, times: position.candidates.size)
+    sure.likeliest_first(position.candidates, @full.odds.weights(state))
+  }
+}
+
+pub fn cheapest_key(chart: Chart, sureness: Sureness, edit work: Work) -> Cheapest {
+  claim never panics except ["deep recursion"]
+  claim terminates
+  claim if succeeds { result.key.is_for(chart) and result.key.loses_no_name(chart) }
+  claim if succeeds {
+    key.wastes_nothing(chart, result.key.couplets, result.key.start, no_clues(chart))
+  }
+
+  claim if succeeds { never_ran_out() }
+
+  var chooser = SureChooser {
+    full: Search(chart),
+    search: SureSearch { sureness, trait_count: chart.traits.size },
+  }
+
+  built = key.build(chart, edit chooser, edit work)
+  start = chooser.full.odds.state_at(Position.start(chart))
+  Cheapest {
+    key: built,
+    expected_cost: chooser.search.best_start(chooser.full, start, none, edit work).cost,
+  }
+}
