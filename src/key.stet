@@ -207,7 +207,14 @@ fn ending_at(chart: Chart, position: Position, chooser: any Chooser, edit work: 
   claim if succeeds { result is :ending(_) and never_ran_out() }
 
   work.keep(:ending, position.candidates.size)
-  :ending(chooser.names_at(position, edit work))
+  names = chooser.names_at(position, edit work)
+  prove every clues: Clues {
+    if position.sums_up(chart, clues) { clues.may_end_with(chart, species_in(names)) }
+  } by {
+    position.may_end(chart, clues, species_in(names))
+  }
+
+  :ending(names)
 }
 
 // Adds the rest of the key from this position on. `leads` has the positions that are done.

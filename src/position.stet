@@ -243,6 +243,19 @@ pub proof fn Position.settled_trait_is_no_help(
   claim not clues.are_narrowed_by(chart, question)
 }
 
+// With no trait in hand, every trait that's paid for is settled, so a key may end.
+pub proof fn Position.may_end(self, chart: Chart, clues: Clues, listed: [Size]) {
+  require @sums_up(chart, clues), @in_hand is none
+  require every species: Size { listed.has(species) == @candidates.has(species) }
+  claim clues.may_end_with(chart, listed)
+
+  prove every other: Question {
+    if clues.has_paid_for(other.trait_index) { not clues.are_narrowed_by(chart, other) }
+  } by {
+    @settled_trait_is_no_help(chart, clues, other)
+  }
+}
+
 pub fn Position.trait_in_hand(self) -> Size? { @in_hand?.trait_index }
 
 // Returns a question about an open trait that has a candidate on each side, and rules one out on at
