@@ -1,5 +1,5 @@
 #!/usr/bin/env python3
-# slow/default_effort.py PROGRAM [SEED]
+# slow/default_effort.py PROGRAM [SEED [--sure P]]
 #
 # Checks that each hard chart gets its key or is given up on within a minute and 2 GB, at the default
 # effort. It takes about ten minutes, and needs a machine that isn't busy.
@@ -11,7 +11,7 @@ sys.path.append(str(Path(__file__).resolve().parent.parent / "test"))
 from hard_charts import hard_charts
 
 program, seed = sys.argv[1], int(sys.argv[2]) if sys.argv[2:] else 1
-command = ["time", "--format", "%e %M", "timeout", "60", program, "-"]
+command = ["time", "--format", "%e %M", "timeout", "60", program, *sys.argv[3:], "-"]
 for name, chart in hard_charts(seed):
     done = subprocess.run(
         command, input=chart, text=True, stdout=subprocess.DEVNULL, stderr=subprocess.PIPE

@@ -17,8 +17,8 @@ S3,50,13.6-16.1,11.3-13.8,19.8-23.7,16.3-20.2,18.5-22.5,15.3-18.8,27.7-33.7,34.8
 
 
 # Returns the key, or None if the program gave up. The time limit leaves room for a slow machine.
-def run(chart, effort=None):
-    command = [os.environ["PROGRAM"], "-"] + (["--effort", str(effort)] if effort else [])
+def run(chart, options=(), effort=None):
+    command = [os.environ["PROGRAM"], *options, "-"] + (["--effort", str(effort)] if effort else [])
     seconds = 10 + 6 * min(effort or 30, 30)
     done = subprocess.run(command, input=chart, text=True, capture_output=True, timeout=seconds)
     if done.returncode == 4:
@@ -30,14 +30,16 @@ def run(chart, effort=None):
 
 assert run(THREE_CLOSE_SPECIES) is None
 assert run(THREE_CLOSE_SPECIES, effort=1) is None
+assert run(THREE_CLOSE_SPECIES, ["--sure", "95"], effort=1) is None
 
 # Whichever part of the work is too much, the program stops in time. A key that it does print is the
 # same as with no limit to speak of.
-keys = 0
-for name, chart in hard_charts(seed=1):
-    print(name, flush=True)
-    key = run(chart, effort=1)
-    if key is not None:
-        assert key == run(chart, effort=1_000_000)
-        keys += 1
-assert keys > 0
+for options in [], ["--sure", "95"]:
+    keys = 0
+    for name, chart in hard_charts(seed=1):
+        print(name, *options, flush=True)
+        key = run(chart, options, effort=1)
+        if key is not None:
+            assert key == run(chart, options, effort=1_000_000)
+            keys += 1
+    assert keys > 0
