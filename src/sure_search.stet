@@ -198,8 +198,11 @@ fn SureSearch.traits_to_try(edit self, full: Search, state: State, edit work: Wo
 
   claim if succeeds { never_ran_out() }
 
-  work.spend(:check_trait, state.observed.size, times: full.costs.size)
   kinds = @kinds.get_or_insert_by(state.members, () => kinds_of(full, state, edit work))
+
+  // It checks one trait of each kind, and passes over those that were observed.
+  work.spend(:check_trait, state.observed.size, times: kinds.size)
+  work.spend(:check_trait, state.observed.size, times: state.observed.size)
   kinds.filter_map(kind => kind.first_where(t => full.odds.is_open(state, t)))
 }
 
