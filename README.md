@@ -68,12 +68,48 @@ is a species. This is examples/tits.csv, whose figures are only an illustration:
 - **It's only for specimens that fit a species in the file.** It has no "none of these" endings, so
   any other specimen still reaches a name. With wings of 10-20 and 40-50, one of 29 is named as the
   first species.
-- **It keeps asking** while any answer to any question could rule out a candidate. An ending lists
-  every species that's still possible there.
+- **It keeps asking** while any answer to any question could rule out a candidate, unless you give
+  `--sure`. An ending lists every species that's still possible there.
 - **A species that straddles a threshold goes down both branches.** Its frequency is divided by how
   many of its remaining readings lie on each side, so "14 or less" takes 5/11 of a species with the
   range 10-20, and `either` is half and half. Within a species, traits vary independently.
 - **Reusing a measurement is free.** A trait is paid for the first time that a path asks about it.
+
+## A shorter key
+
+`--sure P` builds a key that stops once one species is P% likely, and shows what that risks. P is a
+whole number from 51 to 99. `tmp/idkey --sure 95 examples/warblers.csv` prints:
+
+    Key to 3 species, with an expected cost of 1
+    It stops when 95% sure. The first name is right for 96.0% of specimens.
+
+    1a  streaked: yes  -> Sedge
+    1b  streaked: no   -> Reed (95%) or Marsh (5%)
+
+    Every pair of species can be told apart.
+
+    Not always named first:
+      Marsh (first for 0.0% of its specimens)
+
+    The expected cost spreads each species evenly over its range, or half and half for "either".
+    A trait is paid for once, however many questions use it.
+
+- **It stops if one candidate's share is P% or more,** at the start or before a new trait. A share
+  is a species' part of the specimens that give the answers so far. Once the key has asked about a
+  measurement, it first asks all that it can about it. Where every candidate has a frequency of 0,
+  there are no shares, and it goes on as the full key does.
+- **It's the cheapest key that works this way,** which needn't be the full key cut short, nor have
+  the fewest couplets. A trait that costs 0 needn't come first.
+- **An ending lists every species that's still possible,** likeliest first, with ties in file order.
+  Shares are rounded to a whole percent, and 0 and 100 are shown as `<1%` and `>99%`. Where no
+  question is left, the first name may have less than P%.
+- **"Not always named first"** lists each species that some ending has after another name, with the
+  part of its own specimens for which it comes first. That figure and the second line's are rounded
+  down. In stopping, ordering and rounding, figures that agree to twelve digits count as equal.
+
+Sixteen species with nine features and four overlapping measurements usually take under two seconds.
+If most of the features' cells are `either`, the key can have tens of thousands of couplets, and
+take five to ten seconds.
 
 ## Effort
 
@@ -85,10 +121,10 @@ Traits that tell the same thing about the species cost little, however many ther
 
     tmp/idkey --effort 120 close-species.csv
 
-`--effort N` sets how much work it may do, in searching, building the key and wording it. N is a
-whole number from 1 to 1000000, and is 30 if it isn't given. At the limit it prints nothing on
-standard output, says that too many traits overlap, and exits with 4. Remove some of those traits,
-or raise the effort.
+`--effort N` sets how much work it may do, in searching, building the key and wording it, with or
+without `--sure`. N is a whole number from 1 to 1000000, and is 30 if it isn't given. At the limit
+it prints nothing on standard output, says that too many traits overlap, and exits with 4. Remove
+some of those traits, or raise the effort.
 
 - **A unit is roughly a second's worth of work, and allows about 60 MB.** At the default, a chart of
   up to 1,000 traits gets its key or is given up on within about a minute and 2 GB. Reading the file
@@ -103,14 +139,18 @@ A specimen *fits* a species if each of its readings is in that species' range.
 
 ### Proved, for every chart
 
-- **The key is exact.** A specimen that fits a species reaches an ending that lists it. That ending
-  lists no species that the specimen doesn't fit, so no question could narrow it.
+These hold with or without `--sure`, unless they say otherwise.
+
+- **No name is lost.** A specimen that fits a species reaches an ending that lists it, however rare
+  it is. An ending lists just the species that the answers leave possible.
+- **Without `--sure`, the key is exact.** That ending lists no species that the specimen doesn't
+  fit, so no question could narrow it.
 - **Every question is needed.** On every path, some valid specimen gives each answer, and at least
   one answer rules out a species.
-- **No trait is paid for too soon.** The key asks about a new trait only when no question about
-  those that it has paid for could narrow the candidates.
+- **No trait is paid for too soon.** The key asks about a new trait, or ends, only when no question
+  about those that it has paid for could narrow the candidates.
 - **The numbered lines say the same.** With a valid specimen, a reader who starts at 1 finds just
-  one true line in each couplet, only goes forward, and ends at just the species that it fits.
+  one true line in each couplet, only goes forward, and reaches the names that the key gives it.
 - **A pair is listed exactly when one specimen could fit both species,** and is marked as having no
   specimen that can be told apart exactly when the same specimens fit both.
 - **A measurement isn't rounded.** Each end of a range that's accepted is read as exactly its
@@ -124,23 +164,24 @@ A specimen *fits* a species if each of its readings is in that species' range.
 
 The proofs about the key and the pairs start from the chart that was read, and stop before its
 lines are put into words. Those about the key are about any key that's built. They don't say that
-an effort is enough to build one.
+an effort is enough to build one. Nor do they say that a key with `--sure` is sure enough where it
+stops, which is only tested.
 
 ### That no other key is cheaper
 
 This is tested, and isn't proved for every chart. The search uses floating point, and takes costs
 that agree to twelve digits as tied.
 
-The tests have a slow judge, src/judge.stet, which works in exact integers and shares no code with
-the search. It's proved that no exact two-way key costs less than the judge's lowest cost, for any
-chart that it takes, which is one with readings from 0 to 5. The tests then check that the
-program's key costs just that much, and that the program gives that cost, on drawn charts of up to
-sixteen species and twelve traits, and of four species and fifteen overlapping traits. For two or
-three species whose paths observe fourteen or fifteen traits, they check only the cost that the
-program gives. What a key costs is defined in that file, and is compared with a list of every
-specimen on small charts.
+For the full key, the tests have a slow judge, src/judge.stet, which works in exact integers and
+shares no code with the search. It's proved that no exact two-way key costs less than the judge's
+lowest cost, for any chart that it takes, which is one with readings from 0 to 5. The tests then
+check that the program's key costs just that much, and that the program gives that cost, on drawn
+charts of up to sixteen species and twelve traits, and of four species and fifteen overlapping
+traits. For two or three species whose paths observe fourteen or fifteen traits, they check only the
+cost that the program gives. What a key costs is defined in that file, and is compared with a list
+of every specimen on small charts.
 
-Other tests of cost:
+Other tests of the full key's cost:
 
 - On small charts, the printed key and its cost are compared with every possible two-way key.
 - The lowest cost stays the same when ranges are widened to as many as 18 digits, and frequencies
@@ -153,8 +194,22 @@ Other tests of cost:
 - With 70 overlapping traits, that comparison covers the last five of a path. With 30, the search's
   first trait is compared with every other start, taking its word for the rest.
 
+`--sure` has a search of its own, which the judge doesn't cover. Its tests of cost:
+
+- On small charts, the printed key and its cost are compared with every two-way key that stops in
+  that way. With sixteen species and five traits, they're compared with every order of traits, in
+  exact fractions.
+- In every state of a drawn chart, the search and its bound are compared with a search that skips
+  nothing. Some of those charts have paths of over twelve traits.
+- With sixteen species and 13 or 70 traits, only the printed cost is checked against the printed
+  key, and not that it's the lowest.
+
 ### Only tested
 
+- **Where a key with `--sure` stops, and its percentages.** So is the order of an ending's names,
+  and which species are "Not always named first". These use floating point. The tests work them out
+  exactly from the printed key, with every specimen of small drawn files, and along every path of
+  some sixteen-species keys.
 - **Reading the file:** its rows and cells, the two ends of a range, a column's kind and step, and
   the frequencies and costs. So is refusing its other mistakes, with their lines.
 - **The words that are printed.** The tests follow the text with every specimen of small drawn
@@ -163,5 +218,7 @@ Other tests of cost:
 - **The effort.** That a greater one gives the same output is tested on drawn charts, down to the
   least that's enough. What a unit takes in time and memory was measured on one machine, with drawn
   charts that are hard to search, to build or to print. `slow/default_effort.py tmp/idkey` holds
-  such charts to a minute and 2 GB.
-- That a trait which costs 0 comes first, where a threshold goes in a gap, and the exit codes.
+  such charts to a minute and 2 GB, and `slow/default_effort.py tmp/idkey 1 --sure 95` does so for
+  the shorter key.
+- That a trait which costs 0 comes first in the full key, where a threshold goes in a gap, and the
+  exit codes.
