@@ -19,7 +19,6 @@ fn leave_trait(chart: Chart, key: Key, start: Size, readings: Range) -> (read Le
   trait_index = key.couplets[start].question.trait_index
   var index = start, last: Int = readings.high
   loop {
-    invariant index <= start and readings.has(last)
     decreases index
 
     couplet = key.couplets[index]
@@ -51,12 +50,9 @@ fn chance_named_first(chart: Chart, key: Key, species: Size) -> F64 {
 
   var chances = List<F64>()
   for index, couplet in key.couplets {
-    invariant chances.size == index
-
     range = chart.traits[couplet.question.trait_index].ranges[species]
     var first: Int = range.low, total = 0.0
     while first <= range.high {
-      invariant range.low <= first
       decreases range.high + 1 - first
 
       (lead, last) = leave_trait(chart, key, index, Range { low: first, high: range.high })

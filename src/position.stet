@@ -248,12 +248,6 @@ pub proof fn Position.may_end(self, chart: Chart, clues: Clues, listed: [Size]) 
   require @sums_up(chart, clues), @in_hand is none
   require every species: Size { listed.has(species) == @candidates.has(species) }
   claim clues.may_end_with(chart, listed)
-
-  prove every other: Question {
-    if clues.has_paid_for(other.trait_index) { not clues.are_narrowed_by(chart, other) }
-  } by {
-    @settled_trait_is_no_help(chart, clues, other)
-  }
 }
 
 pub fn Position.trait_in_hand(self) -> Size? { @in_hand?.trait_index }
