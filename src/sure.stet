@@ -1,5 +1,4 @@
 // When a key is sure enough to stop, and how it lists the species that are left.
-import arrays
 import ./chart { max_species }
 import ./ending { Name, are_names_of }
 import ./figures
@@ -16,9 +15,11 @@ pub fn shares_of(weights: Weights) -> PerSpecies? {
   }
 
   if largest.is_zero() { return none }
-  parts = arrays.map(weights, weight => weight.over(largest))
-  total = parts.sum()
-  arrays.map(parts, part => part / total)
+  var shares: PerSpecies = [0.0; max_species]
+  for species, weight in weights { shares[species] = weight.over(largest) }
+  total = shares.sum()
+  for edit share in shares { share /= total }
+  shares
 }
 
 pub fn is_sure_enough(shares: PerSpecies, sureness: Sureness) -> Bool {

@@ -1,4 +1,3 @@
-import arrays
 import ./chart { Reading }
 import ./odds { Odds, State }
 import ./samples { chart_of }
@@ -48,8 +47,9 @@ test "a share of just P% is sure enough, in any unit and after any number of wid
   observed: List<List<(Reading, Reading)>> = List.filled(count, [(0, wide), (1, wide + 1)])
   for sureness in 51..=99 {
     frequencies = [F64(100 - sureness) * unit, F64(sureness) * unit]
-    shares = shares_of(weights_for(frequencies, observed)) else panic("they're both met")
+    var shares = shares_of(weights_for(frequencies, observed)) else panic("they're both met")
     expect is_sure_enough(shares, sureness)
-    expect not is_sure_enough(arrays.map(shares, share => share * (1.0 - 1e-11)), sureness)
+    for edit share in shares { share *= 1.0 - 1e-11 }
+    expect not is_sure_enough(shares, sureness)
   }
 }
