@@ -1,11 +1,13 @@
 # Notes
 
 ## Open questions
-None.
+- With `--initials`, how should `Passer montanus` and `Poecile montanus` be printed in one key? The
+  ticket makes both `P. montanus`, which wouldn't tell a reader which bird it is, against rule 1.
+  For now both are printed in full. `Pa. montanus` and `Po. montanus` would be another way.
 
 ## Rules that must always hold
 1. A valid specimen, which is one that fits a species in the file, never loses its true name,
-   however rare that is.
+   however rare that is. So no two species are printed under the same name, even with `--initials`.
 2. The key doesn't give up early. Without `--sure`, an ending lists every species that fits the
    specimen, and no other, so no question is left that could narrow it. With `--sure P`, it lists
    every species that the answers leave possible, and if a question could still narrow it, its first
@@ -21,6 +23,8 @@ None.
    building the key or in wording it, nothing is printed on standard output.
 7. Effort decides only whether there's a key, and never which. If one effort gives a key, every
    greater effort gives the same output. No clock is read.
+8. `--initials` changes only how species' names are written. The couplets, numbers, shares, cost
+   and order of species are the same as without it.
 
 ## Other rules
 - A question can narrow the candidates if either of its answers rules one out. So for wings of 10-20
@@ -28,9 +32,15 @@ None.
 - At the default effort, a chart of up to 1,000 traits gets its key or is given up on in about a
   minute at most, and within 2 GB. One that needs under ten seconds gets its key.
 - A unit of effort also allows about 60 MB, so a chart that fills memory is given up on sooner.
-- Species and traits need distinct names, without control characters. A name is printed as it was
-  written, but is judged by how it looks: invisible characters don't count, and any run of spaces,
-  of any kind, is one space. Names that differ only in those ways, or in case, are the same.
+- Species and traits need distinct names, without control characters. Apart from `--initials`, a
+  name is printed as it was written. It's judged by how it looks: invisible characters don't count,
+  and any run of spaces, of any kind, is one space. Names that differ only in those ways, or in
+  case, are the same.
+- With `--initials`, a genus is judged by how it looks too. Invisible characters in it or before it
+  are dropped with it, and `é` isn't a letter from a to z, even if it's typed as `e` and an accent.
+- With `--initials`, a name stays in full if its short form would be the same as another species'
+  name or short form, wherever the two are in the key. The other names are still shortened.
+- Effort is charged for names as they're printed, so `--initials` can need a little less.
 - Spaces around a cell and rows of empty cells are ignored, and so is the case of `species`,
   `frequency`, `cost`, `yes`, `no` and `either`. An empty cell under a trait is a mistake.
 - A byte that isn't UTF-8 is reported before any other mistake. A line ends with LF or CR LF, even
@@ -49,7 +59,8 @@ None.
   differ before rounding. A "go to" always points forward.
 - A species' name is printed in quotes, as in CSV, if it begins with `go to` or a quote, or has the
   word that joins its list: `or` in an ending, and `and` in a pair. No word joins the names
-  under "Not always named first". A share comes after the closing quote.
+  under "Not always named first". A share comes after the closing quote. With `--initials`, quotes go
+  by the name as it's printed.
 - Of several equally cheap keys, the same file always gives the same one.
 - The expected cost is rounded to four decimal places, or to four digits if that shows more.
   Below 1e-97 it's written with an exponent. It's worked out in floating point, so only about its
