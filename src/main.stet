@@ -6,6 +6,7 @@ import io
 import system
 import ./chart { Chart }
 import ./chart_file
+import ./initials
 import ./report { Report }
 import ./search
 import ./sure { Sureness }
@@ -25,9 +26,12 @@ data Options {
   file: cli.FileOrDash,  // the CSV file, or - for standard input
   sure: Sureness?,       // stop once one species is P% likely, for a shorter key
   effort: Effort = 30,   // give up after N units of work, each roughly a second's worth
+  initials: Bool,        // print each genus as its initial, as in P. major
 }
 
-Options is cli.Cli { file as "FILE", sure as "--sure P", effort as "--effort N" }
+Options is cli.Cli {
+  file as "FILE", sure as "--sure P", effort as "--effort N", initials as "--initials"
+}
 
 const exit_mistake: u8 = 1
 const exit_unreadable: u8 = 2
@@ -62,10 +66,12 @@ fn main() -> u8 {
     return report_error(exit_unreadable, "{e}")
   }
 
-  chart = chart_file.parse(chart_file.decode(contents)) catch mistake {
+  var chart = chart_file.parse(chart_file.decode(contents)) catch mistake {
     place = if mistake.line is some(line) { "line {line}: " } else { "" }
     return report_error(exit_mistake, place + mistake.message)
   }
+
+  if options.initials { initials.shorten(edit chart) }
 
   var report = report_for(chart, options.sure, Work(options.effort)) catch OutOfEffort {} {
     return report_error(exit_gave_up, "too many traits overlap, so remove some or raise --effort")

@@ -726,3 +726,190 @@ test "a key with --sure stops just where it should, at the lowest cost, and its 
 ) with scenarios {
   check_sure_key(random_sheet(seed), model.random_sureness(seed))
 }
+
+const latin_tits = """
+  species,frequency,Blue cap,White nape,Wing length
+  cost,,1,3,4
+  Cyanistes caeruleus,40,yes,no,62-71
+  Parus major,30,no,no,72-80
+  Periparus ater,14,no,yes,57-65
+  Poecile palustris,8,no,either,57-65
+  """
+
+test "--initials shortens the names in the endings and the pairs" with scenarios {
+  key = """
+    Key to 4 species, with an expected cost of 3.9783
+    Measure Wing length to the nearest 1.
+
+    1a  Blue cap: yes              -> C. caeruleus
+    1b  Blue cap: no               -> go to 2
+    2a  Wing length: 68 or less    -> go to 3
+    2b  Wing length: more than 68  -> P. major
+    3a  White nape: yes            -> P. ater or P. palustris
+    3b  White nape: no             -> P. palustris
+
+    Pairs that no trait reliably separates:
+      P. ater and P. palustris (only some specimens can be told apart)
+
+    {footer}
+
+    """
+  with_tool(() => { expect key_for(latin_tits, "--initials") == key })
+}
+
+test "without --initials, scientific names are printed in full" with scenarios {
+  key = """
+    Key to 4 species, with an expected cost of 3.9783
+    Measure Wing length to the nearest 1.
+
+    1a  Blue cap: yes              -> Cyanistes caeruleus
+    1b  Blue cap: no               -> go to 2
+    2a  Wing length: 68 or less    -> go to 3
+    2b  Wing length: more than 68  -> Parus major
+    3a  White nape: yes            -> Periparus ater or Poecile palustris
+    3b  White nape: no             -> Poecile palustris
+
+    Pairs that no trait reliably separates:
+      Periparus ater and Poecile palustris (only some specimens can be told apart)
+
+    {footer}
+
+    """
+  with_tool(() => { expect key_for(latin_tits) == key })
+}
+
+test "--initials works with --sure and --effort, in any order" with scenarios {
+  chart = """
+    species,frequency,streaked,notch
+    cost,,1,8
+    Acrocephalus palustris,4,no,yes
+    Acrocephalus scirpaceus,76,no,no
+    Locustella naevia,20,yes,either
+    """
+  key = """
+    Key to 3 species, with an expected cost of 1
+    It stops when 95% sure. The first name is right for 96.0% of specimens.
+
+    1a  streaked: yes  -> L. naevia
+    1b  streaked: no   -> A. scirpaceus (95%) or A. palustris (5%)
+
+    Every pair of species can be told apart.
+
+    Not always named first:
+      A. palustris (first for 0.0% of its specimens)
+
+    {footer}
+
+    """
+  options = each(
+    "--sure 95 --initials --effort 5",
+    "--initials --effort 5 --sure 95",
+    "--effort 5 --sure 95 --initials",
+  )
+  with_tool(() => { expect key_for(chart, options) == key })
+}
+
+test "--initials leaves a name alone unless it has a genus" with scenarios {
+  chart = """
+    species,frequency,size
+    cost,,1
+    Blue Tit,1,10-11
+    Parus,1,20-21
+    P. major,1,30-31
+    SITTA europaea,1,40-41
+    Phylloscopus collybita tristis,1,50-51
+    Ia io,1,60-61
+    Sylvia x2 hybrid,1,70-71
+    McKay bunting,1,80-81
+    """
+  key = """
+    Key to 8 species, with an expected cost of 1
+    Measure size to the nearest 1.
+
+    1a  size: 45 or less    -> go to 2
+    1b  size: more than 45  -> go to 5
+    2a  size: 25 or less    -> go to 3
+    2b  size: more than 25  -> go to 4
+    3a  size: 15 or less    -> Blue Tit
+    3b  size: more than 15  -> Parus
+    4a  size: 35 or less    -> P. major
+    4b  size: more than 35  -> SITTA europaea
+    5a  size: 65 or less    -> go to 6
+    5b  size: more than 65  -> go to 7
+    6a  size: 55 or less    -> P. collybita tristis
+    6b  size: more than 55  -> I. io
+    7a  size: 75 or less    -> S. x2 hybrid
+    7b  size: more than 75  -> McKay bunting
+
+    Every pair of species can be told apart.
+
+    {footer}
+
+    """
+  with_tool(() => { expect key_for(chart, "--initials") == key })
+}
+
+test "--initials keeps the space that follows a genus, in a key with no questions" with scenarios {
+  chart = """
+    species,frequency,curved bill
+    cost,,1
+    Certhia brachydactyla,1,yes
+    Certhia\u{a0}familiaris,3,yes
+    """
+  key = """
+    Key to 2 species, with an expected cost of 0
+    It stops when 90% sure. The first name is right for 75.0% of specimens.
+
+    No question can help. Every specimen is C.\u{a0}familiaris (75%) or C. brachydactyla (25%).
+
+    Pairs that no trait reliably separates:
+      C. brachydactyla and C.\u{a0}familiaris (no specimen can be told apart)
+
+    Not always named first:
+      C. brachydactyla (first for 0.0% of its specimens)
+
+    {footer}
+
+    """
+  with_tool(() => { expect key_for(chart, "--initials --sure 90") == key })
+}
+
+test "with --initials, quotes go by the name as it's printed" with scenarios {
+  chart = """
+    species,frequency,webbed
+    cost,,1
+    Larus argentatus or fuscus,1,yes
+    Larus canus and allies,1,yes
+    Go to ground,2,no
+    """
+  key = """
+    Key to 3 species, with an expected cost of 1
+
+    1a  webbed: yes  -> "L. argentatus or fuscus" or L. canus and allies
+    1b  webbed: no   -> G. to ground
+
+    Pairs that no trait reliably separates:
+      L. argentatus or fuscus and "L. canus and allies" (no specimen can be told apart)
+
+    {footer}
+
+    """
+  with_tool(() => { expect key_for(chart, "--initials") == key })
+}
+
+test "with --initials, a mistake names the species as the file does" with scenarios {
+  chart = "species,frequency,wing\ncost,,1\nParus major,3,72-80\nPeriparus ater,1,65-57\n"
+  with_tool(() => {
+    expect run_command("--initials -", input: chart)
+      == refusal(1, `line 4: wing of Periparus ater: "65-57" has its larger end first`)
+  })
+}
+
+test "--initials takes no value, and the help gives it" with scenarios {
+  with_tool(() => {
+    expect run_command("--help").stdout.contains("--initials")
+    expect run_command("tits.csv --initials") == run_command("tits.csv")
+    result = run_command("--initials=yes tits.csv")
+    expect result.exit_code == 2 and result.stdout == "" and result.stderr.contains("--initials")
+  })
+}
