@@ -25,6 +25,17 @@ fn short_form(name: Str) -> Text {
   "{genus.first_chars(1)}.{rest}"
 }
 
+// A name stays in full if its short form could be taken for another species, as P. montanus could
+// with both Passer montanus and Poecile montanus.
 pub fn shorten(edit chart: Chart) {
-  for edit species in chart.species { species.name = short_form(species.name) }
+  short_forms = chart.species.map(species => short_form(species.name))
+  short_keys = short_forms.map(name => names.key(name))
+  full_keys = chart.species.map(species => names.key(species.name))
+  for at, key in short_keys {
+    is_ambiguous = any other in 0..short_keys.size {
+      other != at and (short_keys[other] == key or full_keys[other] == key)
+    }
+
+    if not is_ambiguous { chart.species[at].name = short_forms[at] }
+  }
 }

@@ -1,3 +1,5 @@
+import ./samples { chart_of }
+
 // A genus is shortened, and the rest is as it was written.
 expect short_form("Parus major") == "P. major"
 expect short_form("Aa a") == "A. a"
@@ -35,4 +37,29 @@ test "a name with no genus is left alone" {
     "Pic e\u{301}peiche",
   )
   expect short_form(name) == name
+}
+
+fn shortened(written: [Str]) -> List<Text> {
+  var chart = chart_of([written.map(_ => (1, 1))])
+  for at, name in written { chart.species[at].name = name }
+  shorten(edit chart)
+  chart.species.map(species => species.name)
+}
+
+test "two names stay in full if their short forms would look the same" {
+  other = each(
+    "Passer major",
+    "Passer\u{a0} major",
+    "Passer ma\u{ad}jor",
+    "Passer mAJOR",
+    "P. major",
+    "p. Major",
+  )
+  expect shortened(["Parus major", "Parus minor", other]) == ["Parus major", "P. minor", other]
+  expect shortened([other, "Parus minor", "Parus major"]) == [other, "P. minor", "Parus major"]
+}
+
+test "names that share only an initial, or only their second word, are shortened" {
+  expect shortened(["Parus major", "Passer major minor", "Dendrocopos major", "Pica pica"])
+    == ["P. major", "P. major minor", "D. major", "P. pica"]
 }

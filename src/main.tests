@@ -913,3 +913,27 @@ test "--initials takes no value, and the help gives it" with scenarios {
     expect result.exit_code == 2 and result.stdout == "" and result.stderr.contains("--initials")
   })
 }
+
+test "--initials never gives two species the same name" with scenarios {
+  chart = """
+    species,frequency,black bib,cheek spot
+    cost,,1,2
+    Passer montanus,1,yes,yes
+    Poecile montanus,1,yes,no
+    Prunella modularis,1,no,no
+    """
+  key = """
+    Key to 3 species, with an expected cost of 2.3333
+
+    1a  black bib: yes   -> go to 2
+    1b  black bib: no    -> P. modularis
+    2a  cheek spot: yes  -> Passer montanus
+    2b  cheek spot: no   -> Poecile montanus
+
+    Every pair of species can be told apart.
+
+    {footer}
+
+    """
+  with_tool(() => { expect key_for(chart, "--initials") == key })
+}
