@@ -937,3 +937,40 @@ test "--initials never gives two species the same name" with scenarios {
     """
   with_tool(() => { expect key_for(chart, "--initials") == key })
 }
+
+// Each genus is here once, with the rest of a name. Some would clash, and some need quotes.
+const scientific_names: List<(Text, Text)> = [
+  ("Parus", "major"),
+  ("Dendrocopos", "major"),
+  ("Passer", "montanus"),
+  ("Poecile", "montanus"),
+  ("Psarocolius", "montanus"),
+  ("Phylloscopus", "collybita tristis"),
+  ("Larus", "argentatus or fuscus"),
+  ("Chroicocephalus", "ridibundus and allies"),
+  ("Sylvia", `curruca "blythi", 1`),
+  ("Go", "to ground"),
+]
+
+test "--initials changes nothing but each genus, however the names are typed" (seed: u32)
+    with scenarios {
+  var sheet = random_sheet(seed), rng = random.new(seed)
+  drawn = rng.sample(scientific_names, sheet.species.size)
+  for at, (genus, rest) in drawn { sheet.rows[2 + at][0] = "{genus} {rest}" }
+  var pasted = copy sheet
+  for edit row in pasted.rows[2..] { row[0] = disguise(row[0], edit rng) }
+
+  options = each("", "--sure {model.random_sureness(seed)}")
+  with_tool(() => {
+    var expected = key_for(sheet.csv(), options)
+    for (genus, rest) in drawn {
+      initial = genus.first_chars(1)
+      if drawn.count(other => other.0.starts_with(initial) and other.1 == rest) == 1 {
+        expected = expected.replace("{genus} ", "{initial}. ")
+      }
+    }
+
+    expect key_for(sheet.csv(), "{options} --initials") == expected
+    expect undisguise(key_for(pasted.csv(), "{options} --initials")) == expected
+  })
+}
