@@ -1,6 +1,6 @@
 // Writes the genus in a scientific name as its initial, so that Parus major is P. major.
 import unicode
-import ./chart { Chart }
+import ./chart { Chart, Species }
 import ./names
 
 fn is_small_letter(letter: Str) -> Bool { letter.bytes is ['a'..='z'] }
@@ -25,17 +25,78 @@ fn short_form(name: Str) -> Text {
   "{genus.first_chars(1)}.{rest}"
 }
 
-// A name stays in full if its short form could be taken for another species, as P. montanus could
-// with both Passer montanus and Poecile montanus.
-pub fn shorten(edit chart: Chart) {
-  short_forms = chart.species.map(species => short_form(species.name))
+// Whether no two species' names differ only in case, spacing or invisible characters.
+spec fn are_distinct(listed: [Species]) -> Bool {
+  every at, one in listed {
+    every earlier in listed[..at] { names.key(earlier.name) != names.key(one.name) }
+  }
+}
+
+// Whether this species' short form could be taken for another species, as P. montanus could with
+// both Passer montanus and Poecile montanus.
+spec fn would_clash(listed: [Species], at: Int) -> Bool {
+  require 0 <= at < listed.size
+
+  key = names.key(short_form(listed[at].name))
+  any other in 0..listed.size {
+    other != at
+      and (names.key(short_form(listed[other].name)) == key or names.key(listed[other].name) == key)
+  }
+}
+
+fn printed_names(listed: [Species]) -> List<Text> {
+  claim result.size == listed.size
+  claim every at, one in listed {
+    result[at] == if would_clash(listed, at) { one.name } else { short_form(one.name) }
+  }
+
+  short_forms = listed.map(one => short_form(one.name))
   short_keys = short_forms.map(name => names.key(name))
-  full_keys = chart.species.map(species => names.key(species.name))
+  full_keys = listed.map(one => names.key(one.name))
+  prove every at, one in listed {
+    short_forms[at] == short_form(one.name)
+      and short_keys[at] == names.key(short_form(one.name))
+      and full_keys[at] == names.key(one.name)
+  }
+
+  var printed = List<Text>()
   for at, key in short_keys {
-    is_ambiguous = any other in 0..short_keys.size {
+    invariant printed.size == at
+    invariant every done, one in listed[..at] {
+      printed[done] == if would_clash(listed, done) { one.name } else { short_form(one.name) }
+    }
+
+    clashes = any other in 0..listed.size {
       other != at and (short_keys[other] == key or full_keys[other] == key)
     }
 
-    if not is_ambiguous { chart.species[at].name = short_forms[at] }
+    prove clashes == would_clash(listed, at)
+    printed.push(if clashes { listed[at].name } else { short_forms[at] })
+  }
+
+  printed
+}
+
+pub fn shorten(edit chart: Chart) {
+  proved require are_distinct(chart.species)
+  claim never panics
+  claim terminates
+
+  // No two species come to have the same name.
+  claim are_distinct(chart.species)
+
+  // Only the names change, and each takes its short form unless that would clash.
+  claim identical(chart.traits, old chart.traits) and chart.species.size == (old chart).species.size
+  claim every at, was in (old chart).species {
+    identical(chart.species[at].frequency, was.frequency)
+      and chart.species[at].name
+        == if would_clash((old chart).species, at) { was.name } else { short_form(was.name) }
+  }
+
+  printed = printed_names(chart.species)
+  for at, name in printed {
+    invariant every done in 0..at { chart.species[done].name == printed[done] }
+
+    chart.species[at].name = name
   }
 }
