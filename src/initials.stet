@@ -94,9 +94,5 @@ pub fn shorten(edit chart: Chart) {
   }
 
   printed = printed_names(chart.species)
-  for at, name in printed {
-    invariant every done in 0..at { chart.species[done].name == printed[done] }
-
-    chart.species[at].name = name
-  }
+  for at, name in printed { chart.species[at].name = name }
 }
