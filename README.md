@@ -111,6 +111,22 @@ Sixteen species with nine features and four overlapping measurements usually tak
 If most of the features' cells are `either`, the key can have tens of thousands of couplets, and
 take five to ten seconds.
 
+## Scientific names
+
+`--initials` prints the genus in each species' name as its first letter and a full stop, so
+`Parus major` is `P. major`. It takes no value, and works with `--sure` and `--effort`.
+
+    tmp/idkey --initials my-chart.csv
+
+- **A name has a genus** if its first word is a capital A to Z and then only small letters a to z,
+  at least one, and its second word begins with a small letter a to z. The rest is printed as
+  written, as in `P. collybita tristis`. `Blue Tit`, `Parus` and `PARUS major` stay as they are, and
+  so do the names of traits. A common name written like `Blue tit` does fit, and becomes `B. tit`.
+- **A name stays in full if its short form could be taken for another species.** With both
+  `Passer montanus` and `Poecile montanus` in the file, neither is printed as `P. montanus`.
+- **It's the same key,** with the same couplets, numbers, shares, cost and order of species. Quotes
+  go by the name as it's printed. A message about a mistake names the species as the file does.
+
 ## Effort
 
 The search is branch and bound, and never settles for a key that's merely good. Sixteen species with
@@ -157,6 +173,10 @@ These hold with or without `--sure`, unless they say otherwise.
   value, and a threshold is written as exactly its own. Frequencies and costs are floating point.
 - **A chart that's accepted** has no blank name, no two species or traits whose names differ only in
   case, spacing or invisible characters, and some frequency above 0.
+- **`--initials` never gives two species the same name,** or names that differ only in case, spacing
+  or invisible characters. It changes nothing in the chart but the species' names, and gives each
+  its short form unless that's the same as another's name or short form. What a name's short form
+  is, is only tested.
 - **Giving up prints nothing on standard output,** and nothing is printed there if the effort ran
   out at any point. No clock is read.
 - **No file makes the command panic,** unless it runs out of stack or memory. Reading, searching,
@@ -215,6 +235,8 @@ Other tests of the full key's cost:
 - **The words that are printed.** The tests follow the text with every specimen of small drawn
   files, which have mixed decimal places and awkward names, and with every range of some
   sixteen-species charts. Both check the questions and the pairs too.
+- **Which names have a genus, and how it's shortened.** So is that the rest of the output is the
+  same with `--initials`, which is compared on drawn files and on some sixteen-species keys.
 - **The effort.** That a greater one gives the same output is tested on drawn charts, down to the
   least that's enough. What a unit takes in time and memory was measured on one machine, with drawn
   charts that are hard to search, to build or to print. `slow/default_effort.py tmp/idkey` holds
