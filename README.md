@@ -169,23 +169,24 @@ These hold with or without `--sure`, unless they say otherwise.
   one true line in each couplet, only goes forward, and reaches the names that the key gives it.
 - **A pair is listed exactly when one specimen could fit both species,** and is marked as having no
   specimen that can be told apart exactly when the same specimens fit both.
-- **A measurement isn't rounded.** Each end of a range that's accepted is read as exactly its
-  value, and a threshold is written as exactly its own. Frequencies and costs are floating point.
-- **A chart that's accepted** has no blank name, no two species or traits whose names differ only in
-  case, spacing or invisible characters, and some frequency above 0.
-- **`--initials` never gives two species the same name,** or names that differ only in case, spacing
-  or invisible characters. It changes nothing in the chart but the species' names, and gives each
-  its short form unless that's the same as another's name or short form. What a name's short form
-  is, is only tested.
+- **A measurement isn't rounded.** What's proved is that one number is read exactly, and written
+  exactly. Splitting a range into its two numbers, and using the right decimal places for its
+  column, are only tested. Frequencies and costs are floating point, so they may be rounded.
+- **A chart that's accepted** has no blank name, no two species or two traits with the same name,
+  and some frequency above 0.
+- **`--initials` never gives two species the same name,** and changes nothing in the chart but their
+  names. Each name is shortened, unless it would then match another species' full or short name.
 - **Giving up prints nothing on standard output,** and nothing is printed there if the effort ran
   out at any point. No clock is read.
 - **No file makes the command panic,** unless it runs out of stack or memory. Reading, searching,
   building the key and wording it all come to an end.
 
-The proofs about the key and the pairs start from the chart that was read, and stop before its
-lines are put into words. Those about the key are about any key that's built. They don't say that
-an effort is enough to build one. Nor do they say that a key with `--sure` is sure enough where it
-stops, which is only tested.
+The proofs about the key and the pairs take the chart as it was read, and don't cover the words that
+are printed. They hold for any key that you get, but don't promise that your effort is enough to get
+one. That a key with `--sure` is sure enough where it stops is only tested.
+
+Names count as the same if they differ only in case, spacing or invisible characters, and as blank
+if nothing can be seen. The proofs rely on that comparison, which is itself only tested.
 
 ### That no other key is cheaper
 
@@ -231,7 +232,8 @@ Other tests of the full key's cost:
   exactly from the printed key, with every specimen of small drawn files, and along every path of
   some sixteen-species keys.
 - **Reading the file:** its rows and cells, the two ends of a range, a column's kind and step, and
-  the frequencies and costs. So is refusing its other mistakes, with their lines.
+  the frequencies and costs. So is accepting a good file, and refusing other mistakes with their
+  lines.
 - **The words that are printed.** The tests follow the text with every specimen of small drawn
   files, which have mixed decimal places and awkward names, and with every range of some
   sixteen-species charts. Both check the questions and the pairs too.
