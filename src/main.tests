@@ -974,3 +974,60 @@ test "--initials changes nothing but each genus, however the names are typed" (s
     expect undisguise(key_for(pasted.csv(), "{options} --initials")) == expected
   })
 }
+
+test "the key's own words are put in quotes in any capitals, and so is a name like a share"
+    with scenarios {
+  chart = """
+    species,frequency,a,b
+    cost,,1,2
+    Go to 2,2,no,yes
+    A OR B,4,yes,no
+    X And Y,3,yes,no
+    Orca (5%),1,no,no
+    """
+  key = """
+    Key to 4 species, with an expected cost of 1.6
+
+    1a  a: yes  -> "A OR B" or X And Y
+    1b  a: no   -> go to 2
+    2a  b: yes  -> "Go to 2"
+    2b  b: no   -> "Orca (5%)"
+
+    Pairs that no trait reliably separates:
+      A OR B and "X And Y" (no specimen can be told apart)
+
+    {footer}
+
+    """
+  with_tool(() => { expect key_for(chart) == key })
+}
+
+test "with --sure, a name that ends like a share is put in quotes in every list" with scenarios {
+  chart = """
+    species,frequency,a
+    cost,,1
+    A (95%),1,yes
+    Orca,9,yes
+    GO TO 1,1,no
+    B Or C,9,no
+    """
+  key = """
+    Key to 4 species, with an expected cost of 1
+    It stops when 90% sure. The first name is right for 90.0% of specimens.
+
+    1a  a: yes  -> Orca (90%) or "A (95%)" (10%)
+    1b  a: no   -> "B Or C" (90%) or "GO TO 1" (10%)
+
+    Pairs that no trait reliably separates:
+      "A (95%)" and Orca (no specimen can be told apart)
+      "GO TO 1" and B Or C (no specimen can be told apart)
+
+    Not always named first:
+      "A (95%)" (first for 0.0% of its specimens)
+      "GO TO 1" (first for 0.0% of its specimens)
+
+    {footer}
+
+    """
+  with_tool(() => { expect key_for(chart, "--sure 90") == key })
+}
