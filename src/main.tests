@@ -708,7 +708,8 @@ fn check_sure_key(sheet: Sheet, percent: Int) {
     right += world.frequencies[species] * found.named_first[species]
     if not found.behind.has(species) { continue }
     figure = rounded_down(found.named_first[species], specimens.sum(one => one.chances[species]))
-    needs_quotes = name.starts_with("go to") or name.starts_with(`"`)
+    needs_quotes =
+      name.lower_ascii().starts_with("go to") or name.starts_with(`"`) or name.ends_with("%)")
     shown = if needs_quotes { `"` + name.replace(`"`, `""`) + `"` } else { name }
     risks.push("  {shown} (first for {figure} of its specimens)")
   }

@@ -25,44 +25,50 @@ fn number_in(text: Str) -> Int { text.to_int() else panic("{text} isn't a number
 
 fn between(text: Str, start: Str, end: Str) -> Str? { text.strip_prefix(start)?.strip_suffix(end) }
 
-// Returns the first name in a list, and what follows the joiner after it, if there's more.
-fn first_name(list: Str, joiner: Str) -> (Text, Str?) {
+// A reader takes the key's own words in any capitals.
+fn after_words(text: Str, words: Str) -> Str? {
+  if text.lower_ascii().starts_with(words) { text[words.size..] } else { none }
+}
+
+// Returns the first name in a list, and all that follows it. Outside quotes, whatever looks like a
+// joiner or a share is taken for one.
+fn first_name(list: Str, joiner: Str) -> (Text, Str) {
   var rest = list.strip_prefix(`"`) else {
-    (name, more) = list.cut_text(joiner)
-    return (name, more)
+    item = list[..list.lower_ascii().find_bytes(joiner) else list.size]
+    name = if item.ends_with("%)") { item.cut_last('(').0.trim_end() } else { item }
+    return (name, list[name.size..])
   }
 
   var name = ""
   loop {
     (part, some(after)) = rest.cut('"') else panic("{list} has no closing quote")
     name.add(part)
-    if after.is_empty() { return (name, none) }
-    if after.strip_prefix(joiner) is some(more) { return (name, more) }
-    rest = after.strip_prefix(`"`) else panic("{list} has a stray quote")
+    rest = after.strip_prefix(`"`) else return (name, after)
     name.push('"')
   }
 }
 
-fn read_species(sheet: Sheet, list: Str, joiner: Str) -> List<Int> {
-  (name, more) = first_name(list, joiner)
-  var listed: List<Int> = [sheet.species.find(name) else panic("{name} isn't a species")]
-  if more is some(rest) { listed.extend(read_species(sheet, rest, joiner)) }
-  listed
+// Returns the species in a list, and their shares.
+fn read_species(sheet: Sheet, list: Str, joiner: Str) -> (List<Int>, List<Text>) {
+  var listed = List<Int>(), shares = List<Text>(), rest = list
+  loop {
+    (name, after_name) = first_name(rest, joiner)
+    listed.push(sheet.species.find(name) else panic("{name} isn't a species"))
+    rest = after_name
+    if rest.strip_prefix(" (")?.cut_text("%)") is some((share, some(after_share))) {
+      shares.push(share)
+      rest = after_share
+    }
+
+    if rest.is_empty() { return (listed, shares) }
+    rest = after_words(rest, joiner) else panic("{list} has more after {name}")
+  }
 }
 
 fn read_destination(sheet: Sheet, text: Str) -> Destination {
-  if text.strip_prefix("go to ") is some(number) { return :go_to(number_in(number)) }
-
-  // No name in a sheet has a percent sign.
-  var names = "", shares = List<Text>(), rest = text
-  while rest.cut_text("%)") is (piece, some(after)) {
-    (name, some(share)) = piece.cut_last('(') else panic("{text} has a stray percent sign")
-    names.add(name.strip_suffix(" ") else panic("{text} has no space before a share"))
-    shares.push(share)
-    rest = after
-  }
-
-  :species(read_species(sheet, names + rest, " or "), shares)
+  if after_words(text, "go to ") is some(number) { return :go_to(number_in(number)) }
+  (listed, shares) = read_species(sheet, text, " or ")
+  :species(listed, shares)
 }
 
 fn read_lead(sheet: Sheet, line: Str) -> (Text, PrintedLead) {
@@ -87,7 +93,8 @@ fn read_pairs(sheet: Sheet, section: Str) -> List<PrintedPair> {
   lines[1..].map(line => {
     words = between(line, "  ", " can be told apart)") else panic("{line} isn't a pair")
     (names, some(extent)) = words.cut_last('(') else panic("{line} doesn't say how alike they are")
-    PrintedPair { species: read_species(sheet, names.trim_end(), " and "), extent }
+    (species, []) = read_species(sheet, names.trim_end(), " and ") else panic("{line} has a share")
+    PrintedPair { species, extent }
   })
 }
 

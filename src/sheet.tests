@@ -20,6 +20,9 @@ const species_names: List<Text> = [
   `Tit "B"`,
   "Tit, Great",
   "Tit (juv.)",
+  "Marsh (95%)",
+  "Black (<1%)",
+  "Tit (5%) hybrid",
   "シジュウカラ",
   "Mésange bleue",
   "cost",
@@ -82,10 +85,16 @@ fn cell(column: Column, scale: Scale, species: Int, edit rng: random.Rng) -> Tex
   scale.write(first, edit rng) + separator + scale.write(last, edit rng)
 }
 
+// Leaves the name as it is, or makes some or all of its letters capitals.
+fn recased(name: Str, edit rng: random.Rng) -> Text {
+  chance = [0.0, 0.5, 1.0][rng.below(3)]
+  name.chars.map(char => if rng.chance(chance) { "{char}".upper_ascii() } else { "{char}" }).join("")
+}
+
 pub fn random_sheet(seed: Int) -> Sheet {
   world = model.random_world(seed)
   var rng = random.new(seed + (1 << 32))
-  species = rng.sample(species_names, world.frequencies.size)
+  species = rng.sample(species_names, world.frequencies.size).map(name => recased(name, edit rng))
   traits = rng.sample(trait_names, world.columns.size)
   scales = world.columns.map(_ => Scale {
     origin: [0, 98, -2, -100, -1001, 6200, 999_999_999_999_999_000][rng.below(7)],
