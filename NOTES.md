@@ -1,9 +1,7 @@
 # Notes
 
 ## Open questions
-- With `--initials`, how should `Passer montanus` and `Poecile montanus` be printed in one key? The
-  ticket makes both `P. montanus`, which wouldn't tell a reader which bird it is, against rule 1.
-  For now both are printed in full. `Pa. montanus` and `Po. montanus` would be another way.
+None.
 
 ## Rules that must always hold
 1. A valid specimen, which is one that fits a species in the file, never loses its true name,
@@ -57,10 +55,11 @@
 - A threshold between two ranges is in the middle of the gap, rounded down.
 - Branches share their couplets when all that's printed below them is the same, even if their shares
   differ before rounding. A "go to" always points forward.
-- A species' name is printed in quotes, as in CSV, if it begins with `go to` or a quote, or has the
-  word that joins its list: `or` in an ending, and `and` in a pair. No word joins the names
-  under "Not always named first". A share comes after the closing quote. With `--initials`, quotes go
-  by the name as it's printed.
+- A species' name is printed in quotes, as in CSV, if it begins with `go to` or a quote, ends in
+  `%)`, or has the word that joins its list: `or` in an ending, and `and` in a pair. Those words
+  count in any mix of capitals and small letters. No word joins the names under "Not always named
+  first". A share comes after the closing quote. With `--initials`, quotes go by the name as it's
+  printed.
 - Of several equally cheap keys, the same file always gives the same one.
 - The expected cost is rounded to four decimal places, or to four digits if that shows more.
   Below 1e-97 it's written with an exponent. It's worked out in floating point, so only about its

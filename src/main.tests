@@ -606,7 +606,7 @@ test "if no question could help, the key says that, whether or not it's sure" wi
   })
 }
 
-test "a name that's not always first is quoted only for how it begins" with scenarios {
+test "a name that's not always first is quoted only for how it begins or ends" with scenarios {
   with_tool(() => {
     printed = key_for("species,frequency\ncost,\nA,1\nB or C and D,1\ngo to 1,1", "--sure 90")
     expect printed.contains("\n  B or C and D (first for 0.0% ")
@@ -971,6 +971,8 @@ test "--initials changes nothing but each genus, however the names are typed" (s
       }
     }
 
+    // This one needs its quotes only while it's in full.
+    expected = expected.replace(`"G. to ground"`, "G. to ground")
     expect key_for(sheet.csv(), "{options} --initials") == expected
     expect undisguise(key_for(pasted.csv(), "{options} --initials")) == expected
   })

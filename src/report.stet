@@ -45,12 +45,15 @@ fn condition_text(condition: Condition, kind: Kind) -> Text {
   }
 }
 
-// Puts a name in quotes, as CSV does, if it could be taken for two names or for a "go to".
+// Puts a name in quotes, as CSV does, if it could be taken for two names, for a "go to" or for a
+// name with its share.
 fn name_in_list(name: Str, joiner: Str?) -> Text {
-  seen = names.as_seen(name)
-  has_joiner = joiner is some(word) and seen.words().has(word)
-  is_plain = not (has_joiner or seen.starts_with("go to") or seen.starts_with(`"`))
-  if is_plain { name } else { `"` + name.replace(`"`, `""`) + `"` }
+  seen = names.as_seen(name).lower_ascii()
+  needs_quotes = (joiner is some(word) and seen.words().has(word))
+    or seen.starts_with("go to")
+    or seen.starts_with(`"`)
+    or seen.ends_with("%)")
+  if needs_quotes { `"` + name.replace(`"`, `""`) + `"` } else { name }
 }
 
 // A species that's listed with others is never certain, nor impossible.
