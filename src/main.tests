@@ -1034,3 +1034,40 @@ test "with --sure, a name that ends like a share is put in quotes in every list"
     """
   with_tool(() => { expect key_for(chart, "--sure 90") == key })
 }
+
+test "frequencies may be percentages, with any total" with scenarios {
+  chart = """
+    species,frequency,crest,blue cap
+    cost,,3,1
+    Blue Tit,40%,no,yes
+    Coal Tit,7.5 %,no,no
+    Crested Tit,2.5%,yes,no
+    """
+  key = """
+    Key to 3 species, with an expected cost of 1.6
+
+    1a  blue cap: yes  -> Blue Tit
+    1b  blue cap: no   -> go to 2
+    2a  crest: yes     -> Crested Tit
+    2b  crest: no      -> Coal Tit
+
+    Every pair of species can be told apart.
+
+    {footer}
+
+    """
+  with_tool(() => { expect key_for(chart) == key })
+}
+
+test "a percent sign is refused on only some frequencies, and on a cost" with scenarios {
+  top = "species,frequency,crest\ncost,,"
+  rule = "so put one on every frequency or on none"
+  with_tool(() => {
+    expect run_command("-", input: "{top}1\nA,40%,yes\nB,30%,no\nC,0.3,no\n")
+      == refusal(1, "line 5: the frequency of A has a % sign and that of C hasn't, {rule}")
+    expect run_command("-", input: "{top}1\nA,40,yes\nB,30,no\nC,30%,no\n")
+      == refusal(1, "line 5: the frequency of C has a % sign and that of A hasn't, {rule}")
+    expect run_command("-", input: "{top}5%\nA,40%,yes\nB,60%,no\n")
+      == refusal(1, `line 2: the cost of crest has to be a number from 0 to 1e18, and not "5%"`)
+  })
+}
