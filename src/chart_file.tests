@@ -103,7 +103,8 @@ test "mistakes in frequencies and costs" {
     == "3: the frequency of A has to be a number from 0 to 1e18, and not \"{bad}\""
   expect mistake_in("species,frequency,crest\ncost,,{bad}\nA,1,no")
     == "2: the cost of crest has to be a number from 0 to 1e18, and not \"{bad}\""
-  expect mistake_in("{top}A,0,yes,5") == "0: at least one species needs a frequency above 0"
+  expect mistake_in("{top}A,{each("0", "0%")},yes,5")
+    == "0: at least one species needs a frequency above 0"
 }
 
 test "a frequency or a cost that's too small to hold isn't taken for 0" {
@@ -112,6 +113,11 @@ test "a frequency or a cost that's too small to hold isn't taken for 0" {
     == "3: the frequency of A has to be 0 or at least 1e-300, and not \"{tiny}\""
   expect mistake_in("species,frequency,crest\ncost,,{tiny}\nA,1,no")
     == "2: the cost of crest has to be 0 or at least 1e-300, and not \"{tiny}\""
+}
+
+test "a percentage that's too small to hold isn't taken for 0" {
+  expect mistake_in("{top}A,1e-400%,yes,5\nB,1%,no,5")
+    == `3: the frequency of A has to be 0 or at least 1e-300, and not "1e-400%"`
 }
 
 test "an amount of any size is read as its value, or else it's out of range and is refused" {
@@ -158,7 +164,7 @@ test "a slip in any cell is refused, with its line" (seed: u32) {
   slips: List<Text> = if is_name {
     ["", "a\tb"]
   } else {
-    ["?", "9-1", "1,5", "2 mm", "yes?", "1e19"]
+    ["?", "9-1", "1,5", "2 mm", "yes?", "1e19", "%", "%5", "5%%", "5 % %", "-5%", "1e19%"]
   }
 
   row[column] = slips[Sim.below(slips.size)]
@@ -166,6 +172,32 @@ test "a slip in any cell is refused, with its line" (seed: u32) {
   // An empty row is ignored, but still counts as a line.
   sheet.rows.insert(Sim.below(at + 1), ["", ""])
   expect mistake_in(sheet.csv()).starts_with("{at + 2}: ")
+}
+
+test "frequencies are their numbers if all or none have a percent sign, and else are refused" (
+  seed: u32,
+) {
+  var sheet = random_sheet(seed), rng = random.new(seed)
+  chance = [0.0, 0.5, 1.0][rng.below(3)]
+  has_sign = sheet.species.map(_ => rng.chance(chance))
+  for at, frequency in sheet.world.frequencies {
+    sheet.rows[2 + at][frequency_column] = "{frequency}{if has_sign[at] { "%" } else { "" }}"
+  }
+
+  if has_sign.find(not has_sign[0]) is some(at) {
+    mistake = mistake_in(sheet.csv())
+    expect mistake.starts_with("{at + 3}: ") and mistake.ends_with("on every frequency or on none")
+  } else {
+    expect parse(sheet.csv()).species.map(species => F64(species.frequency))
+      == sheet.world.frequencies.map(frequency => F64(frequency))
+  }
+}
+
+test "no cost or trait takes a percent sign" (seed: u32) {
+  var sheet = random_sheet(seed), rng = random.new(seed)
+  at = rng.between(1, sheet.rows.size - 1)
+  sheet.rows[at][first_trait_column + rng.below(sheet.traits.size)].add("%")
+  expect mistake_in(sheet.csv()).starts_with("{at + 1}: ")
 }
 
 test "any species or trait that looks like an earlier one is refused" (seed: u32) {

@@ -108,8 +108,10 @@ pub fn random_sheet(seed: Int) -> Sheet {
     rows[1].push("{column.cost}{pick(edit rng, ["", ".0", "e0"])}")
   }
 
+  signs: List<Str> = if rng.chance(0.5) { [""] } else { ["%", " %", "\u{a0}%", "\u{202f}%"] }
   for at, frequency in world.frequencies {
-    var row: List<Text> = [species[at], "{frequency}{pick(edit rng, ["", ".00"])}"]
+    number = "{frequency}{pick(edit rng, ["", ".00", "e0"])}"
+    var row: List<Text> = [species[at], number + pick(edit rng, signs)]
     for t, column in world.columns { row.push(cell(column, scales[t], at, edit rng)) }
     rows.push(row)
   }
