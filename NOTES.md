@@ -45,6 +45,9 @@ None.
   inside quotes, and empty lines count.
 - A frequency or a cost is 0, or from 1e-300 to 1e18, and at least one frequency is above 0. A
   species with a frequency of 0 is still in the key, and adds nothing to its cost.
+- Any run of spaces, of any kind, may come before a frequency's `%`. Even a frequency of 0 needs the
+  sign if the others have it. A file that mixes the two is refused at the first species that differs
+  from the first one.
 - A measurement has at most 18 digits, once it's written with all of its column's decimal places.
 - A file may have one species, or no traits. If no question can help, the key says so.
 - Once a key has paid for a measurement, it asks all that it can about it before going on, however

@@ -27,7 +27,9 @@ is a species. This is examples/tits.csv, whose figures are only an illustration:
 - A **feature** is `yes`, `no`, or `either` if it varies or you don't know.
 - A **measurement** is a number, or a range that includes both ends: `62-71`, `6.2..7.1`, `-5..-1`.
   Its step is the finest decimal place in its column, so write `62.0-71` if you measure in tenths.
-- **Frequencies** are relative, so counts and percentages both work. **Costs** are in any one unit.
+- **Frequencies** are relative, so counts and percentages both work, with any total. `40%` and
+  `40 %` mean the same as `40`, but the sign has to be on every frequency or on none.
+- **Costs** are plain numbers, in any one unit.
 
 ## The key
 

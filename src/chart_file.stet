@@ -71,17 +71,40 @@ fn is_written_as_zero(number: Str) -> Bool {
   not number.lower_ascii().cut('e').0.bytes.any(byte => byte is '1'..='9')
 }
 
-fn read_amount(row: Row, column: Size, what: Str) -> Amount {
+// `number` is the cell without any percent sign.
+fn read_amount(row: Row, column: Size, number: Str, what: Str) -> Amount {
   cell = row.cells[column]
-  some(some(amount)) = cell.to_float().map(number => Amount.of(number))
+  some(some(amount)) = number.to_float().map(value => Amount.of(value))
     else fail row.mistake("{what} has to be a number from 0 to 1e18, and not \"{cell}\"")
 
   // Much below this, a float loses digits and then becomes 0, so only the text can tell.
-  if amount < 1e-300 and not is_written_as_zero(cell) {
+  if amount < 1e-300 and not is_written_as_zero(number) {
     fail row.mistake("{what} has to be 0 or at least 1e-300, and not \"{cell}\"")
   }
 
   amount
+}
+
+fn Row.has_percentage(self) -> Bool {
+  @cells.get(frequency_column) is some(cell) and cell.ends_with("%")
+}
+
+// 0.3 beside 40% could mean 0.3% or 30%, so each row has to have the sign if the first one does.
+fn read_frequency(row: Row, first: Row) -> Amount {
+  proved require row.cells.size >= first_trait_column and first.cells.size >= first_trait_column
+
+  number = unicode.trim(row.cells[frequency_column].trim_suffix("%"))
+  frequency =
+    read_amount(row, frequency_column, number, "the frequency of {row.cells[name_column]}")
+  if row.has_percentage() != first.has_percentage() {
+    (signed, bare) = if row.has_percentage() { (row, first) } else { (first, row) }
+    fail row.mistake(
+      "the frequency of {signed.cells[name_column]} has a % sign and that of "
+        + "{bare.cells[name_column]} hasn't, so put one on every frequency or on none"
+    )
+  }
+
+  frequency
 }
 
 fn read_species(rows: [Row]) -> List<Species> {
@@ -97,8 +120,7 @@ fn read_species(rows: [Row]) -> List<Species> {
     invariant every one in species { taken.has(names.key(one.name)) }
 
     name = read_name(row, name_column, "species", edit taken)
-    frequency = read_amount(row, frequency_column, "the frequency of {name}")
-    species.push(Species { name, frequency })
+    species.push(Species { name, frequency: read_frequency(row, rows[0]) })
   }
 
   if species.all(one => one.frequency == 0.0) {
@@ -175,7 +197,7 @@ fn read_traits(header: Row, costs: Row, rows: [Row]) -> List<Trait> {
     invariant every one in traits { taken.has(names.key(one.name)) }
 
     name = read_name(header, column, "trait", edit taken)
-    cost = read_amount(costs, column, "the cost of {name}")
+    cost = read_amount(costs, column, costs.cells[column], "the cost of {name}")
     traits.push(
       if is_feature(rows, column) {
         read_feature(name, cost, rows, column)
