@@ -18,6 +18,10 @@ def nested(rng, count):
     return [f"{500 - low}-{500 + high}" for low, high in zip(below, above)]
 
 
+def overlapping(rng, count):
+    return [f"{rng.randint(100, 499)}-{rng.randint(501, 900)}" for _ in range(count)]
+
+
 def variable(rng, count):
     return rng.choices(["yes", "no", "either"], [1, 1, 18], k=count)
 
@@ -32,7 +36,7 @@ def draw(rng, kind, species, traits, is_free=False, species_name="S", first_trai
 
 
 # Yields each chart with a name. Free traits need little search, so their work is in building the
-# key, and with long names it's in the printing. Nested ranges take the most memory.
+# key, and with long names it's in the printing. Ranges that all overlap take the most memory.
 def hard_charts(seed):
     rng = random.Random(seed)
     for kind in close, scattered, variable:
@@ -43,3 +47,6 @@ def hard_charts(seed):
     yield "4 species with 250 nested traits", draw(rng, nested, 4, 250)
     yield "long species names", draw(rng, close, 16, 5, species_name="S" * 1_000_000)
     yield "one long trait name", draw(rng, close, 16, 5, first_trait="T" * 1_000_000)
+    for species, traits in (4, 190), (16, 150), (16, 200):
+        name = f"{species} species with {traits} overlapping traits"
+        yield name, draw(rng, overlapping, species, traits)
