@@ -8,7 +8,8 @@ import ./chart { Chart }
 import ./clues { no_clues }
 import ./ending { Name }
 import ./key { Chooser, Key }
-import ./odds { Odds, Outcome, PerSpecies, Shape, State }
+import ./label { Label }
+import ./odds { Members, Odds, Outcome, PerSpecies, Shape, State }
 import ./position { Position }
 import ./work { Work, never_ran_out }
 
@@ -52,10 +53,9 @@ pub type Search {
   pub readonly odds: Odds,
   pub readonly bound: Bound,
   pub readonly costs: List<F64>,
-  estimates: Map<State, Estimate> = Map(),
+  estimates: Map<(Members, Label), Estimate> = Map(),
 }
   claim @bound.is_for(@odds.chart) and @costs.size == @odds.chart.traits.size
-  claim every state, estimate in @estimates { estimate.is_for(@odds.chart, state) }
 
 pub fn Search.new(chart: Chart) -> Search {
   claim identical(result.odds.chart, chart)
@@ -72,10 +72,11 @@ fn Search.estimate(edit self, state: State, edit work: Work) -> Estimate {
 
   if state.members.count_ones() == 1 { return at_end }
   work.spend(:look_up_state, state.observed.size)
-  if @estimates.get(state) is some(known) { return known }
-  work.keep(:state, state.observed.size)
+  place = (state.members, label.of(state))
+  if @estimates.get(place) is some(known) { return known }
+  work.keep(:state, place.1.size)
   first = Estimate { cost: @bound.at(@odds, state, edit work) }
-  @estimates[state] = first
+  @estimates[place] = first
   first
 }
 
@@ -231,7 +232,7 @@ fn Search.solve(edit self, state: State, budget: Budget, edit work: Work) -> Est
   }
 
   work.release(since: mark)
-  @estimates[state] = best
+  @estimates[(state.members, label.of(state))] = best
   best
 }
 

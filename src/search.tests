@@ -136,7 +136,7 @@ test "the work depends on how many traits of each kind are left, and not on whic
   chart = chart_with_copies(seed, copies)
   var search = Search(chart), work = ample_work()
   _ = search.solve_at(Position.start(chart), edit work)
-  for _, states in search.estimates.keys().group_by(state => state.members) {
+  for _, states in search.estimates.keys().group_by(((members, _)) => members) {
     expect states.size <= (copies + 1).pow(3)
   }
 }

@@ -88,7 +88,9 @@ fn cell(column: Column, scale: Scale, species: Int, edit rng: random.Rng) -> Tex
 // Leaves the name as it is, or makes some or all of its letters capitals.
 fn recased(name: Str, edit rng: random.Rng) -> Text {
   chance = [0.0, 0.5, 1.0][rng.below(3)]
-  name.chars.map(char => if rng.chance(chance) { "{char}".upper_ascii() } else { "{char}" }).join("")
+  name.chars
+    .map(char => if rng.chance(chance) { "{char}".upper_ascii() } else { "{char}" })
+    .join("")
 }
 
 pub fn random_sheet(seed: Int) -> Sheet {

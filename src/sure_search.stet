@@ -7,6 +7,7 @@ import ./chart { Chart }
 import ./clues { no_clues }
 import ./ending { Name }
 import ./key { Chooser }
+import ./label { Label }
 import ./odds { Members, PerSpecies, Shape, State }
 import ./position { Position }
 import ./search { Budget, Cheapest, Estimate, Search, at_end, exhausts, tie }
@@ -35,8 +36,8 @@ fn bits_of(traits: [Size]) -> TraitBits {
   bits
 }
 
-// The states that have the same members, by their labels. If the chart's traits have bits, those in
-// which the members differ are in `differing`.
+// The states that have the same members, by their numbers. If the chart's traits have bits, those
+// in which the members differ are in `differing`.
 type Group { differing: TraitBits, states: Map<u64, Known> = Map() }
 
 // A result of an observation, whose state isn't solved yet.
@@ -51,8 +52,8 @@ type SureSearch {
   groups: Map<Members, Group> = Map(),
   // The traits in which some members differ, by shape, with the cheapest first.
   kinds: Map<Members, List<List<Size>>> = Map(),
-  // A number for each list of observed traits, if the chart has too many traits for bits.
-  labels: Map<List<Size>, u64> = Map(),
+  // A number for each label, if the chart has too many traits for bits.
+  labels: Map<Label, u64> = Map(),
 }
   claim every _, kinds in @kinds { are_below(kinds, @trait_count) }
 
@@ -75,17 +76,18 @@ fn Group.new(full: Search, members: Members, edit work: Work) -> Group {
 }
 
 // Returns a number that tells this state from the others in its group.
-fn label_of(edit labels: Map<List<Size>, u64>, full: Search, state: State, edit work: Work) -> u64 {
+fn number_of(edit labels: Map<Label, u64>, full: Search, state: State, edit work: Work) -> u64 {
   proved require state.is_for(full.odds.chart)
   claim if succeeds { never_ran_out() }
 
   if full.costs.size <= most_bits { return bits_of(state.observed) }
   work.spend(:look_up_state, state.observed.size)
-  if labels.get(state.observed) is some(label) { return label }
-  work.keep(:state, state.observed.size)
-  label = u64(labels.size)
-  labels[state.observed] = label
-  label
+  packed = label.of(state)
+  if labels.get(packed) is some(number) { return number }
+  work.keep(:state, packed.size)
+  number = u64(labels.size)
+  labels[packed] = number
+  number
 }
 
 fn shares_in(full: Search, state: State, edit work: Work) -> PerSpecies? {
@@ -126,12 +128,12 @@ fn SureSearch.known_after(
 
   work.spend(:look_up_label, 0)
   edit group = @groups.get_or_insert_by(members, () => Group(full, members, edit work))
-  label = match observed {
+  number = match observed {
     some(bits) => bits & group.differing
-    none => label_of(edit @labels, full, full.odds.state_after(state, t, members), edit work)
+    none => number_of(edit @labels, full, full.odds.state_after(state, t, members), edit work)
   }
 
-  group.states.get_or_insert_by(label, () => {
+  group.states.get_or_insert_by(number, () => {
     first_estimate(full, @sureness, full.odds.state_after(state, t, members), edit work)
   })
 }
@@ -296,8 +298,8 @@ fn SureSearch.solve(
   claim if succeeds { budget is not none or result.is_solved }
   claim if succeeds { never_ran_out() }
 
-  label = label_of(edit @labels, full, state, edit work)
-  if @groups.get(state.members)?.states.get(label) is some(known)
+  number = number_of(edit @labels, full, state, edit work)
+  if @groups.get(state.members)?.states.get(number) is some(known)
       and (known.is_solved or exhausts(known.cost, budget)) {
     return known
   }
@@ -306,7 +308,7 @@ fn SureSearch.solve(
   Estimate { cost, is_solved, .. } =
     @best_start(full, state, if is_near_end { none } else { budget }, edit work)
   edit group = @groups.get_or_insert_by(state.members, () => Group(full, state.members, edit work))
-  group.states[label] = Known { cost, is_solved }
+  group.states[number] = Known { cost, is_solved }
   Known { cost, is_solved }
 }
 

@@ -32,8 +32,9 @@ pub table Job   | steps: u32 | steps_per_item: u32 {
   pad_line      | 0          | 4    // for each column
 }
 
+// These have to allow for the allocator, which may round a list's size up by a half.
 pub table Record | bytes: u32 | bytes_per_item: u32 {
-  state          | 120        | 9
+  state          | 120        | 2  // for each byte of its label
   branch         | 100        | 16
   group          | 400        | 0
   kind           | 70         | 10  // for each trait of that shape
