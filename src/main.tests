@@ -1071,3 +1071,34 @@ test "a percent sign is refused on only some frequencies, and on a cost" with sc
       == refusal(1, `line 2: the cost of crest has to be a number from 0 to 1e18, and not "5%"`)
   })
 }
+
+test "a hybrid is listed with each parent that it can't be told from" with scenarios {
+  chart = """
+    species,frequency,downy,toothed,catkins
+    cost,,2,1,4
+    Goat,10,yes,yes,yes
+    Grey,6,no,no,yes
+    Eared,32,yes,no,no
+    Goat x Grey,2,either,either,yes
+    """
+  key = """
+    Key to 4 species, with an expected cost of 4.84
+
+    1a  toothed: yes  -> go to 2
+    1b  toothed: no   -> go to 3
+    2a  downy: yes    -> Goat or Goat x Grey
+    2b  downy: no     -> Goat x Grey
+    3a  catkins: yes  -> go to 4
+    3b  catkins: no   -> Eared
+    4a  downy: yes    -> Goat x Grey
+    4b  downy: no     -> Grey or Goat x Grey
+
+    Pairs that no trait reliably separates:
+      Goat and Goat x Grey (only some specimens can be told apart)
+      Grey and Goat x Grey (only some specimens can be told apart)
+
+    {footer}
+
+    """
+  with_tool(() => { expect key_for(chart) == key })
+}
