@@ -3,7 +3,7 @@ import ./chart { Range, Species, Trait, max_species }
 import ./chart_file
 import ./model
 import ./position { Question }
-import ./samples { cheapest_for, ends_at, misleading_chart, vague_chart }
+import ./samples { chart_with_hybrids, cheapest_for, ends_at, misleading_chart, vague_chart }
 
 fn judge_of(chart: Chart) -> Judge {
   Judge {
@@ -79,6 +79,11 @@ test "no key is cheaper than the program's, with up to sixteen species and twelv
 ) {
   set_time_limit(120s)
   check_is_cheapest(random_chart(seed))
+}
+
+test "no key is cheaper than the program's, with hybrids" (seed: u32) {
+  set_time_limit(120s)
+  check_is_cheapest(chart_with_hybrids(seed))
 }
 
 // The judge's time doubles with each trait, so these two draw only a few charts.

@@ -1,6 +1,6 @@
 // Charts, and the work to solve them, for the tests of several modules.
 import random
-import ./chart { Chart, Range, Reading, Species, Trait, max_species }
+import ./chart { Chart, Range, Reading, Species, Trait, max_species, no, yes }
 import ./ending
 import ./key { Couplet, Lead }
 import ./position { Question }
@@ -101,6 +101,41 @@ pub fn chart_with_copies(seed: Int, copies: Int) -> Chart {
   }
 
   rng.shuffle(edit traits)
+  Chart { species, traits }
+}
+
+// Up to seven species with features of only a few costs, so that many paths meet. Some species are
+// hybrids of two others, and in half of the charts any species may vary.
+pub fn chart_with_hybrids(seed: Int) -> Chart {
+  var rng = random.new(seed), traits = List<Trait>()
+  (pure, variability) = (rng.between(2, 5), [0.0, 0.3][rng.below(2)])
+  parents = List.filled_by(rng.between(1, 2), _ => (rng.below(pure), rng.below(pure)))
+  for _ in 0..rng.between(6, 10) {
+    var ranges = List.filled_by(pure, _ => {
+      reading = rng.between(yes, no)
+      if rng.chance(variability) {
+        Range { low: yes, high: no }
+      } else {
+        Range { low: reading, high: reading }
+      }
+    })
+
+    for (one, other) in parents {
+      ranges.push(Range {
+        low: min(ranges[one].low, ranges[other].low),
+        high: max(ranges[one].high, ranges[other].high),
+      })
+    }
+
+    cost = [1.0, 1.0, 1.0, 2.0, 7.0][rng.below(5)]
+    traits.push(Trait { name: "trait", cost, kind: :feature, ranges })
+  }
+
+  species = List.filled_by(pure + parents.size, at => {
+    frequency = [1.0, 1.0, 2.0, 3.0, 40.0, 0.0][rng.below(if at == 0 { 5 } else { 6 })]
+    Species { name: "species", frequency }
+  })
+
   Chart { species, traits }
 }
 

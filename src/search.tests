@@ -2,7 +2,8 @@ import random
 import ./chart_file
 import ./model
 import ./samples {
-  ample_work, chart_with_copies, cheapest_for, larger_chart, misleading_chart, vague_chart,
+  ample_work, chart_with_copies, chart_with_hybrids, cheapest_for, larger_chart, misleading_chart,
+  vague_chart,
 }
 
 // Returns the name of the first trait to observe, and the expected cost.
@@ -68,6 +69,11 @@ fn check_states_from(chart: Chart, first: State) {
 
 test "no bound is too high, and the search agrees with a plain one in every state" (seed: u32) {
   chart = larger_chart(seed)
+  check_states_from(chart, Odds(chart).state_at(Position.start(chart)))
+}
+
+test "no bound is too high with hybrids, and the search agrees in every state" (seed: u32) {
+  chart = chart_with_hybrids(seed)
   check_states_from(chart, Odds(chart).state_at(Position.start(chart)))
 }
 

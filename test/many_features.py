@@ -3,6 +3,7 @@
 import os
 import random
 import subprocess
+from functools import cache
 
 # Half of the ten seconds that such a chart may take. Unlike a clock, it's the same on any machine.
 EFFORT = 5
@@ -25,4 +26,46 @@ def with_hybrids(rng, features, hybrids=1):
     return rows
 
 
+# All the same, from 1 to 50, with the last far rarer or far commoner, and falling off steeply.
+def frequency_lists(rng):
+    falling = [round(1000 / rank**1.5) for rank in rng.sample(range(1, 17), 16)]
+    varied = [rng.randint(1, 50) for _ in range(16)]
+    return [[1] * 16, varied, [100] * 15 + [1], [1] * 15 + [30], falling]
+
+
+# A search with no bounds, for a chart in which every cost is 1 and only the last species varies. It
+# has a bit for each species, and `halved` counts the observed features in which that one varies.
+def plain_cost(rows, frequencies):
+    hybrid = 1 << 15
+    sides = [
+        [sum(1 << s for s, cell in enumerate(cells) if cell != other) for other in ("no", "yes")]
+        for cells in zip(*rows)
+    ]
+
+    @cache
+    def total(left, halved):
+        splits = [(yes & left, no & left) for yes, no in sides]
+        rests = [
+            sum(total(part, halved + bool(yes & no) if part & hybrid else 0) for part in (yes, no))
+            for yes, no in set(splits)
+            if left not in (yes, no)
+        ]
+        if left & hybrid and left != hybrid:
+            if splits.count((left, hybrid)) + splits.count((hybrid, left)) > halved:
+                rests.append(total(left, halved + 1))
+        weights = frequencies[:15] + [frequencies[15] / 2**halved]
+        return sum(w for s, w in enumerate(weights) if left >> s & 1) + min(rests) if rests else 0
+
+    return total((1 << 16) - 1, 0) / sum(frequencies)
+
+
 assert lowest_cost(with_hybrids(random.Random(1), 200), [1] * 16, [1] * 200) == 15.2422
+
+rng = random.Random(2)
+for frequencies in frequency_lists(rng):
+    lowest_cost(with_hybrids(rng, 200), frequencies, [1] * 200)
+    lowest_cost(with_hybrids(rng, 200), frequencies, [rng.randint(100, 200) for _ in range(200)])
+    lowest_cost(with_hybrids(rng, 50, hybrids=3), frequencies, [1] * 50)
+
+    rows = with_hybrids(rng, 50)
+    assert abs(lowest_cost(rows, frequencies, [1] * 50) - plain_cost(rows, frequencies)) < 0.000051
