@@ -112,7 +112,7 @@ pub type Odds {
   claim @frequencies.size == @chart.species.size and @columns.size == @chart.traits.size
   claim every t in 0..@columns.size { @columns[t].is_for(@chart.traits[t].ranges) }
 
-fn members_where(ranges: [Range], test: fn(Range) -> Bool) -> Members {
+pub fn members_where(ranges: [Range], test: fn(Range) -> Bool) -> Members {
   proved require ranges.size <= max_species
   claim every species in 0..ranges.size { is_member(species, result) == test(ranges[species]) }
 

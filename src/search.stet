@@ -8,7 +8,7 @@ import ./chart { Chart }
 import ./clues { no_clues }
 import ./ending { Name }
 import ./key { Chooser, Key }
-import ./label { Label }
+import ./label { Label, Roles }
 import ./odds { Members, Odds, Outcome, PerSpecies, Shape, State }
 import ./position { Position }
 import ./work { Work, never_ran_out }
@@ -52,27 +52,29 @@ pub fn exhausts(cost: F64, budget: Budget) -> Bool { budget is some(limit) and c
 pub type Search {
   pub readonly odds: Odds,
   pub readonly bound: Bound,
+  pub readonly roles: Roles,
   pub readonly costs: List<F64>,
   estimates: Map<(Members, Label), Estimate> = Map(),
 }
   claim @bound.is_for(@odds.chart) and @costs.size == @odds.chart.traits.size
+  claim @roles.is_for(@odds.chart)
 
 pub fn Search.new(chart: Chart) -> Search {
   claim identical(result.odds.chart, chart)
 
   odds = Odds(chart)
-  Search { bound: Bound(chart, odds), odds, costs: chart.traits.map(column => column.cost) }
+  costs: List<F64> = chart.traits.map(column => column.cost)
+  Search { bound: Bound(chart, odds), odds, roles: Roles(chart), costs }
 }
 
 fn Search.estimate(edit self, state: State, edit work: Work) -> Estimate {
   proved require state.is_for(@odds.chart)
   claim identical(@odds, old @odds)
-  claim if succeeds { result.is_for(@odds.chart, state) }
   claim if succeeds { never_ran_out() }
 
   if state.members.count_ones() == 1 { return at_end }
   work.spend(:look_up_state, state.observed.size)
-  place = (state.members, label.of(state))
+  place = (state.members, @roles.label(state))
   if @estimates.get(place) is some(known) { return known }
   work.keep(:state, place.1.size)
   first = Estimate { cost: @bound.at(@odds, state, edit work) }
@@ -197,17 +199,21 @@ fn Search.evaluate(
   Estimate { cost, is_solved: true, first_trait: choice.trait_index }
 }
 
-// Solves the state, unless it finds that it can't be done for less than the budget.
-fn Search.solve(edit self, state: State, budget: Budget, edit work: Work) -> Estimate {
+// Finds the best trait to observe next, unless the state can't be done for less than the budget.
+// It's known to cost `at_least`.
+fn Search.best_start(
+  edit self,
+  state: State,
+  at_least: F64,
+  budget: Budget,
+  edit work: Work,
+) -> Estimate {
   proved require state.is_for(@odds.chart)
   decreases (state.open_count(@odds.chart), 1)
   claim identical(@odds, old @odds)
   claim if succeeds { result.is_for(@odds.chart, state) }
   claim if succeeds { budget is not none or result.is_solved }
   claim if succeeds { never_ran_out() }
-
-  known = @estimate(state, edit work)
-  if known.is_solved or exhausts(known.cost, budget) { return known }
 
   choices = @choices(state, budget, edit work)
   mark = work.mark()
@@ -221,7 +227,7 @@ fn Search.solve(edit self, state: State, budget: Budget, edit work: Work) -> Est
       or best.is_solved
       or (at == 0 and to_beat is none and choices.size > 0)
 
-    if exhausts(known.cost, to_beat) { break }
+    if exhausts(at_least, to_beat) { break }
     tried = @evaluate(choice, to_beat, proof_only(state), edit work)
     if tried.is_solved {
       best = tried
@@ -232,14 +238,39 @@ fn Search.solve(edit self, state: State, budget: Budget, edit work: Work) -> Est
   }
 
   work.release(since: mark)
-  @estimates[(state.members, label.of(state))] = best
+  best
+}
+
+// Solves the state, unless it finds that it can't be done for less than the budget. The first trait
+// may be that of another state with the same label.
+fn Search.solve(edit self, state: State, budget: Budget, edit work: Work) -> Estimate {
+  proved require state.is_for(@odds.chart)
+  decreases (state.open_count(@odds.chart), 2)
+  claim identical(@odds, old @odds)
+  claim if succeeds { budget is not none or result.is_solved }
+  claim if succeeds { never_ran_out() }
+
+  known = @estimate(state, edit work)
+  if known.is_solved or exhausts(known.cost, budget) { return known }
+
+  best = @best_start(state, known.cost, budget, edit work)
+  @estimates[(state.members, @roles.label(state))] = best
   best
 }
 
 pub fn Search.solve_at(edit self, position: Position, edit work: Work) -> Estimate {
   proved require position.is_for(@odds.chart)
+  claim identical(@odds, old @odds)
+  claim if succeeds {
+    result.is_solved and result.is_for(@odds.chart, @odds.state_at(position))
+  }
 
-  @solve(@odds.state_at(position), none, edit work)
+  state = @odds.state_at(position)
+  known = @solve(state, none, edit work)
+
+  // Another state's first trait is just as good here, unless this one has observed it.
+  if known.first_trait is some(t) and position.is_open.get(t) == true { return known }
+  @best_start(state, known.cost, none, edit work)
 }
 
 Search is Chooser {

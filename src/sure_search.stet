@@ -82,7 +82,7 @@ fn number_of(edit labels: Map<Label, u64>, full: Search, state: State, edit work
 
   if full.costs.size <= most_bits { return bits_of(state.observed) }
   work.spend(:look_up_state, state.observed.size)
-  packed = label.of(state)
+  packed = full.roles.label(state)
   if labels.get(packed) is some(number) { return number }
   work.keep(:state, packed.size)
   number = u64(labels.size)
