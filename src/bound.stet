@@ -1,31 +1,38 @@
 // Lower bounds on the expected cost from a state, which let the search skip most states. A bound
 // that's too high would make it skip the cheapest key.
 import ./chart { Chart, max_species }
-import ./odds { Members, Odds, PerSpecies, State, each_member, only }
+import ./odds { Member, Members, Odds, PerSpecies, State, each_member, only }
 import ./figures
+import ./questions
 import ./sure { Sureness }
 import ./work { Work }
 
 // An observation of one species that may rule out a rival, with the chances that it does or not.
 data Attempt { trait_index: Size, cost: F64, success: F64, failure: F64 }
 
-// A trait, and the most information that it can give, in nats.
+// A trait, and the most information that it can give.
 data Source { trait_index: Size, cost: F64, information: F64 }
 
 pub type Bound {
   attempts: List<List<List<Attempt>>>,  // by species and then by rival, with the best value first
-  sources: List<Source>,                // with the best value first
+  in_nats: List<Source>,  // with the best value first
+  in_questions: List<Source>,  // the same, by the two-way questions that could stand for it
   lookalikes: [Members; max_species],
 }
 
 pub spec fn Bound.is_for(self, chart: Chart) -> Bool {
   @attempts.size == chart.species.size
     and (every rivals in @attempts { rivals.size == chart.species.size })
-    and every source in @sources { source.trait_index < chart.traits.size }
+    and are_for(@in_nats, chart)
+    and are_for(@in_questions, chart)
 }
 
-// More than the rounding error of an entropy, which a very dear trait would otherwise magnify.
-const entropy_margin = 1e-13
+spec fn are_for(sources: [Source], chart: Chart) -> Bool {
+  every source in sources { source.trait_index < chart.traits.size }
+}
+
+// More than the rounding error in information, which a very dear trait would otherwise magnify.
+const information_margin = 1e-13
 
 fn attempts_against(chart: Chart, species: Size, rival: Size) -> List<Attempt> {
   var attempts = List<Attempt>()
@@ -42,6 +49,23 @@ fn attempts_against(chart: Chart, species: Size, rival: Size) -> List<Attempt> {
   attempts
 }
 
+// `measure` gives a trait's information from its number of results.
+fn sources_of(chart: Chart, odds: Odds, measure: fn(F64) -> F64) -> List<Source> {
+  proved require identical(odds.chart, chart)
+  claim are_for(result, chart)
+
+  var sources = List<Source>()
+  for t, column in chart.traits {
+    information = measure(F64(odds.result_count(t)))
+    if information > 0.0 {
+      sources.push(Source { trait_index: t, cost: column.cost, information })
+    }
+  }
+
+  sources.sort_by(source => source.cost / source.information)
+  sources
+}
+
 pub fn Bound.new(chart: Chart, odds: Odds) -> Bound {
   proved require identical(odds.chart, chart)
   claim never panics
@@ -52,23 +76,15 @@ pub fn Bound.new(chart: Chart, odds: Odds) -> Bound {
     List.filled_by(count, rival => attempts_against(chart, species, rival))
   })
 
-  var sources = List<Source>()
-  for t, column in chart.traits {
-    information = F64(odds.result_count(t)).ln()
-    if information > 0.0 {
-      sources.push(Source { trait_index: t, cost: column.cost, information })
-    }
-  }
-
-  sources.sort_by(source => source.cost / source.information)
-
   var lookalikes: [Members; max_species] = [0; max_species]
   for pair in chart.lookalikes() {
     lookalikes[pair.first] |= only(pair.second)
     lookalikes[pair.second] |= only(pair.first)
   }
 
-  Bound { attempts, sources, lookalikes }
+  in_nats = sources_of(chart, odds, results => results.ln())
+  in_questions = sources_of(chart, odds, results => results.log2().ceil())
+  Bound { attempts, in_nats, in_questions, lookalikes }
 }
 
 // The expected cost of making these attempts in order, until one succeeds or none is left.
@@ -89,43 +105,21 @@ fn cost_of(attempts: [Attempt], observed: [Size], edit work: Work) -> F64 {
 // Even someone who knew the species, and had only one rival to deal with, would have to observe the
 // traits in which the two differ until the rival was ruled out or none was left. The cheapest order
 // for that is by cost over chance of success. A key pays at least as much for its hardest rival.
-fn Bound.by_hardest_rival(self, state: State, shares: PerSpecies, edit work: Work) -> F64 {
-  var total = 0.0
-  each_member(state.members, species => {
-    var hardest = 0.0
-    each_member(state.members & ~only(species), rival => {
-      hardest = max(hardest, cost_of(@attempts[species][rival], state.observed, edit work))
-    })
-
-    total += shares[species] * hardest
+fn Bound.hardest_rival(self, state: State, species: Member, edit work: Work) -> F64 {
+  var hardest = 0.0
+  each_member(state.members & ~only(species), rival => {
+    hardest = max(hardest, cost_of(@attempts[species][rival], state.observed, edit work))
   })
 
-  total
+  hardest
 }
 
-// A key has to learn the species, apart from the choice among its lookalikes. It can't buy that
-// much information for less than the open traits with the best value would charge. Any ending may
-// leave as much doubt as a choice among `doubt` equally likely species does.
-fn Bound.by_information(
-  self,
-  odds: Odds,
-  state: State,
-  shares: PerSpecies,
-  doubt: F64,
-  edit work: Work,
-) -> F64 {
-  proved require @is_for(odds.chart) and state.is_for(odds.chart)
+// No key can buy this much information for less than the open traits with the best value charge.
+fn price_of(information: F64, sources: [Source], odds: Odds, state: State, edit work: Work) -> F64 {
+  proved require are_for(sources, odds.chart) and state.is_for(odds.chart)
 
-  var needed = -entropy_margin, cost = 0.0
-  each_member(state.members, species => {
-    share = shares[species]
-    largest_ending = 1 + (@lookalikes[species] & state.members).count_ones()
-    if share > 0.0 {
-      needed -= share * (share * max(F64(largest_ending), doubt)).ln()
-    }
-  })
-
-  for source in @sources {
+  var needed = information - information_margin, cost = 0.0
+  for source in sources {
     if needed <= 0.0 { break }
     work.spend(:check_trait, state.observed.size)
     if not odds.is_open(state, source.trait_index) { continue }
@@ -136,16 +130,85 @@ fn Bound.by_information(
   cost
 }
 
+// A key has to learn the species, apart from the choice among its lookalikes. Any ending may leave
+// as much doubt as a choice among `doubt` equally likely species does.
+fn Bound.by_information(
+  self,
+  odds: Odds,
+  state: State,
+  shares: PerSpecies,
+  doubt: F64,
+  edit work: Work,
+) -> F64 {
+  proved require @is_for(odds.chart) and state.is_for(odds.chart)
+
+  var needed = 0.0
+  each_member(state.members, species => {
+    share = shares[species]
+    largest_ending = 1 + (@lookalikes[species] & state.members).count_ones()
+    if share > 0.0 {
+      needed -= share * (share * max(F64(largest_ending), doubt)).ln()
+    }
+  })
+
+  price_of(needed, @in_nats, odds, state, edit work)
+}
+
+// What a key has to spend on the specimens of these members, to bring each to an ending. The
+// endings where one of them is the likeliest hold at most its own specimens, and as many of each
+// lookalike.
+fn Bound.by_questions(
+  self,
+  odds: Odds,
+  state: State,
+  shares: PerSpecies,
+  members: Members,
+  edit work: Work,
+) -> F64 {
+  proved require @is_for(odds.chart) and state.is_for(odds.chart)
+
+  work.spend(:join_species, members.count_ones(), times: members.count_ones())
+  var limits: PerSpecies = [0.0; max_species], count = 0, total = 0.0
+  each_member(members, species => {
+    share = shares[species]
+    var limit = share
+    each_member(@lookalikes[species] & members, other => limit += min(share, shares[other]))
+    limits[count] = limit
+    count += 1
+    total += share
+  })
+
+  if total == 0.0 { return 0.0 }
+  needed = questions.fewest(edit limits[..count], total)
+  total * price_of(needed, @in_questions, odds, state, edit work)
+}
+
+// A hybrid's parent costs far more than the average, for its hardest rival alone. A bound that took
+// it with the rest would either miss that, or miss the questions that the rest need.
 pub fn Bound.at(self, odds: Odds, state: State, edit work: Work) -> F64 {
   proved require @is_for(odds.chart) and state.is_for(odds.chart)
   claim never panics
 
   work.spend(:weigh_species, state.observed.size, times: state.members.count_ones())
   shares = odds.shares(state)
-  max(
-    @by_hardest_rival(state, shares, edit work),
+  together = max(
     @by_information(odds, state, shares, 1.0, edit work),
+    @by_questions(odds, state, shares, state.members, edit work),
   )
+
+  var for_dear = 0.0, for_rest = 0.0, rest: Members = 0
+  each_member(state.members, species => {
+    hardest = @hardest_rival(state, species, edit work)
+    if hardest > together {
+      for_dear += shares[species] * hardest
+    } else {
+      for_rest += shares[species] * hardest
+      rest |= only(species)
+    }
+  })
+
+  if rest == state.members { return together }
+  max(together, for_dear + max(for_rest, @by_questions(odds, state, shares, rest, edit work)))
 }
 
 // The bound for a key that stops when it's this sure. Such an ending leaves the most doubt if its
