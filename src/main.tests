@@ -1102,3 +1102,38 @@ test "a hybrid is listed with each parent that it can't be told from" with scena
     """
   with_tool(() => { expect key_for(chart) == key })
 }
+
+test "with --sure, the cheapest of seventy like features come first" with scenarios {
+  costs = List.filled_by(70, t => if t < 66 { 73 - t } else { 70 - t })
+  chart = """
+    species,frequency{List.filled_by(70, t => ",t{t + 1}").join("")}
+    cost,{costs.map(cost => ",{cost}").join("")}
+    A,1{",yes".repeat(70)}
+    B,1{",either".repeat(70)}
+    """
+  key = """
+    Key to 2 species, with an expected cost of 10.875
+    It stops when 95% sure. The first name is right for 98.4% of specimens.
+
+    1a  t70: yes  -> go to 2
+    1b  t70: no   -> B
+    2a  t69: yes  -> go to 3
+    2b  t69: no   -> B
+    3a  t68: yes  -> go to 4
+    3b  t68: no   -> B
+    4a  t67: yes  -> go to 5
+    4b  t67: no   -> B
+    5a  t66: yes  -> A (97%) or B (3%)
+    5b  t66: no   -> B
+
+    Pairs that no trait reliably separates:
+      A and B (only some specimens can be told apart)
+
+    Not always named first:
+      B (first for 96.8% of its specimens)
+
+    {footer}
+
+    """
+  with_tool(() => { expect key_for(chart, "--sure 95") == key })
+}

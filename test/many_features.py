@@ -26,6 +26,10 @@ def with_hybrids(rng, features, hybrids=1):
     return rows
 
 
+def with_either(rng, features, weights=(2, 2, 1)):
+    return [rng.choices(["yes", "no", "either"], weights, k=features) for _ in range(16)]
+
+
 # All the same, from 1 to 50, with the last far rarer or far commoner, and falling off steeply.
 def frequency_lists(rng):
     falling = [round(1000 / rank**1.5) for rank in rng.sample(range(1, 17), 16)]
@@ -60,6 +64,7 @@ def plain_cost(rows, frequencies):
 
 
 assert lowest_cost(with_hybrids(random.Random(1), 200), [1] * 16, [1] * 200) == 15.2422
+assert lowest_cost(with_either(random.Random(1), 200), [1] * 16, [1] * 200, "--sure", "95") == 4
 
 rng = random.Random(2)
 for frequencies in frequency_lists(rng):
