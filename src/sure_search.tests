@@ -2,7 +2,9 @@ import random
 import ./chart { Range, Trait }
 import ./chart_file
 import ./model
-import ./samples { ample_work, chart_with_copies, cheapest_for, larger_chart, misleading_chart }
+import ./samples {
+  ample_work, chart_with_copies, chart_with_hybrids, cheapest_for, larger_chart, misleading_chart,
+}
 
 // Adds traits that are the same for every species. They change no key, but with 20 the search uses
 // budgets throughout, and with 70 the traits have no bits.
@@ -61,6 +63,11 @@ fn check_states(chart: Chart, sureness: Sureness) {
 test "no bound is too high, and the search agrees with a plain one in every state" (seed: u32) {
   count = [0, 20, 70][seed % 3]
   check_states(padded(larger_chart(seed), seed, count), model.random_sureness(seed))
+}
+
+test "no bound is too high with hybrids, and the search agrees in every state" (seed: u32) {
+  count = [0, 20, 70][seed % 3]
+  check_states(padded(chart_with_hybrids(seed), seed, count), model.random_sureness(seed))
 }
 
 test "traits of one kind are still observed in the cheapest order" (seed: u32) {

@@ -74,3 +74,17 @@ for frequencies in frequency_lists(rng):
 
     rows = with_hybrids(rng, 50)
     assert abs(lowest_cost(rows, frequencies, [1] * 50) - plain_cost(rows, frequencies)) < 0.000051
+
+# A key that may stop sooner never costs more.
+for frequencies in frequency_lists(rng):
+    for rows in [
+        with_either(rng, 200),
+        with_either(rng, 200, weights=(9, 9, 2)),
+        with_either(rng, 200, weights=(1, 1, 1)),
+        with_hybrids(rng, 200),
+        with_hybrids(rng, 50, hybrids=3),
+    ]:
+        ones = [1] * len(rows[0])
+        percents = rng.randint(51, 74), rng.randint(75, 99)
+        low, high = (lowest_cost(rows, frequencies, ones, "--sure", str(p)) for p in percents)
+        assert low <= high, (frequencies, percents)

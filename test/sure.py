@@ -167,3 +167,9 @@ for percent, either in (60, 0.5), (80, 0.1), (95, 0.2), (99, 0.35):
 chart = Chart(rng, [feature(rng, 0.05) for _ in range(70)], 90)
 chart.costs = [1 + cost for cost in chart.costs]
 check(chart, chart.run(seconds=60))
+
+# Many features that all cost the same, so that only the bound can rule one out.
+for percent in 51, 70, 95:
+    chart = Chart(rng, [feature(rng, 0.2) for _ in range(200)], percent)
+    chart.costs = [1] * 200
+    check(chart, chart.run(seconds=60))
