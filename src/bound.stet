@@ -154,15 +154,16 @@ fn Bound.by_information(
   price_of(needed, @in_nats, odds, state, edit work)
 }
 
-// What a key has to spend on the specimens of these members, to bring each to an ending. The
-// endings where one of them is the likeliest hold at most its own specimens, and as many of each
-// lookalike.
+// What a key has to spend on the specimens of these members, to bring each to an ending. Where it
+// stops, one of them has a share of `least_share` or more, or else they're all lookalikes. That
+// limits how many specimens can reach the endings where that one is the likeliest.
 fn Bound.by_questions(
   self,
   odds: Odds,
   state: State,
   shares: PerSpecies,
   members: Members,
+  least_share: F64,
   edit work: Work,
 ) -> F64 {
   proved require @is_for(odds.chart) and state.is_for(odds.chart)
@@ -171,7 +172,7 @@ fn Bound.by_questions(
   var limits: PerSpecies = [0.0; max_species], count = 0, total = 0.0
   each_member(members, species => {
     share = shares[species]
-    var limit = share
+    var limit = share / least_share
     each_member(@lookalikes[species] & members, other => limit += min(share, shares[other]))
     limits[count] = limit
     count += 1
@@ -193,7 +194,7 @@ pub fn Bound.at(self, odds: Odds, state: State, edit work: Work) -> F64 {
   shares = odds.shares(state)
   together = max(
     @by_information(odds, state, shares, 1.0, edit work),
-    @by_questions(odds, state, shares, state.members, edit work),
+    @by_questions(odds, state, shares, state.members, 1.0, edit work),
   )
 
   var for_dear = 0.0, for_rest = 0.0, rest: Members = 0
@@ -208,7 +209,7 @@ pub fn Bound.at(self, odds: Odds, state: State, edit work: Work) -> F64 {
   })
 
   if rest == state.members { return together }
-  max(together, for_dear + max(for_rest, @by_questions(odds, state, shares, rest, edit work)))
+  max(together, for_dear + max(for_rest, @by_questions(odds, state, shares, rest, 1.0, edit work)))
 }
 
 // The bound for a key that stops when it's this sure. Such an ending leaves the most doubt if its
@@ -227,5 +228,8 @@ pub fn Bound.until_sure(
   first = F64(sureness) / 100.0 * (1.0 - figures.tolerance)
   each_other = (1.0 - first) / F64(state.members.count_ones() - 1)
   entropy = -first * first.ln() - (1.0 - first) * each_other.ln()
-  @by_information(odds, state, shares, entropy.exp(), edit work)
+  max(
+    @by_information(odds, state, shares, entropy.exp(), edit work),
+    @by_questions(odds, state, shares, state.members, first, edit work),
+  )
 }
