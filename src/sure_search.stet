@@ -7,7 +7,7 @@ import ./chart { Chart }
 import ./clues { no_clues }
 import ./ending { Name }
 import ./key { Chooser }
-import ./label { Label }
+import ./label { Label, Role }
 import ./odds { Members, PerSpecies, Shape, State }
 import ./position { Position }
 import ./search { Budget, Cheapest, Estimate, Search, at_end, exhausts, tie }
@@ -37,8 +37,26 @@ fn bits_of(traits: [Size]) -> TraitBits {
 }
 
 // The states that have the same members, by their numbers. If the chart's traits have bits, those
-// in which the members differ are in `differing`.
-type Group { differing: TraitBits, states: Map<u64, Known> = Map() }
+// in which the members differ are in `differing`, and `alike` has each set of them that share a
+// role.
+type Group {
+  differing: TraitBits = 0,
+  alike: List<TraitBits> = [],
+  states: Map<u64, Known> = Map(),
+}
+
+// States have the same label if they observed as many traits of each role. So this gives them the
+// same bits, as if they had observed the first ones.
+fn Group.number_for(self, observed: TraitBits) -> u64 {
+  var number = observed & @differing
+  for traits in @alike {
+    var unobserved = traits
+    for _ in 0..(observed & traits).count_ones() { unobserved &= unobserved -% 1 }
+    number = (number | traits) & ~unobserved
+  }
+
+  number
+}
 
 // A result of an observation, whose state isn't solved yet.
 data Branch { members: Members, chance: F64, at_least: F64 }
@@ -70,23 +88,31 @@ fn Group.new(full: Search, members: Members, edit work: Work) -> Group {
   claim if succeeds { never_ran_out() }
 
   work.keep(:group, 0)
-  if full.costs.size > most_bits { return Group { differing: 0 } }
+  if full.costs.size > most_bits { return Group {} }
   work.spend(:check_trait, 0, times: full.costs.size)
-  Group { differing: bits_of(full.odds.differing_traits(members)) }
+  differing = full.odds.differing_traits(members)
+  work.spend(:look_up_label, 0, times: differing.size)
+  var by_role = Map<Role, TraitBits>()
+  for t in differing {
+    by_role.get_or_insert(full.roles.of(t, members), 0) |= bits_of([t])
+  }
+
+  alike = by_role.values().filter(traits => traits.count_ones() > 1)
+  work.keep(:kind, alike.size)
+  Group { differing: bits_of(differing), alike }
 }
 
-// Returns a number that tells this state from the others in its group.
+// Returns a number for the state's label, in a chart that has too many traits for bits.
 fn number_of(edit labels: Map<Label, u64>, full: Search, state: State, edit work: Work) -> u64 {
   proved require state.is_for(full.odds.chart)
   claim if succeeds { never_ran_out() }
 
-  if full.costs.size <= most_bits { return bits_of(state.observed) }
   work.spend(:look_up_state, state.observed.size)
-  packed = full.roles.label(state)
-  if labels.get(packed) is some(number) { return number }
-  work.keep(:state, packed.size)
+  label = full.roles.label(state)
+  if labels.get(label) is some(number) { return number }
+  work.keep(:state, label.size)
   number = u64(labels.size)
-  labels[packed] = number
+  labels[label] = number
   number
 }
 
@@ -129,7 +155,7 @@ fn SureSearch.known_after(
   work.spend(:look_up_label, 0)
   edit group = @groups.get_or_insert_by(members, () => Group(full, members, edit work))
   number = match observed {
-    some(bits) => bits & group.differing
+    some(bits) => group.number_for(bits)
     none => number_of(edit @labels, full, full.odds.state_after(state, t, members), edit work)
   }
 
@@ -298,17 +324,22 @@ fn SureSearch.solve(
   claim if succeeds { budget is not none or result.is_solved }
   claim if succeeds { never_ran_out() }
 
-  number = number_of(edit @labels, full, state, edit work)
-  if @groups.get(state.members)?.states.get(number) is some(known)
-      and (known.is_solved or exhausts(known.cost, budget)) {
+  edit group = @groups.get_or_insert_by(state.members, () => Group(full, state.members, edit work))
+  number = if full.costs.size <= most_bits {
+    group.number_for(bits_of(state.observed))
+  } else {
+    number_of(edit @labels, full, state, edit work)
+  }
+
+  if group.states.get(number) is some(known) and (known.is_solved or exhausts(known.cost, budget)) {
     return known
   }
 
   is_near_end = full.costs.size - state.observed.size <= few_traits
   Estimate { cost, is_solved, .. } =
     @best_start(full, state, if is_near_end { none } else { budget }, edit work)
-  edit group = @groups.get_or_insert_by(state.members, () => Group(full, state.members, edit work))
-  group.states[number] = Known { cost, is_solved }
+  edit same = @groups.get_or_insert_by(state.members, () => Group(full, state.members, edit work))
+  same.states[number] = Known { cost, is_solved }
   Known { cost, is_solved }
 }
 

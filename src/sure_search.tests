@@ -89,6 +89,19 @@ test "the last trait that has a bit, and the first that hasn't, are each paid fo
   expect cheapest_for(chart, 90).expected_cost.to_fixed(6) == "2.333333"
 }
 
+test "two states get the same bits just when they have the same label" (seed: u32) {
+  chart = chart_with_hybrids(seed)
+  var full = Search(chart), work = ample_work(), plain = Map<State, F64>()
+  _ = plain_cost(full, 99, full.odds.state_at(Position.start(chart)), edit plain)
+  for members, states in plain.keys().group_by(state => state.members) {
+    group = Group(full, members, edit work)
+    both = states.map(state => (group.number_for(bits_of(state.observed)), full.roles.label(state)))
+    count = Set.of(both).size
+    expect Set.of(both.map(pair => pair.0)).size == count
+    expect Set.of(both.map(pair => pair.1)).size == count
+  }
+}
+
 test "the search gives back the memory that it holds" (seed: u32) {
   var work = ample_work()
   before = work.mark()
