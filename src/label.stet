@@ -11,11 +11,17 @@ import ./odds { Members, State, members_where }
 // The searches remember millions of these, so each observed trait is packed into a few bytes.
 pub type Label = List<u8>
 
-// What matters about an observed trait. For a feature, it's the first feature with the same cost,
-// and the species that vary. For a measurement, it's the trait itself, and no species.
-pub type Role = (Size, Members)
+// What matters about an observed trait, as one number, since those are the quickest to sort. A
+// feature's low 16 bits are the species that vary, and the next 32 tell its cost from the others'.
+// Any other trait has a role of its own, above all of those.
+pub type Role = u64
 
-pub type Roles { by_trait: List<Role> }
+const first_own_role: Role = 1 << 48
+
+// A trait's role is `fixed`, with a bit for each member that's in `varying`.
+type Parts { fixed: Role, varying: Members }
+
+pub type Roles { by_trait: List<Parts> }
 
 pub spec fn Roles.is_for(self, chart: Chart) -> Bool { @by_trait.size == chart.traits.size }
 
@@ -23,14 +29,15 @@ pub fn Roles.new(chart: Chart) -> Roles {
   claim never panics
   claim result.is_for(chart)
 
-  var by_trait = List<Role>(), first_by_cost = Map<u64, Size>()
+  var by_trait = List<Parts>(), costs = Map<u64, Size>()
   for t, column in chart.traits {
     by_trait.push(
-      if column.kind is :feature {
+      if column.kind is :feature
+          and u32.of(costs.get_or_insert(column.cost.bits(), costs.size)) is some(cost_number) {
         varying = members_where(column.ranges, range => range.low != range.high)
-        (first_by_cost.get_or_insert(column.cost.bits(), t), varying)
+        Parts { fixed: u64(cost_number) << 16, varying }
       } else {
-        (t, 0)
+        Parts { fixed: first_own_role + u64(t), varying: 0 }
       }
     )
   }
@@ -41,8 +48,8 @@ pub fn Roles.new(chart: Chart) -> Roles {
 pub fn Roles.of(self, trait_index: Size, members: Members) -> Role {
   proved require trait_index < @by_trait.size
 
-  (stand_in, varying) = @by_trait[trait_index]
-  (stand_in, varying & members)
+  Parts { fixed, varying } = @by_trait[trait_index]
+  fixed | u64(varying & members)
 }
 
 pub fn Roles.label(self, state: State) -> Label {
@@ -52,11 +59,12 @@ pub fn Roles.label(self, state: State) -> Label {
   var roles = state.observed.map(t => @of(t, state.members))
   roles.sort()
 
-  var label = Label(), last = 0
-  for (stand_in, varying) in roles {
-    leb128.put_signed(edit label, stand_in - last)
-    leb128.put(edit label, varying)
-    last = stand_in
+  // A role has most of its bits in common with the one before it, so only the others are written.
+  var label = Label(), last: Role = 0
+  label.reserve(roles.size + leb128.max_size)
+  for role in roles {
+    leb128.put(edit label, role ^ last)
+    last = role
   }
 
   label

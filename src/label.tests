@@ -1,5 +1,6 @@
 import random
 import ./chart_file
+import ./samples { chart_of }
 
 test "features share a label only if they cost the same, and the same members vary in them" {
   roles = Roles(chart_file.parse("""
@@ -18,7 +19,7 @@ test "features share a label only if they cost the same, and the same members va
 
 test "no two sets of a thousand measurements share a label" (seed: u32) {
   var rng = random.new(seed), observed = Set<List<Size>>(), labels = Set<Label>()
-  roles = Roles { by_trait: List.filled_by(1000, t => (t, 0)) }
+  roles = Roles(chart_of(List.filled(1000, [(0, 1), (0, 2)])))
   some_traits: List<Size> = List.filled_by(6, _ => rng.below(1000))
   for _ in 0..100 {
     traits = Set.of(some_traits.filter(_ => rng.chance(0.5))).keys().sorted()
