@@ -170,14 +170,17 @@ fn Bound.by_questions(
 
   work.spend(:join_species, members.count_ones(), times: members.count_ones())
   var limits: PerSpecies = [0.0; max_species], count = 0, total = 0.0
-  each_member(members, species => {
+  for species in 0..max_species {
+    invariant 0 <= count <= species
+
+    if (members & only(species)) == 0 { continue }
     share = shares[species]
     var limit = share / least_share
     each_member(@lookalikes[species] & members, other => limit += min(share, shares[other]))
     limits[count] = limit
     count += 1
     total += share
-  })
+  }
 
   if total == 0.0 { return 0.0 }
   needed = questions.fewest(edit limits[..count], total)

@@ -259,7 +259,7 @@ fn Search.solve(edit self, state: State, budget: Budget, edit work: Work) -> Est
 }
 
 pub fn Search.solve_at(edit self, position: Position, edit work: Work) -> Estimate {
-  proved require position.is_for(@odds.chart)
+  proved require position.is_for(@odds.chart) and position.trait_in_hand() is none
   claim identical(@odds, old @odds)
   claim if succeeds {
     result.is_solved and result.is_for(@odds.chart, @odds.state_at(position))
