@@ -1,14 +1,15 @@
 // Lower bounds on the expected cost from a state, which let the search skip most states. A bound
 // that's too high would make it skip the cheapest key.
 import ./chart { Chart, max_species }
-import ./odds { Member, Members, Odds, PerSpecies, State, each_member, only }
+import ./odds { Member, Members, Odds, PerSpecies, State, each_member, members_where, only }
 import ./figures
 import ./questions
 import ./sure { Sureness }
 import ./work { Work }
 
 // An observation of one species that may rule out a rival, with the chances that it does or not.
-data Attempt { trait_index: Size, cost: F64, success: F64, failure: F64 }
+// `unlike` has all the species whose range in this trait isn't the same as its own.
+data Attempt { trait_index: Size, cost: F64, success: F64, failure: F64, unlike: Members }
 
 // A trait, and the most information that it can give.
 data Source { trait_index: Size, cost: F64, information: F64 }
@@ -42,7 +43,8 @@ fn attempts_against(chart: Chart, species: Size, rival: Size) -> List<Attempt> {
     overlap = max(min(own.high, other.high) - max(own.low, other.low) + 1, 0)
     success = F64(own.width() - overlap) / F64(own.width())
     failure = F64(overlap) / F64(own.width())
-    attempts.push(Attempt { trait_index: t, cost: column.cost, success, failure })
+    unlike = members_where(column.ranges, range => range != own)
+    attempts.push(Attempt { trait_index: t, cost: column.cost, success, failure, unlike })
   }
 
   attempts.sort_by(one => if one.success > 0.0 { one.cost / one.success } else { F64.infinity() })
@@ -87,12 +89,13 @@ pub fn Bound.new(chart: Chart, odds: Odds) -> Bound {
   Bound { attempts, in_nats, in_questions, lookalikes }
 }
 
-// The expected cost of making these attempts in order, until one succeeds or none is left.
-fn cost_of(attempts: [Attempt], observed: [Size], edit work: Work) -> F64 {
+// The expected cost of making these attempts in order, until one succeeds or none is left. It
+// leaves out the traits that differ for the rivals that are `paid_for`.
+fn cost_of(attempts: [Attempt], observed: [Size], paid_for: Members, edit work: Work) -> F64 {
   var cost = 0.0, chance = 1.0, checked: Size = 0
   for attempt in attempts {
     checked += 1
-    if observed.has(attempt.trait_index) { continue }
+    if (attempt.unlike & paid_for) != 0 or observed.has(attempt.trait_index) { continue }
     cost += chance * attempt.cost
     chance *= attempt.failure
     if chance == 0.0 { break }
@@ -105,13 +108,22 @@ fn cost_of(attempts: [Attempt], observed: [Size], edit work: Work) -> F64 {
 // Even someone who knew the species, and had only one rival to deal with, would have to observe the
 // traits in which the two differ until the rival was ruled out or none was left. The cheapest order
 // for that is by cost over chance of success. A key pays at least as much for its hardest rival.
+//
+// A parent can never rule out its hybrids. It needs every trait that differs in any of them, so
+// such rivals count as one.
 fn Bound.hardest_rival(self, state: State, species: Member, edit work: Work) -> F64 {
-  var hardest = 0.0
+  var hardest = 0.0, for_hybrids = 0.0, hybrids: Members = 0
   each_member(state.members & ~only(species), rival => {
-    hardest = max(hardest, cost_of(@attempts[species][rival], state.observed, edit work))
+    attempts = @attempts[species][rival]
+    if attempts.first() is some(best) and best.success > 0.0 {
+      hardest = max(hardest, cost_of(attempts, state.observed, 0, edit work))
+    } else {
+      for_hybrids += cost_of(attempts, state.observed, hybrids, edit work)
+      hybrids |= only(rival)
+    }
   })
 
-  hardest
+  max(hardest, for_hybrids)
 }
 
 // No key can buy this much information for less than the open traits with the best value charge.

@@ -18,12 +18,14 @@ def lowest_cost(rows, frequencies, costs, *options):
     return float(printed.splitlines()[0].split()[-1])
 
 
+def hybrid_of(one, other):
+    return [a if a == b else "either" for a, b in zip(one, other)]
+
+
 # The last species are hybrids, each of two of the first.
 def with_hybrids(rng, features, hybrids=1):
     rows = [rng.choices(["yes", "no"], k=features) for _ in range(16 - hybrids)]
-    for h in range(hybrids):
-        rows.append([a if a == b else "either" for a, b in zip(rows[2 * h], rows[2 * h + 1])])
-    return rows
+    return rows + [hybrid_of(rows[2 * h], rows[2 * h + 1]) for h in range(hybrids)]
 
 
 def with_either(rng, features, weights=(2, 2, 1)):
@@ -74,6 +76,12 @@ for frequencies in frequency_lists(rng):
 
     rows = with_hybrids(rng, 50)
     assert abs(lowest_cost(rows, frequencies, [1] * 50) - plain_cost(rows, frequencies)) < 0.000051
+
+# Two hybrids that have a parent in common.
+for frequencies in frequency_lists(rng)[:2]:
+    rows = with_hybrids(rng, 200)
+    rows[14] = hybrid_of(rows[0], rows[2])
+    lowest_cost(rows, frequencies, [1] * 200)
 
 # A key that may stop sooner never costs more.
 for frequencies in frequency_lists(rng):
