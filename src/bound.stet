@@ -15,9 +15,13 @@ data Attempt { trait_index: Size, cost: F64, success: F64, failure: F64, unlike:
 data Source { trait_index: Size, cost: F64, information: F64 }
 
 pub type Bound {
-  attempts: List<List<List<Attempt>>>,  // by species and then by rival, with the best value first
-  in_nats: List<Source>,  // with the best value first
-  in_questions: List<Source>,  // the same, by the two-way questions that could stand for it
+  // By species and then by rival, with the best value first.
+  attempts: List<List<List<Attempt>>>,
+  // In the same order, how many of those succeed at least half of the time.
+  halvings: [[Size; max_species]; max_species],
+  // The traits with the best value first, measured in nats and in whole two-way questions.
+  in_nats: List<Source>,
+  in_questions: List<Source>,
   lookalikes: [Members; max_species],
 }
 
@@ -84,9 +88,16 @@ pub fn Bound.new(chart: Chart, odds: Odds) -> Bound {
     lookalikes[pair.second] |= only(pair.first)
   }
 
+  var halvings: [[Size; max_species]; max_species] = [[0; max_species]; max_species]
+  for species, rivals in attempts {
+    for rival, against in rivals {
+      halvings[species][rival] = against.count(attempt => attempt.failure <= 0.5)
+    }
+  }
+
   in_nats = sources_of(chart, odds, results => results.ln())
   in_questions = sources_of(chart, odds, results => results.log2().ceil())
-  Bound { attempts, in_nats, in_questions, lookalikes }
+  Bound { attempts, halvings, in_nats, in_questions, lookalikes }
 }
 
 // The expected cost of making these attempts in order, until one succeeds or none is left. It
@@ -166,6 +177,12 @@ fn Bound.by_information(
   price_of(needed, @in_nats, odds, state, edit work)
 }
 
+// At most this share of the state's specimens are of this species, and fit the rival too.
+fn Bound.share_like(self, state: State, shares: PerSpecies, species: Member, rival: Member) -> F64 {
+  left = @halvings[species][rival] - state.observed.size
+  if left > 0 { shares[species] * 0.5.powi(left) } else { shares[species] }
+}
+
 // What a key has to spend on the specimens of these members, to bring each to an ending. Where it
 // stops, one of them has a share of `least_share` or more, or else they're all lookalikes. That
 // limits how many specimens can reach the endings where that one is the likeliest.
@@ -188,7 +205,13 @@ fn Bound.by_questions(
     if (members & only(species)) == 0 { continue }
     share = shares[species]
     var limit = share / least_share
-    each_member(@lookalikes[species] & members, other => limit += min(share, shares[other]))
+    each_member(@lookalikes[species] & members, other => {
+      limit += min(
+        @share_like(state, shares, species, other),
+        @share_like(state, shares, other, species),
+      )
+    })
+
     limits[count] = limit
     count += 1
     total += share

@@ -18,7 +18,7 @@ const bytes_per_effort = 58_000_000
 pub table Job   | steps: u32 | steps_per_item: u32 {
   look_up_state | 3_500      | 100
   weigh_species | 1_600      | 250
-  join_species  | 100        | 15  // for each species
+  join_species  | 100        | 30  // for each species
   check_trait   | 95         | 1
   shape_trait   | 0          | 250  // for each species
   try_trait     | 6_000      | 100  // for each species

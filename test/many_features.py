@@ -83,6 +83,11 @@ for frequencies in frequency_lists(rng)[:2]:
     rows[14] = hybrid_of(rows[0], rows[2])
     lowest_cost(rows, frequencies, [1] * 200)
 
+# A hybrid, where the other species vary in a few features too.
+rows = with_either(rng, 200, weights=(19, 19, 2))
+rows[15] = hybrid_of(rows[0], rows[1])
+lowest_cost(rows, [1] * 16, [1] * 200, "--sure", "95")
+
 # A key that may stop sooner never costs more.
 for frequencies in frequency_lists(rng):
     for rows in [
