@@ -22,7 +22,7 @@ pub table Job   | steps: u32 | steps_per_item: u32 {
   check_trait   | 95         | 1
   shape_trait   | 0          | 250  // for each species
   try_trait     | 6_000      | 100  // for each species
-  look_up_label | 800        | 0
+  look_up_label | 1_100      | 0
   share_species | 700        | 50
   split_species | 600        | 60   // for each species
   sort_trait    | 2_000      | 250  // for each species
