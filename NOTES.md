@@ -28,7 +28,10 @@ None.
 - A question can narrow the candidates if either of its answers rules one out. So for wings of 10-20
   and 15-25, the key still measures the wing.
 - At the default effort, a chart of up to 1,000 traits gets its key or is given up on in about a
-  minute at most, and within 2 GB. One that needs under ten seconds gets its key.
+  minute at most, and within 2,000,000,000 bytes. One that needs under ten seconds gets its key.
+- Sixteen species with 200 features get their key within ten seconds if one is a hybrid of two
+  others, or with `--sure` at any P if a fifth of the cells are `either`. README.md gives measured
+  times for charts of those kinds that take longer, or are given up on.
 - A unit of effort also allows about 60 MB, so a chart that fills memory is given up on sooner.
 - Species and traits need distinct names, without control characters. Apart from `--initials`, a
   name is printed as it was written. It's judged by how it looks: invisible characters don't count,
@@ -66,4 +69,5 @@ None.
 - Of several equally cheap keys, the same file always gives the same one.
 - The expected cost is rounded to four decimal places, or to four digits if that shows more.
   Below 1e-97 it's written with an exponent. It's worked out in floating point, so only about its
-  first twelve digits are sure, and one far below 1e-300 may be shown as 0.
+  first twelve digits are sure, and one far below 1e-300 may be shown as 0. One that's exactly
+  halfway, such as 3.65625, may be rounded either way.

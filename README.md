@@ -132,8 +132,8 @@ take five to ten seconds.
 ## Effort
 
 The search is branch and bound, and never settles for a key that's merely good. Sixteen species with
-200 features, or with 20 features and 10 measurements, usually take under a second. But the work
-grows exponentially when many traits overlap for most species. Sixteen close species with nine
+200 features usually take under a second, even with a hybrid or with `--sure`. But the work grows
+exponentially when many traits overlap for most species. Sixteen close species with nine
 measurements can need a key of over a million lines, and three with 30 can take gigabytes to search.
 Traits that tell the same thing about the species cost little, however many there are.
 
@@ -150,6 +150,30 @@ some of those traits, or raise the effort.
 - **Effort decides only whether you get a key, and never which.** The work is counted, and isn't
   timed, so the same file and effort always have the same outcome. If one effort gives a key, every
   greater one gives the same output.
+
+### Measured times
+
+These are for a few drawn charts of each kind, on one machine, at the default effort. Each has
+sixteen species. Unless it says otherwise, it has 200 features that all cost the same. Most kinds
+were tried with equal frequencies and with unequal ones. A hybrid has `either` wherever its two
+parents differ.
+
+| Chart | Full key | `--sure` |
+|-|-|-|
+| One hybrid | about 1 s at most | about 1 s at most, at any P |
+| Two hybrids, even with a parent in common | 1 to 5 s | about 1 s at 95 |
+| Three hybrids | 5 to 9 s | 2 s at 95 |
+| Three hybrids, with 50 features | under 1 s | under 1 s at 95 |
+| A species that's `either` in every feature | 3 to 5 s | under 1 s at 95 |
+| A tenth to a third of the cells `either` | 0.1 s | usually under 1 s, and up to 4 s with equal frequencies and P near 55 |
+| A fifth of the cells `either`, with 500 features | 0.1 s | under 1 s at 95. With equal frequencies, 10 s at 70, and **given up on** after 24 to 29 s at 54 |
+| One hybrid, and a twentieth of the other cells `either` | 2 to 9 s | 1 to 5 s at 95 |
+| One hybrid, and a fifth of the other cells `either` | 1 to **14 s** | up to **15 s** at 95, and one of six **given up on** after 30 s |
+| Half of the cells `either`, and costs from 1 to 9 | **given up on** after 22 to 33 s | **20 s** at 95, or **given up on** after 40 s |
+| 20 features, and ten overlapping measurements that cost as little | **given up on** after 21 to 27 s | **given up on** after 50 s at 95 |
+
+The last of those is the chart in the first review in REVIEWS.md. If its measurements cost three
+times as much as its features, the full key takes 0.1 s.
 
 ## What's proved, and what's tested
 
@@ -199,10 +223,10 @@ For the full key, the tests have a slow judge, src/judge.stet, which works in ex
 shares no code with the search. It's proved that no exact two-way key costs less than the judge's
 lowest cost, for any chart that it takes, which is one with readings from 0 to 5. The tests then
 check that the program's key costs just that much, and that the program gives that cost, on drawn
-charts of up to sixteen species and twelve traits, and of four species and fifteen overlapping
-traits. For two or three species whose paths observe fourteen or fifteen traits, they check only the
-cost that the program gives. What a key costs is defined in that file, and is compared with a list
-of every specimen on small charts.
+charts of up to sixteen species and twelve traits, on small ones with hybrids, and on ones of four
+species and fifteen overlapping traits. For two or three species whose paths observe fourteen or
+fifteen traits, they check only the cost that the program gives. What a key costs is defined in that
+file, and is compared with a list of every specimen on small charts.
 
 Other tests of the full key's cost:
 
@@ -210,8 +234,9 @@ Other tests of the full key's cost:
 - The lowest cost stays the same when ranges are widened to as many as 18 digits, and frequencies
   and costs are put in much larger or smaller units.
 - With sixteen species and 40 or 200 features, none of them `either`, the built program's key is
-  compared with every order of questions. With sixteen species and more than twelve traits that
-  overlap, only the printed cost is checked against the printed key, and not that it's the lowest.
+  compared with every order of questions. So is the cost that it gives for 50 features and one
+  hybrid. Otherwise, with sixteen species and more than twelve traits that overlap, only the printed
+  cost is checked against the printed key, and not that it's the lowest.
 - In every state of a drawn chart, the search and its bounds are compared with a search that skips
   nothing. So is the lowest cost of charts in which several traits tell the same thing.
 - With 70 overlapping traits, that comparison covers the last five of a path. With 30, the search's
@@ -223,9 +248,9 @@ Other tests of the full key's cost:
   that way. With sixteen species and five traits, they're compared with every order of traits, in
   exact fractions.
 - In every state of a drawn chart, the search and its bound are compared with a search that skips
-  nothing. Some of those charts have paths of over twelve traits.
-- With sixteen species and 13 or 70 traits, only the printed cost is checked against the printed
-  key, and not that it's the lowest.
+  nothing. Some of those charts have hybrids, and some have paths of over twelve traits.
+- With sixteen species and 13, 70 or 200 traits, only the printed cost is checked against the
+  printed key, and not that it's the lowest.
 
 ### Only tested
 
@@ -237,14 +262,15 @@ Other tests of the full key's cost:
   the frequencies and costs. So is accepting a good file, and refusing other mistakes with their
   lines.
 - **The words that are printed.** The tests follow the text with every specimen of small drawn
-  files, which have mixed decimal places and awkward names, and with every range of some
-  sixteen-species charts. Both check the questions and the pairs too.
+  files, which have mixed decimal places and awkward names in any capitals, and with every range of
+  some sixteen-species charts. Both check the questions and the pairs too.
 - **Which names have a genus, and how it's shortened.** So is that the rest of the output is the
   same with `--initials`, which is compared on drawn files and on some sixteen-species keys.
 - **The effort.** That a greater one gives the same output is tested on drawn charts, down to the
   least that's enough. What a unit takes in time and memory was measured on one machine, with drawn
   charts that are hard to search, to build or to print. `slow/default_effort.py tmp/idkey` holds
   such charts to a minute and 2 GB, and `slow/default_effort.py tmp/idkey 1 --sure 95` does so for
-  the shorter key.
+  the shorter key. The scripts in test/ hold some to 60 MB for each unit, and check that drawn
+  charts with hybrids, or with 200 features and `--sure`, get their keys at an effort of 5.
 - That a trait which costs 0 comes first in the full key, where a threshold goes in a gap, and the
   exit codes.
