@@ -40,6 +40,9 @@ spec fn are_for(sources: [Source], chart: Chart) -> Bool {
 const information_margin = 1e-13
 
 fn attempts_against(chart: Chart, species: Size, rival: Size) -> List<Attempt> {
+  proved require species < chart.species.size and rival < chart.species.size
+  claim never panics
+
   var attempts = List<Attempt>()
   for t, column in chart.traits {
     (own, other) = (column.ranges[species], column.ranges[rival])
@@ -53,6 +56,21 @@ fn attempts_against(chart: Chart, species: Size, rival: Size) -> List<Attempt> {
 
   attempts.sort_by(one => if one.success > 0.0 { one.cost / one.success } else { F64.infinity() })
   attempts
+}
+
+fn halvings_in(attempts: [List<List<Attempt>>]) -> [[Size; max_species]; max_species] {
+  proved require attempts.size <= max_species
+  proved require every rivals in attempts { rivals.size <= max_species }
+  claim never panics
+
+  var halvings: [[Size; max_species]; max_species] = [[0; max_species]; max_species]
+  for species, rivals in attempts {
+    for rival, against in rivals {
+      halvings[species][rival] = against.count(attempt => attempt.failure <= 0.5)
+    }
+  }
+
+  halvings
 }
 
 // `measure` gives a trait's information from its number of results.
@@ -88,13 +106,7 @@ pub fn Bound.new(chart: Chart, odds: Odds) -> Bound {
     lookalikes[pair.second] |= only(pair.first)
   }
 
-  var halvings: [[Size; max_species]; max_species] = [[0; max_species]; max_species]
-  for species, rivals in attempts {
-    for rival, against in rivals {
-      halvings[species][rival] = against.count(attempt => attempt.failure <= 0.5)
-    }
-  }
-
+  halvings = halvings_in(attempts)
   in_nats = sources_of(chart, odds, results => results.ln())
   in_questions = sources_of(chart, odds, results => results.log2().ceil())
   Bound { attempts, halvings, in_nats, in_questions, lookalikes }
