@@ -1,9 +1,10 @@
 // These tests run the real main on a simulated machine.
 import random
 import server/scenarios { CommandResult, run_command }
-import ./model { can_narrow, species_among }
-import ./reader { Destination, PrintedKey, PrintedPair }
+import ./model
+import ./reader { PrintedKey, PrintedPair }
 import ./sheet { Sheet, disguise, random_sheet, undisguise }
+import ./command/checker { check_questions, check_sure_key, notes_for }
 
 const tits = """
   species,frequency,crest,wing (mm)
@@ -14,12 +15,43 @@ const tits = """
   Willow Tit,3,no,56-63.5
   """
 
+// The last lines of every key.
+const footer = """
+  The expected cost spreads each species evenly over its range, or half and half for "either".
+  A trait is paid for once, however many questions use it.
+  """
+
+// A chart of two species, the first of which has a wing of 10-20.
+fn two_wings(second: Str) -> Text { "species,frequency,wing\ncost,,1\nA,1,10-20\nB,1,{second}\n" }
+
+// Runs the scene on a machine that has the program, and `tits` in tits.csv.
 fn with_tool(scene: fn()) {
   scenarios.run(main, autostart: false, files: [("tits.csv", tits)], scene)
 }
 
 fn refusal(exit_code: u8, message: Str) -> CommandResult {
   CommandResult { exit_code, stderr: "idkey: {message}\n" }
+}
+
+// Returns what's printed for a chart that's accepted.
+fn key_for(chart: Str, options: Str = "") -> Text {
+  result = run_command("{options} -", input: chart)
+  expect result.exit_code == 0 and result.stderr == ""
+  result.stdout
+}
+
+pub fn printed_key(sheet: Sheet, options: Str = "") -> PrintedKey {
+  var printed = ""
+  with_tool(() => printed = key_for(sheet.csv(), options))
+  reader.read_key(sheet, printed)
+}
+
+// Returns all that would be printed, or none if the program would give up.
+fn output_within(chart: Chart, sureness: Sureness?, take work: Work) -> Text? {
+  var report = report_for(chart, sureness, work) catch OutOfEffort {} { return none }
+  var output = ""
+  while report.next_page() is some(page) { output.add(page) }
+  output
 }
 
 test "a chart is read from a file or from standard input" with scenarios {
@@ -49,13 +81,6 @@ test "a chart is read from a file or from standard input" with scenarios {
     expect run_command("tits.csv") == CommandResult { stdout }
     expect run_command("-", input: tits) == CommandResult { stdout }
   })
-}
-
-// Returns what's printed for a chart that's accepted.
-fn key_for(chart: Str, options: Str = "") -> Text {
-  result = run_command("{options} -", input: chart)
-  expect result.exit_code == 0 and result.stderr == ""
-  result.stdout
 }
 
 test "charts that leave nothing to ask" with scenarios {
@@ -94,12 +119,6 @@ test "a small cost isn't rounded to nothing" with scenarios {
   })
 }
 
-fn printed_key(sheet: Sheet, options: Str = "") -> PrintedKey {
-  var printed = ""
-  with_tool(() => printed = key_for(sheet.csv(), options))
-  reader.read_key(sheet, printed)
-}
-
 test "the printed key names each specimen exactly, at the lowest cost" (seed: u32) with scenarios {
   sheet = random_sheet(seed)
   (world, key) = (sheet.world, printed_key(sheet))
@@ -117,18 +136,6 @@ test "the printed key names each specimen exactly, at the lowest cost" (seed: u3
   expect key.risks.is_empty() and key.why_no_question is "" | "can help"
   expect total == world.lowest_total()
   expect (key.cost - world.average(total)).abs() <= 0.000_050_001
-}
-
-fn notes_for(sheet: Sheet, key: PrintedKey) -> List<Text> {
-  var notes = List<Text>()
-  for t, column in sheet.world.columns {
-    if column.is_feature or not key.leads.any((_, lead) => lead.trait_index == t) { continue }
-    places = sheet.scales[t].places
-    step = if places == 0 { "1" } else { "0.{1.zero_pad(places)}" }
-    notes.push("Measure {sheet.traits[t]} to the nearest {step}.")
-  }
-
-  notes
 }
 
 test "the key says how finely to take each measurement that it uses" (seed: u32) with scenarios {
@@ -164,31 +171,6 @@ test "what can't be seen in a species' name doesn't change how the key looks" (s
   })
 }
 
-// Checks every path from this couplet on, given the specimens that reach it.
-fn check_questions(
-  sheet: Sheet,
-  key: PrintedKey,
-  number: Int,
-  reached: [model.Specimen],
-  paid: [Int],
-) {
-  pair = [key.leads["{number}a"], key.leads["{number}b"]]
-  sides = pair.map(lead => reached.filter(specimen => lead.is_true_of(sheet, specimen)))
-  expect sides.all(side => not side.is_empty())
-  expect species_among(sides[0]) != species_among(sides[1])
-
-  (asked, columns) = (pair[0].trait_index, sheet.world.columns)
-  for t, column in columns {
-    comes_first = paid.has(t) or (column.cost == 0 and columns[asked].cost > 0)
-    if comes_first and not paid.has(asked) { expect not can_narrow(reached, t) }
-  }
-
-  for side, lead in pair {
-    :go_to(next) = lead.destination else continue
-    check_questions(sheet, key, next, sides[side], paid + [asked])
-  }
-}
-
 test "each printed question is needed, and free ones come first" (seed: u32) with scenarios {
   sheet = random_sheet(seed)
   key = printed_key(sheet)
@@ -208,11 +190,6 @@ test "each way to fail has its message and its exit code" with scenarios {
     expect run_command("").exit_code == 2
   })
 }
-
-const footer = """
-  The expected cost spreads each species evenly over its range, or half and half for "either".
-  A trait is paid for once, however many questions use it.
-  """
 
 test "the best of thirteen traits is found, though it looks the least promising" with scenarios {
   chart = """
@@ -265,8 +242,6 @@ test "the thirteenth trait is paid for only once" with scenarios {
   with_tool(() => { expect key_for(chart) == key })
 }
 
-fn two_wings(second: Str) -> Text { "species,frequency,wing\ncost,,1\nA,1,10-20\nB,1,{second}\n" }
-
 test "a small chart gets its key at the least effort and at the most" with scenarios {
   overlapping = """
     Key to 2 species, with an expected cost of 1
@@ -315,14 +290,6 @@ test "a mistake in the file is reported at any effort" with scenarios {
     expect run_command("--effort {each(1, 1_000_000)} -", input: two_wings("25-15"))
       == refusal(1, `line 4: wing of B: "25-15" has its larger end first`)
   })
-}
-
-// Returns all that would be printed, or none if the program would give up.
-fn output_within(chart: Chart, sureness: Sureness?, take work: Work) -> Text? {
-  var report = report_for(chart, sureness, work) catch OutOfEffort {} { return none }
-  var output = ""
-  while report.next_page() is some(page) { output.add(page) }
-  output
 }
 
 test "effort decides only whether there's a key, and more of it never loses one" (seed: u32) {
@@ -612,114 +579,6 @@ test "a name that's not always first is quoted only for how it begins or ends" w
     expect printed.contains("\n  B or C and D (first for 0.0% ")
     expect printed.contains("\n  \"go to 1\" (first for 0.0% ")
   })
-}
-
-// What's found by following a printed key. `named_first` adds up each species' chances.
-data Findings {
-  cost: Int = 0,
-  named_first: List<Int>,
-  behind: Set<Int> = Set(),
-  couplets: Set<Int> = Set(),
-}
-
-// The ending that the ticket asks for, where these specimens arrive.
-fn expected_ending(world: model.World, reached: [model.Specimen]) -> Destination {
-  listed = species_among(reached)
-    .keys()
-    .sorted_by(species => (-world.weight_of(species, reached), species))
-  total = reached.sum(specimen => specimen.weight)
-  if listed.size == 1 or total == 0 { return :species(listed, []) }
-  shares: List<Text> = listed.map(species => {
-    match (200 * world.weight_of(species, reached) + total) / (2 * total) {
-      0 => "<1"
-      100 => ">99"
-      percent => "{percent}"
-    }
-  })
-
-  :species(listed, shares)
-}
-
-// Checks every path from here on, given the specimens that arrive.
-fn check_sure_paths(
-  sheet: Sheet,
-  key: PrintedKey,
-  percent: Int,
-  destination: Destination,
-  reached: [model.Specimen],
-  paid: [Int],
-  edit found: Findings,
-) {
-  world = sheet.world
-  is_midway = paid.any(t => can_narrow(reached, t))
-  is_done = every t in 0..world.columns.size { not can_narrow(reached, t) }
-  if is_done or (not is_midway and world.is_sure(reached, percent)) {
-    expect destination == expected_ending(world, reached)
-    :species(listed, _) = destination else panic("it's an ending")
-    found.named_first[listed[0]] += reached.sum(specimen => specimen.chances[listed[0]])
-    found.behind.extend(listed[1..])
-    return
-  }
-
-  :go_to(number) = destination else panic("the key stops too soon")
-  found.couplets.add(number)
-  pair = [key.leads["{number}a"], key.leads["{number}b"]]
-  sides = pair.map(lead => reached.filter(specimen => lead.is_true_of(sheet, specimen)))
-  expect sides.all(side => not side.is_empty()) and sides[0].size + sides[1].size == reached.size
-  expect species_among(sides[0]) != species_among(sides[1])
-
-  asked = pair[0].trait_index
-  expect paid.has(asked) == is_midway
-  weight = reached.sum(specimen => specimen.weight)
-  if not is_midway { found.cost += weight * world.columns[asked].cost }
-
-  // Where there are no shares, it goes on as the full key does.
-  if weight == 0 and not is_midway { check_questions(sheet, key, number, reached, paid) }
-
-  for side, lead in pair {
-    if lead.destination is :go_to(next) { expect next > number }
-    check_sure_paths(sheet, key, percent, lead.destination, sides[side], paid + [asked], edit found)
-  }
-}
-
-fn rounded_down(part: Int, whole: Int) -> Text {
-  tenths = 1000 * part / whole
-  "{tenths / 10}.{tenths % 10}%"
-}
-
-fn check_sure_key(sheet: Sheet, percent: Int) {
-  (world, key) = (sheet.world, printed_key(sheet, "--sure {percent}"))
-  specimens = world.specimens()
-  var found = Findings { named_first: world.frequencies.map(_ => 0) }
-  check_sure_paths(sheet, key, percent, key.start, specimens, [], edit found)
-  expect found.cost == world.lowest_sure_total(percent)
-  expect (key.cost - world.average(found.cost)).abs() <= 0.000_050_001
-
-  // Every couplet is used, and no two read the same.
-  distinct = Set.of(found.couplets.map(number => (key.leads["{number}a"], key.leads["{number}b"])))
-  expect 2 * distinct.size == key.leads.size
-  if key.leads.is_empty() {
-    can_help = any t in 0..world.columns.size { can_narrow(specimens, t) }
-    expect key.why_no_question == if can_help { "is needed" } else { "can help" }
-  }
-
-  var right = 0, risks = List<Text>()
-  for species, name in sheet.species {
-    right += world.frequencies[species] * found.named_first[species]
-    if not found.behind.has(species) { continue }
-    figure = rounded_down(found.named_first[species], specimens.sum(one => one.chances[species]))
-    needs_quotes =
-      name.lower_ascii().starts_with("go to") or name.starts_with(`"`) or name.ends_with("%)")
-    shown = if needs_quotes { `"` + name.replace(`"`, `""`) + `"` } else { name }
-    risks.push("  {shown} (first for {figure} of its specimens)")
-  }
-
-  overall = rounded_down(right, specimens.sum(specimen => specimen.weight))
-  expect key.notes[0]
-    == "It stops when {percent}% sure. The first name is right for {overall} of specimens."
-  expect key.notes[1..] == notes_for(sheet, key)
-  expect key.risks == risks
-  expect key.pairs == printed_key(sheet).pairs
 }
 
 test "a key with --sure stops just where it should, at the lowest cost, and its figures are true" (
