@@ -3,7 +3,7 @@ import random
 import server/scenarios { CommandResult, run_command }
 import ./model
 import ./reader { PrintedKey, PrintedPair }
-import ./sheet { Sheet, disguise, random_sheet, undisguise }
+import ./sheet { Sheet, random_sheet }
 import ./command/checker { check_questions, notes_for }
 
 const tits = """
@@ -29,7 +29,7 @@ pub fn with_tool(scene: fn()) {
   scenarios.run(main, autostart: false, files: [("tits.csv", tits)], scene)
 }
 
-fn refusal(exit_code: u8, message: Str) -> CommandResult {
+pub fn refusal(exit_code: u8, message: Str) -> CommandResult {
   CommandResult { exit_code, stderr: "idkey: {message}\n" }
 }
 
@@ -94,22 +94,6 @@ test "charts that leave nothing to ask" with scenarios {
   })
 }
 
-test "a name that looks like the key's own words is put in quotes" with scenarios {
-  with_tool(() => {
-    printed = key_for("species,frequency,n\ncost,,1\nA,1,1\nB and C,1,1\nA or B,1,2\ngo to 1,1,3")
-    expect printed.contains("-> A or B and C\n") and printed.contains("\n  A and \"B and C\" (")
-    expect printed.contains("-> \"A or B\"\n") and printed.contains("-> \"go to 1\"\n")
-  })
-}
-
-test "a name with no-break spaces is put in quotes just the same" with scenarios {
-  name = each("A\u{a0}or\u{a0}B", "go\u{a0}to 1")
-  with_tool(() => {
-    expect key_for("species,frequency,n\ncost,,1\nA,1,1\nB,1,1\n{name},1,2")
-      .contains("-> \"{name}\"\n")
-  })
-}
-
 test "a small cost isn't rounded to nothing" with scenarios {
   with_tool(() => {
     expect key_for("species,frequency,crest\ncost,,0.00001234\nA,1,yes\nB,1,no")
@@ -159,16 +143,6 @@ test "the printed pairs are those that share a specimen, and say if they share a
   }
 
   expect printed_key(sheet).pairs == pairs
-}
-
-test "what can't be seen in a species' name doesn't change how the key looks" (seed: u32)
-    with scenarios {
-  sheet = random_sheet(seed)
-  var pasted = copy sheet, rng = random.new(seed)
-  for edit row in pasted.rows[2..] { row[0] = disguise(row[0], edit rng) }
-  with_tool(() => {
-    expect undisguise(key_for(pasted.csv())) == key_for(sheet.csv())
-  })
 }
 
 test "each printed question is needed, and free ones come first" (seed: u32) with scenarios {
@@ -377,184 +351,6 @@ test "a mistake in the file is refused in the same way with --sure" with scenari
   })
 }
 
-test "a name that's not always first is quoted only for how it begins or ends" with scenarios {
-  with_tool(() => {
-    printed = key_for("species,frequency\ncost,\nA,1\nB or C and D,1\ngo to 1,1", "--sure 90")
-    expect printed.contains("\n  B or C and D (first for 0.0% ")
-    expect printed.contains("\n  \"go to 1\" (first for 0.0% ")
-  })
-}
-
-const latin_tits = """
-  species,frequency,Blue cap,White nape,Wing length
-  cost,,1,3,4
-  Cyanistes caeruleus,40,yes,no,62-71
-  Parus major,30,no,no,72-80
-  Periparus ater,14,no,yes,57-65
-  Poecile palustris,8,no,either,57-65
-  """
-
-test "--initials shortens the names in the endings and the pairs" with scenarios {
-  key = """
-    Key to 4 species, with an expected cost of 3.9783
-    Measure Wing length to the nearest 1.
-
-    1a  Blue cap: yes              -> C. caeruleus
-    1b  Blue cap: no               -> go to 2
-    2a  Wing length: 68 or less    -> go to 3
-    2b  Wing length: more than 68  -> P. major
-    3a  White nape: yes            -> P. ater or P. palustris
-    3b  White nape: no             -> P. palustris
-
-    Pairs that no trait reliably separates:
-      P. ater and P. palustris (only some specimens can be told apart)
-
-    {footer}
-
-    """
-  with_tool(() => { expect key_for(latin_tits, "--initials") == key })
-}
-
-test "without --initials, scientific names are printed in full" with scenarios {
-  key = """
-    Key to 4 species, with an expected cost of 3.9783
-    Measure Wing length to the nearest 1.
-
-    1a  Blue cap: yes              -> Cyanistes caeruleus
-    1b  Blue cap: no               -> go to 2
-    2a  Wing length: 68 or less    -> go to 3
-    2b  Wing length: more than 68  -> Parus major
-    3a  White nape: yes            -> Periparus ater or Poecile palustris
-    3b  White nape: no             -> Poecile palustris
-
-    Pairs that no trait reliably separates:
-      Periparus ater and Poecile palustris (only some specimens can be told apart)
-
-    {footer}
-
-    """
-  with_tool(() => { expect key_for(latin_tits) == key })
-}
-
-test "--initials works with --sure and --effort, in any order" with scenarios {
-  chart = """
-    species,frequency,streaked,notch
-    cost,,1,8
-    Acrocephalus palustris,4,no,yes
-    Acrocephalus scirpaceus,76,no,no
-    Locustella naevia,20,yes,either
-    """
-  key = """
-    Key to 3 species, with an expected cost of 1
-    It stops when 95% sure. The first name is right for 96.0% of specimens.
-
-    1a  streaked: yes  -> L. naevia
-    1b  streaked: no   -> A. scirpaceus (95%) or A. palustris (5%)
-
-    Every pair of species can be told apart.
-
-    Not always named first:
-      A. palustris (first for 0.0% of its specimens)
-
-    {footer}
-
-    """
-  options = each(
-    "--sure 95 --initials --effort 5",
-    "--initials --effort 5 --sure 95",
-    "--effort 5 --sure 95 --initials",
-  )
-  with_tool(() => { expect key_for(chart, options) == key })
-}
-
-test "--initials leaves a name alone unless it has a genus" with scenarios {
-  chart = """
-    species,frequency,size
-    cost,,1
-    Blue Tit,1,10-11
-    Parus,1,20-21
-    P. major,1,30-31
-    SITTA europaea,1,40-41
-    Phylloscopus collybita tristis,1,50-51
-    Ia io,1,60-61
-    Sylvia x2 hybrid,1,70-71
-    McKay bunting,1,80-81
-    """
-  key = """
-    Key to 8 species, with an expected cost of 1
-    Measure size to the nearest 1.
-
-    1a  size: 45 or less    -> go to 2
-    1b  size: more than 45  -> go to 5
-    2a  size: 25 or less    -> go to 3
-    2b  size: more than 25  -> go to 4
-    3a  size: 15 or less    -> Blue Tit
-    3b  size: more than 15  -> Parus
-    4a  size: 35 or less    -> P. major
-    4b  size: more than 35  -> SITTA europaea
-    5a  size: 65 or less    -> go to 6
-    5b  size: more than 65  -> go to 7
-    6a  size: 55 or less    -> P. collybita tristis
-    6b  size: more than 55  -> I. io
-    7a  size: 75 or less    -> S. x2 hybrid
-    7b  size: more than 75  -> McKay bunting
-
-    Every pair of species can be told apart.
-
-    {footer}
-
-    """
-  with_tool(() => { expect key_for(chart, "--initials") == key })
-}
-
-test "--initials keeps the space that follows a genus, in a key with no questions" with scenarios {
-  chart = """
-    species,frequency,curved bill
-    cost,,1
-    Certhia brachydactyla,1,yes
-    Certhia\u{a0}familiaris,3,yes
-    """
-  key = """
-    Key to 2 species, with an expected cost of 0
-    It stops when 90% sure. The first name is right for 75.0% of specimens.
-
-    No question can help. Every specimen is C.\u{a0}familiaris (75%) or C. brachydactyla (25%).
-
-    Pairs that no trait reliably separates:
-      C. brachydactyla and C.\u{a0}familiaris (no specimen can be told apart)
-
-    Not always named first:
-      C. brachydactyla (first for 0.0% of its specimens)
-
-    {footer}
-
-    """
-  with_tool(() => { expect key_for(chart, "--initials --sure 90") == key })
-}
-
-test "with --initials, quotes go by the name as it's printed" with scenarios {
-  chart = """
-    species,frequency,webbed
-    cost,,1
-    Larus argentatus or fuscus,1,yes
-    Larus canus and allies,1,yes
-    Go to ground,2,no
-    """
-  key = """
-    Key to 3 species, with an expected cost of 1
-
-    1a  webbed: yes  -> "L. argentatus or fuscus" or L. canus and allies
-    1b  webbed: no   -> G. to ground
-
-    Pairs that no trait reliably separates:
-      L. argentatus or fuscus and "L. canus and allies" (no specimen can be told apart)
-
-    {footer}
-
-    """
-  with_tool(() => { expect key_for(chart, "--initials") == key })
-}
-
 test "with --initials, a mistake names the species as the file does" with scenarios {
   chart = "species,frequency,wing\ncost,,1\nParus major,3,72-80\nPeriparus ater,1,65-57\n"
   with_tool(() => {
@@ -570,126 +366,6 @@ test "--initials takes no value, and the help gives it" with scenarios {
     result = run_command("--initials=yes tits.csv")
     expect result.exit_code == 2 and result.stdout == "" and result.stderr.contains("--initials")
   })
-}
-
-test "--initials never gives two species the same name" with scenarios {
-  chart = """
-    species,frequency,black bib,cheek spot
-    cost,,1,2
-    Passer montanus,1,yes,yes
-    Poecile montanus,1,yes,no
-    Prunella modularis,1,no,no
-    """
-  key = """
-    Key to 3 species, with an expected cost of 2.3333
-
-    1a  black bib: yes   -> go to 2
-    1b  black bib: no    -> P. modularis
-    2a  cheek spot: yes  -> Passer montanus
-    2b  cheek spot: no   -> Poecile montanus
-
-    Every pair of species can be told apart.
-
-    {footer}
-
-    """
-  with_tool(() => { expect key_for(chart, "--initials") == key })
-}
-
-// Each genus is here once, with the rest of a name. Some would clash, and some need quotes.
-const scientific_names: List<(Text, Text)> = [
-  ("Parus", "major"),
-  ("Dendrocopos", "major"),
-  ("Passer", "montanus"),
-  ("Poecile", "montanus"),
-  ("Psarocolius", "montanus"),
-  ("Phylloscopus", "collybita tristis"),
-  ("Larus", "argentatus or fuscus"),
-  ("Chroicocephalus", "ridibundus and allies"),
-  ("Sylvia", `curruca "blythi", 1`),
-  ("Go", "to ground"),
-]
-
-test "--initials changes nothing but each genus, however the names are typed" (seed: u32)
-    with scenarios {
-  var sheet = random_sheet(seed), rng = random.new(seed)
-  drawn = rng.sample(scientific_names, sheet.species.size)
-  for at, (genus, rest) in drawn { sheet.rows[2 + at][0] = "{genus} {rest}" }
-  var pasted = copy sheet
-  for edit row in pasted.rows[2..] { row[0] = disguise(row[0], edit rng) }
-
-  options = each("", "--sure {model.random_sureness(seed)}")
-  with_tool(() => {
-    var expected = key_for(sheet.csv(), options)
-    for (genus, rest) in drawn {
-      initial = genus.first_chars(1)
-      if drawn.count(other => other.0.starts_with(initial) and other.1 == rest) == 1 {
-        expected = expected.replace("{genus} ", "{initial}. ")
-      }
-    }
-
-    // This one needs its quotes only while it's in full.
-    expected = expected.replace(`"G. to ground"`, "G. to ground")
-    expect key_for(sheet.csv(), "{options} --initials") == expected
-    expect undisguise(key_for(pasted.csv(), "{options} --initials")) == expected
-  })
-}
-
-test "the key's own words are put in quotes in any capitals, and so is a name like a share"
-    with scenarios {
-  chart = """
-    species,frequency,a,b
-    cost,,1,2
-    Go to 2,2,no,yes
-    A OR B,4,yes,no
-    X And Y,3,yes,no
-    Orca (5%),1,no,no
-    """
-  key = """
-    Key to 4 species, with an expected cost of 1.6
-
-    1a  a: yes  -> "A OR B" or X And Y
-    1b  a: no   -> go to 2
-    2a  b: yes  -> "Go to 2"
-    2b  b: no   -> "Orca (5%)"
-
-    Pairs that no trait reliably separates:
-      A OR B and "X And Y" (no specimen can be told apart)
-
-    {footer}
-
-    """
-  with_tool(() => { expect key_for(chart) == key })
-}
-
-test "with --sure, a name that ends like a share is put in quotes in every list" with scenarios {
-  chart = """
-    species,frequency,a
-    cost,,1
-    A (95%),1,yes
-    Orca,9,yes
-    GO TO 1,1,no
-    B Or C,9,no
-    """
-  key = """
-    Key to 4 species, with an expected cost of 1
-    It stops when 90% sure. The first name is right for 90.0% of specimens.
-
-    1a  a: yes  -> Orca (90%) or "A (95%)" (10%)
-    1b  a: no   -> "B Or C" (90%) or "GO TO 1" (10%)
-
-    Pairs that no trait reliably separates:
-      "A (95%)" and Orca (no specimen can be told apart)
-      "GO TO 1" and B Or C (no specimen can be told apart)
-
-    Not always named first:
-      "A (95%)" (first for 0.0% of its specimens)
-      "GO TO 1" (first for 0.0% of its specimens)
-
-    {footer}
-
-    """
-  with_tool(() => { expect key_for(chart, "--sure 90") == key })
 }
 
 test "frequencies may be percentages, with any total" with scenarios {
