@@ -1,8 +1,8 @@
-// These tests run the real main on a simulated machine.
+// Runs the real main on a simulated machine, for the tests in command/. Those have a file for each
+// group of rules.
 import server/scenarios { CommandResult, run_command }
-import ./reader { PrintedKey, PrintedPair }
-import ./sheet { Sheet, random_sheet }
-import ./command/checker { check_questions, notes_for }
+import ./reader { PrintedKey }
+import ./sheet { Sheet }
 
 pub const tits = """
   species,frequency,crest,wing (mm)
@@ -52,156 +52,4 @@ pub fn output_within(chart: Chart, sureness: Sureness?, take work: Work) -> Text
   var output = ""
   while report.next_page() is some(page) { output.add(page) }
   output
-}
-
-test "charts that leave nothing to ask" with scenarios {
-  with_tool(() => {
-    twins = key_for("species,frequency,spots\ncost,,1\nA,1,2-4\nB,1,2-4")
-    expect twins.starts_with("Key to 2 species, with an expected cost of 0\n\n")
-    expect twins.contains("\nNo question can help. Every specimen is A or B.\n")
-    expect twins.contains("\n  A and B (no specimen can be told apart)\n")
-    expect key_for("species,frequency\ncost,\nA,1")
-      .contains("Every specimen is A.\n\nEvery pair of species can be told apart.\n")
-  })
-}
-
-test "a small cost isn't rounded to nothing" with scenarios {
-  with_tool(() => {
-    expect key_for("species,frequency,crest\ncost,,0.00001234\nA,1,yes\nB,1,no")
-      .contains("expected cost of 0.00001234\n")
-    expect key_for("species,frequency,crest\ncost,,1.23456e-200\nA,1,yes\nB,1,no")
-      .contains("expected cost of 1.235e-200\n")
-  })
-}
-
-test "the printed key names each specimen exactly, at the lowest cost" (seed: u32) with scenarios {
-  sheet = random_sheet(seed)
-  (world, key) = (sheet.world, printed_key(sheet))
-  var total = 0, taken = Set<Text>()
-  for specimen in world.specimens() {
-    (path, listed) = key.walk(sheet, specimen)
-    expect listed == specimen.species
-    taken.extend(path)
-    for t in Set.of(path.map(label => key.leads[label].trait_index)) {
-      total += specimen.weight * world.columns[t].cost
-    }
-  }
-
-  expect taken.size == key.leads.size
-  expect key.risks.is_empty() and key.why_no_question is "" | "can help"
-  expect total == world.lowest_total()
-  expect (key.cost - world.average(total)).abs() <= 0.000_050_001
-}
-
-test "the key says how finely to take each measurement that it uses" (seed: u32) with scenarios {
-  sheet = random_sheet(seed)
-  key = printed_key(sheet)
-  expect key.notes == notes_for(sheet, key)
-}
-
-test "the printed pairs are those that share a specimen, and say if they share all" (seed: u32)
-    with scenarios {
-  sheet = random_sheet(seed)
-  specimens = sheet.world.specimens()
-  var pairs = List<PrintedPair>()
-  for first in 0..sheet.species.size {
-    for second in first + 1..sheet.species.size {
-      if not specimens.any(one => one.species.has(first) and one.species.has(second)) { continue }
-      share_all = specimens.all(one => one.species.has(first) == one.species.has(second))
-      extent = if share_all { "no specimen" } else { "only some specimens" }
-      pairs.push(PrintedPair { species: [first, second], extent })
-    }
-  }
-
-  expect printed_key(sheet).pairs == pairs
-}
-
-test "each printed question is needed, and free ones come first" (seed: u32) with scenarios {
-  sheet = random_sheet(seed)
-  key = printed_key(sheet)
-  if key.start is :go_to(first) {
-    check_questions(sheet, key, first, sheet.world.specimens(), [])
-  }
-}
-
-test "the best of thirteen traits is found, though it looks the least promising" with scenarios {
-  chart = """
-    species,frequency,t1,t2,t3,t4,t5,t6,t7,t8,t9,t10,t11,t12,t13
-    cost,,1,2,3,2,3,2,2,2,2,2,1,2,1
-    A,9,either,yes,yes,yes,yes,either,yes,yes,yes,no,either,either,either
-    B,7,no,either,no,either,no,no,either,either,either,no,no,yes,yes
-    C,7,yes,either,no,no,no,no,yes,yes,either,no,either,no,either
-    D,2,either,yes,no,either,yes,no,yes,no,either,either,no,yes,no
-    """
-  key = """
-    Key to 4 species, with an expected cost of 4.44
-
-    1a  t5: yes  -> go to 2
-    1b  t5: no   -> go to 3
-    2a  t8: yes  -> A
-    2b  t8: no   -> D
-    3a  t1: yes  -> C
-    3b  t1: no   -> B
-
-    Every pair of species can be told apart.
-
-    {footer}
-
-    """
-  with_tool(() => { expect key_for(chart) == key })
-}
-
-test "the thirteenth trait is paid for only once" with scenarios {
-  chart = """
-    species,frequency,t1,t2,t3,t4,t5,t6,t7,t8,t9,t10,t11,t12,t13
-    cost,,5,8,1,6,1,9,5,8,9,8,4,8,4
-    A,1,no,no,yes,either,yes,either,yes,either,yes,no,no,either,no
-    B,1,no,no,yes,either,yes,either,yes,either,yes,no,no,yes,either
-    """
-  key = """
-    Key to 2 species, with an expected cost of 10
-
-    1a  t13: yes  -> B
-    1b  t13: no   -> go to 2
-    2a  t12: yes  -> A or B
-    2b  t12: no   -> A
-
-    Pairs that no trait reliably separates:
-      A and B (only some specimens can be told apart)
-
-    {footer}
-
-    """
-  with_tool(() => { expect key_for(chart) == key })
-}
-
-test "a hybrid is listed with each parent that it can't be told from" with scenarios {
-  chart = """
-    species,frequency,downy,toothed,catkins
-    cost,,2,1,4
-    Goat,10,yes,yes,yes
-    Grey,6,no,no,yes
-    Eared,32,yes,no,no
-    Goat x Grey,2,either,either,yes
-    """
-  key = """
-    Key to 4 species, with an expected cost of 4.84
-
-    1a  toothed: yes  -> go to 2
-    1b  toothed: no   -> go to 3
-    2a  downy: yes    -> Goat or Goat x Grey
-    2b  downy: no     -> Goat x Grey
-    3a  catkins: yes  -> go to 4
-    3b  catkins: no   -> Eared
-    4a  downy: yes    -> Goat x Grey
-    4b  downy: no     -> Grey or Goat x Grey
-
-    Pairs that no trait reliably separates:
-      Goat and Goat x Grey (only some specimens can be told apart)
-      Grey and Goat x Grey (only some specimens can be told apart)
-
-    {footer}
-
-    """
-  with_tool(() => { expect key_for(chart) == key })
 }
