@@ -10,6 +10,50 @@ const bad_bytes: List<List<u8>> = [[0xfc], [0xe2, 0x80], [0x80], [0xc0, 0x8a], [
 // Rows that are ignored, some of which have more than one line.
 const empty_rows: List<Text> = ["\n", "\r\n", ",,\n", "\"\n\",\n", "\"\r\"\n", "\u{2028}\n"]
 
+test "a point is always a decimal point, and a range may be negative" with scenarios {
+  chart = """
+    species,frequency,mass (g),frost
+    cost,,1,5
+    A,1,1.100-1.400,-9..-6
+    B,1,1.3–1.5,-1
+    """
+  key = """
+    Key to 2 species, with an expected cost of 3.0951
+    Measure mass (g) to the nearest 0.001.
+    Measure frost to the nearest 1.
+
+    1a  mass (g): 1.299 or less    -> A
+    1b  mass (g): more than 1.299  -> go to 2
+    2a  mass (g): 1.400 or less    -> go to 3
+    2b  mass (g): more than 1.400  -> B
+    3a  frost: -4 or less          -> A
+    3b  frost: more than -4        -> B
+
+    Every pair of species can be told apart.
+
+    {footer}
+
+    """
+  with_tool(() => { expect key_for(chart) == key })
+}
+
+test "a file may be as a spreadsheet saves it" with scenarios {
+  chart = "\u{feff}Species, Frequency ,\"spots, dark\"\r\nCost,,2\r\n,,\r\n"
+    + "\"Thrush, Song\",3, YES \r\nBlackbird,1,No\r\n"
+  key = """
+    Key to 2 species, with an expected cost of 2
+
+    1a  spots, dark: yes  -> Thrush, Song
+    1b  spots, dark: no   -> Blackbird
+
+    Every pair of species can be told apart.
+
+    {footer}
+
+    """
+  with_tool(() => { expect key_for(chart) == key })
+}
+
 test "frequencies may be percentages, with any total" with scenarios {
   chart = """
     species,frequency,crest,blue cap
@@ -44,6 +88,22 @@ test "a percent sign is refused on only some frequencies, and on a cost" with sc
       == refusal(1, "line 5: the frequency of C has a % sign and that of A hasn't, {rule}")
     expect run_command("-", input: "{top}5%\nA,40%,yes\nB,60%,no\n")
       == refusal(1, `line 2: the cost of crest has to be a number from 0 to 1e18, and not "5%"`)
+  })
+}
+
+test "a seventeenth species is refused with its line" with scenarios {
+  rows = List.filled_by(17, at => "S{at + 1},1,{at + 1}\n").join("")
+  with_tool(() => {
+    expect run_command("-", input: "species,frequency,wing\ncost,,1\n{rows}")
+      == refusal(1, "line 19: a key can have at most 16 species, and this file has 17")
+  })
+}
+
+test "a name that looks like an earlier one is refused with its line" with scenarios {
+  chart = "species,frequency,crest\ncost,,1\nBlue Tit,1,yes\n\nblue\u{a0}tit,1,no\n"
+  with_tool(() => {
+    expect run_command("-", input: chart)
+      == refusal(1, "line 5: the species \"blue\u{a0}tit\" is listed twice")
   })
 }
 

@@ -16,6 +16,25 @@ test "charts that leave nothing to ask" with scenarios {
   })
 }
 
+test "one species with no traits gets a key" with scenarios {
+  chart = """
+    species,frequency
+    cost,
+    Wren,1
+    """
+  key = """
+    Key to 1 species, with an expected cost of 0
+
+    No question can help. Every specimen is Wren.
+
+    Every pair of species can be told apart.
+
+    {footer}
+
+    """
+  with_tool(() => { expect key_for(chart) == key })
+}
+
 test "the printed key names each specimen exactly, at the lowest cost" (seed: u32) with scenarios {
   sheet = random_sheet(seed)
   (world, key) = (sheet.world, printed_key(sheet))
@@ -41,6 +60,36 @@ test "each printed question is needed, and free ones come first" (seed: u32) wit
   if key.start is :go_to(first) {
     check_questions(sheet, key, first, sheet.world.specimens(), [])
   }
+}
+
+test "a free trait comes first, even if only a species that's never met needs it" with scenarios {
+  chart = """
+    species,frequency,crest,wing
+    cost,,9,0
+    A,1,yes,1-9
+    B,1,no,1-9
+    C,0,no,4-6
+    """
+  key = """
+    Key to 3 species, with an expected cost of 9
+    Measure wing to the nearest 1.
+
+    1a  wing: 3 or less    -> go to 4
+    1b  wing: more than 3  -> go to 2
+    2a  wing: 6 or less    -> go to 3
+    2b  wing: more than 6  -> go to 4
+    3a  crest: yes         -> A
+    3b  crest: no          -> B or C
+    4a  crest: yes         -> A
+    4b  crest: no          -> B
+
+    Pairs that no trait reliably separates:
+      B and C (only some specimens can be told apart)
+
+    {footer}
+
+    """
+  with_tool(() => { expect key_for(chart) == key })
 }
 
 test "the key says how finely to take each measurement that it uses" (seed: u32) with scenarios {
@@ -107,6 +156,27 @@ test "a small cost isn't rounded to nothing" with scenarios {
     expect key_for("species,frequency,crest\ncost,,1.23456e-200\nA,1,yes\nB,1,no")
       .contains("expected cost of 1.235e-200\n")
   })
+}
+
+test "of two equally good traits that cost very little, the first is asked" with scenarios {
+  chart = """
+    species,frequency,crest,bar
+    cost,,0.00001234,0.00001234
+    A,1,no,yes
+    B,1,yes,no
+    """
+  key = """
+    Key to 2 species, with an expected cost of 0.00001234
+
+    1a  crest: yes  -> B
+    1b  crest: no   -> A
+
+    Every pair of species can be told apart.
+
+    {footer}
+
+    """
+  with_tool(() => { expect key_for(chart) == key })
 }
 
 test "a hybrid is listed with each parent that it can't be told from" with scenarios {

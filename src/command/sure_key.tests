@@ -201,6 +201,37 @@ test "if no question could help, the key says that, whether or not it's sure" wi
   })
 }
 
+test "a hybrid is listed after each parent that's likelier" with scenarios {
+  chart = """
+    species,frequency,downy,toothed,catkins
+    cost,,2,1,4
+    Goat,20%,yes,yes,yes
+    Grey,12%,no,no,yes
+    Eared,64%,yes,no,no
+    Goat x Grey,4%,either,either,yes
+    """
+  key = """
+    Key to 4 species, with an expected cost of 2.56
+    It stops when 90% sure. The first name is right for 96.0% of specimens.
+
+    1a  toothed: yes  -> Goat (91%) or Goat x Grey (9%)
+    1b  toothed: no   -> go to 2
+    2a  downy: yes    -> Eared (98%) or Goat x Grey (2%)
+    2b  downy: no     -> Grey (92%) or Goat x Grey (8%)
+
+    Pairs that no trait reliably separates:
+      Goat and Goat x Grey (only some specimens can be told apart)
+      Grey and Goat x Grey (only some specimens can be told apart)
+
+    Not always named first:
+      Goat x Grey (first for 0.0% of its specimens)
+
+    {footer}
+
+    """
+  with_tool(() => { expect key_for(chart, "--sure 90") == key })
+}
+
 test "with --sure, the cheapest of seventy like features come first" with scenarios {
   costs = List.filled_by(70, t => if t < 66 { 73 - t } else { 70 - t })
   chart = """
