@@ -2,9 +2,10 @@
 import random
 import ./chart { Chart, Range, Reading, Species, Trait, max_species, no, yes }
 import ./ending
+import ./estimate { Cheapest }
 import ./key { Couplet, Lead }
 import ./position { Question }
-import ./search { Cheapest }
+import ./search
 import ./sure { Sureness }
 import ./sure_search
 import ./work { Work }

@@ -7,29 +7,12 @@ import ./bound { Bound }
 import ./chart { Chart }
 import ./clues { no_clues }
 import ./ending { Name }
-import ./key { Chooser, Key }
+import ./estimate { Budget, Cheapest, Contest, Estimate, at_end, exhausts }
+import ./key { Chooser }
 import ./label { Label, Roles }
 import ./odds { Members, Odds, Outcome, PerSpecies, Shape, State }
 import ./position { Position }
 import ./work { Work, never_ran_out }
-
-// Costs that differ by less than this fraction are tied. Otherwise rounding would send the search
-// through every order of some equally good traits.
-pub const tie = 1e-12
-
-// What's known of the lowest expected cost from a state on. Until the state is solved, `cost` is a
-// lower bound. After that it's the cost of starting with `first_trait`, which an ending lacks.
-pub data Estimate { cost: F64, is_solved: Bool = false, first_trait: Size? = none }
-
-pub const at_end = Estimate { cost: 0.0, is_solved: true }
-
-// Whether, if it's solved, it starts with an open trait, or else none is open.
-spec fn Estimate.is_for(self, chart: Chart, state: State) -> Bool {
-  not @is_solved or match @first_trait {
-    some(t) => state.has_open(chart, t)
-    none => every t in 0..chart.traits.size { not state.has_open(chart, t) }
-  }
-}
 
 // A trait to observe next, and where that may lead. Each `at_least` is a lower bound on the cost.
 data Choice { trait_index: Size, at_least: F64, branches: List<Branch> }
@@ -42,12 +25,6 @@ spec fn Choice.is_for(self, chart: Chart, state: State) -> Bool {
       and branch.outcome.state.open_count(chart) < state.open_count(chart)
   }
 }
-
-// A cost that the search needn't reach, since it has a key for that much. It's none, and not
-// infinity, when there's no limit, so that no rounding could leave such a state unsolved.
-pub type Budget = F64?
-
-pub fn exhausts(cost: F64, budget: Budget) -> Bool { budget is some(limit) and cost >= limit }
 
 pub type Search {
   pub readonly odds: Odds,
@@ -218,27 +195,20 @@ fn Search.best_start(
   choices = @choices(state, budget, edit work)
   mark = work.mark()
   hold_branches(choices, edit work)
-  var best = if choices.is_empty() { at_end } else { Estimate { cost: F64.infinity() } }
-  var to_beat = budget
+  var contest = Contest(choices.size, budget)
   for at, choice in choices {
     invariant never_ran_out()
-    invariant identical(@odds, old @odds) and best.is_for(@odds.chart, state)
+    invariant identical(@odds, old @odds) and contest.best.is_for(@odds.chart, state)
     invariant budget is not none
-      or best.is_solved
-      or (at == 0 and to_beat is none and choices.size > 0)
+      or contest.best.is_solved
+      or (at == 0 and contest.to_beat is none and choices.size > 0)
 
-    if exhausts(at_least, to_beat) { break }
-    tried = @evaluate(choice, to_beat, proof_only(state), edit work)
-    if tried.is_solved {
-      best = tried
-      to_beat = tried.cost * (1.0 - tie)
-    } else if not best.is_solved {
-      best.cost = min(best.cost, tried.cost)
-    }
+    if exhausts(at_least, contest.to_beat) { break }
+    contest.enter(@evaluate(choice, contest.to_beat, proof_only(state), edit work))
   }
 
   work.release(since: mark)
-  best
+  contest.best
 }
 
 // Solves the state, unless it finds that it can't be done for less than the budget. The first trait
@@ -286,8 +256,6 @@ Search is Chooser {
     ending.without_shares(position.candidates)
   }
 }
-
-pub data Cheapest { key: Key, expected_cost: F64 }
 
 pub fn cheapest_key(chart: Chart, edit work: Work) -> Cheapest {
   claim never panics except ["deep recursion"]

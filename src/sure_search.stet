@@ -6,11 +6,12 @@
 import ./chart { Chart }
 import ./clues { no_clues }
 import ./ending { Name }
+import ./estimate { Budget, Cheapest, Contest, Estimate, at_end, exhausts }
 import ./key { Chooser }
 import ./label { Label, Role }
 import ./odds { Members, PerSpecies, Shape, State }
 import ./position { Position }
-import ./search { Budget, Cheapest, Estimate, Search, at_end, exhausts, tie }
+import ./search { Search }
 import ./sure { Sureness }
 import ./work { Work, never_ran_out }
 
@@ -244,16 +245,17 @@ fn SureSearch.evaluate(
   t: Size,
   budget: Budget,
   edit work: Work,
-) -> Known {
+) -> Estimate {
   proved require @is_for(full)
     and state.is_for(full.odds.chart)
     and state.has_open(full.odds.chart, t)
   decreases (state.open_count(full.odds.chart), 0)
   claim @is_for(full)
+  claim if succeeds and result.first_trait is some(first) { first == t }
   claim if succeeds { budget is not none or result.is_solved }
   claim if succeeds { never_ran_out() }
 
-  if exhausts(full.costs[t], budget) { return Known { cost: full.costs[t], is_solved: false } }
+  if exhausts(full.costs[t], budget) { return Estimate { cost: full.costs[t] } }
   choice = @choice(full, state, shares, t, edit work)
   var cost = choice.at_least
   for Branch { members, chance, at_least } in choice.branches {
@@ -261,10 +263,11 @@ fn SureSearch.evaluate(
     next = full.odds.state_after(state, t, members)
     found = @solve(full, next, budget.map(limit => at_least + (limit - cost) / chance), edit work)
     cost += chance * (found.cost - at_least)
-    if not found.is_solved { return Known { cost, is_solved: false } }
+    if not found.is_solved { return Estimate { cost } }
   }
 
-  Known { cost, is_solved: not exhausts(cost, budget) }
+  if exhausts(cost, budget) { return Estimate { cost } }
+  Estimate { cost, is_solved: true, first_trait: t }
 }
 
 // Finds the best trait to observe next, unless the state can't be done for less than the budget.
@@ -288,26 +291,19 @@ fn SureSearch.best_start(
   traits = @traits_to_try(full, state, edit work)
   mark = work.mark()
   work.hold(:branch, state.observed.size + traits.size)
-  var best = if traits.is_empty() { at_end } else { Estimate { cost: F64.infinity() } }
-  var to_beat = budget
+  var contest = Contest(traits.size, budget)
   for at, t in traits {
     invariant never_ran_out() and @is_for(full)
-    invariant best.first_trait is not some(first) or state.has_open(full.odds.chart, first)
+    invariant contest.best.first_trait is not some(first) or state.has_open(full.odds.chart, first)
     invariant budget is not none
-      or best.is_solved
-      or (at == 0 and to_beat is none and traits.size > 0)
+      or contest.best.is_solved
+      or (at == 0 and contest.to_beat is none and traits.size > 0)
 
-    tried = @evaluate(full, state, shares, t, to_beat, edit work)
-    if tried.is_solved {
-      best = Estimate { cost: tried.cost, is_solved: true, first_trait: t }
-      to_beat = tried.cost * (1.0 - tie)
-    } else if not best.is_solved {
-      best.cost = min(best.cost, tried.cost)
-    }
+    contest.enter(@evaluate(full, state, shares, t, contest.to_beat, edit work))
   }
 
   work.release(since: mark)
-  best
+  contest.best
 }
 
 // Solves the state, unless it finds that it can't be done for less than the budget.
