@@ -3,15 +3,15 @@
 // A key pays for a trait once, and knowing more never makes the rest dearer. So some cheapest key
 // asks all that it can about a trait as soon as it has paid for it, and only the order of the
 // traits has to be searched.
-import ./bound { Bound }
 import ./chart { Chart }
 import ./clues { no_clues }
 import ./ending { Name }
 import ./estimate { Budget, Cheapest, Contest, Estimate, at_end, exhausts }
 import ./key { Chooser }
-import ./label { Label, Roles }
-import ./odds { Members, Odds, Outcome, PerSpecies, Shape, State }
+import ./label { Label }
+import ./odds { Members, Outcome, PerSpecies, Shape, State }
 import ./position { Position }
+import ./survey { Survey }
 import ./work { Work, never_ran_out }
 
 // A trait to observe next, and where that may lead. Each `at_least` is a lower bound on the cost.
@@ -27,34 +27,27 @@ spec fn Choice.is_for(self, chart: Chart, state: State) -> Bool {
 }
 
 pub type Search {
-  pub readonly odds: Odds,
-  pub readonly bound: Bound,
-  pub readonly roles: Roles,
-  pub readonly costs: List<F64>,
+  pub readonly survey: read Survey,
   estimates: Map<(Members, Label), Estimate> = Map(),
 }
-  claim @bound.is_for(@odds.chart) and @costs.size == @odds.chart.traits.size
-  claim @roles.is_for(@odds.chart)
 
-pub fn Search.new(chart: Chart) -> Search {
-  claim identical(result.odds.chart, chart)
+pub fn Search.new(survey: Survey) -> Search {
+  claim identical(result.survey, survey)
 
-  odds = Odds(chart)
-  costs: List<F64> = chart.traits.map(column => column.cost)
-  Search { bound: Bound(chart, odds), odds, roles: Roles(chart), costs }
+  Search { survey }
 }
 
 fn Search.estimate(edit self, state: State, edit work: Work) -> Estimate {
-  proved require state.is_for(@odds.chart)
-  claim identical(@odds, old @odds)
+  proved require state.is_for(@chart())
+  claim identical(@survey, old @survey)
   claim if succeeds { never_ran_out() }
 
   if state.members.count_ones() == 1 { return at_end }
   work.spend(:look_up_state, state.observed.size)
-  place = (state.members, @roles.label(state))
+  place = (state.members, @survey.roles.label(state))
   if @estimates.get(place) is some(known) { return known }
   work.keep(:state, place.1.size)
-  first = Estimate { cost: @bound.at(@odds, state, edit work) }
+  first = Estimate { cost: @survey.bound.at(@survey.odds, state, edit work) }
   @estimates[place] = first
   first
 }
@@ -67,17 +60,17 @@ fn Search.choice(
   budget: Budget,
   edit work: Work,
 ) -> Choice {
-  proved require state.is_for(@odds.chart) and state.has_open(@odds.chart, t)
-  claim identical(@odds, old @odds)
-  claim if succeeds { result.is_for(@odds.chart, state) }
+  proved require state.is_for(@chart()) and state.has_open(@chart(), t)
+  claim identical(@survey, old @survey)
+  claim if succeeds { result.is_for(@chart(), state) }
 
-  var choice = Choice { trait_index: t, at_least: @costs[t], branches: [] }
+  var choice = Choice { trait_index: t, at_least: @survey.costs[t], branches: [] }
 
   // This one won't be tried, so its branches aren't needed.
   if exhausts(choice.at_least, budget) { return choice }
 
   work.spend(:try_trait, state.members.count_ones())
-  for outcome in take @odds.outcomes(state, shares, t) {
+  for outcome in take @survey.odds.outcomes(state, shares, t) {
     at_least = @estimate(outcome.state, edit work).cost
     choice.at_least += outcome.chance * at_least
     choice.branches.push(Branch { outcome, at_least })
@@ -89,22 +82,22 @@ fn Search.choice(
 // Returns the cheapest open trait of each shape. A key that began with another could swap the two
 // throughout, and so pay for the cheaper one always and for the dearer one only sometimes.
 fn Search.traits_to_try(self, state: State, edit work: Work) -> List<Size> {
-  proved require state.is_for(@odds.chart)
+  proved require state.is_for(@chart())
   claim if succeeds {
-    every t in result { state.has_open(@odds.chart, t) }
+    every t in result { state.has_open(@chart(), t) }
   }
 
-  claim if succeeds and result.is_empty() { at_end.is_for(@odds.chart, state) }
+  claim if succeeds and result.is_empty() { at_end.is_for(@chart(), state) }
 
-  work.spend(:check_trait, state.observed.size, times: @costs.size)
+  work.spend(:check_trait, state.observed.size, times: @survey.costs.size)
   var cheapest = Map<Shape, Size>()
-  for t, cost in @costs {
-    invariant every _, kept in cheapest { state.has_open(@odds.chart, kept) }
+  for t, cost in @survey.costs {
+    invariant every _, kept in cheapest { state.has_open(@chart(), kept) }
 
-    if not @odds.is_open(state, t) { continue }
+    if not @survey.odds.is_open(state, t) { continue }
     work.spend(:shape_trait, state.members.count_ones())
-    edit kept = cheapest.get_or_insert(@odds.shape(state, t), t)
-    if cost < @costs[kept] { kept = t }
+    edit kept = cheapest.get_or_insert(@survey.odds.shape(state, t), t)
+    if cost < @survey.costs[kept] { kept = t }
   }
 
   cheapest.values().sorted()
@@ -112,22 +105,22 @@ fn Search.traits_to_try(self, state: State, edit work: Work) -> List<Size> {
 
 // Returns the choices that are worth comparing, with the most promising first.
 fn Search.choices(edit self, state: State, budget: Budget, edit work: Work) -> List<Choice> {
-  proved require state.is_for(@odds.chart)
-  claim identical(@odds, old @odds)
+  proved require state.is_for(@chart())
+  claim identical(@survey, old @survey)
   claim if succeeds {
-    every choice in result { choice.is_for(@odds.chart, state) }
+    every choice in result { choice.is_for(@chart(), state) }
   }
 
-  claim if succeeds and result.is_empty() { at_end.is_for(@odds.chart, state) }
+  claim if succeeds and result.is_empty() { at_end.is_for(@chart(), state) }
   claim if succeeds { never_ran_out() }
 
-  shares = @odds.shares(state)
+  shares = @survey.odds.shares(state)
   var choices = List<Choice>()
   for t in @traits_to_try(state, edit work) {
     choice = @choice(state, shares, t, budget, edit work)
 
     // Nothing is lost by observing a free trait at once.
-    if @costs[t] == 0.0 { return [choice] }
+    if @survey.costs[t] == 0.0 { return [choice] }
     choices.push(choice)
   }
 
@@ -152,10 +145,10 @@ fn Search.evaluate(
   state: ProofOnly<State>,
   edit work: Work,
 ) -> Estimate {
-  proved require choice.is_for(@odds.chart, state)
-  decreases (state.open_count(@odds.chart), 0)
-  claim identical(@odds, old @odds)
-  claim if succeeds { result.is_for(@odds.chart, state) }
+  proved require choice.is_for(@chart(), state)
+  decreases (state.open_count(@chart()), 0)
+  claim identical(@survey, old @survey)
+  claim if succeeds { result.is_for(@chart(), state) }
   claim if succeeds { budget is not none or result.is_solved }
   claim if succeeds { never_ran_out() }
 
@@ -185,10 +178,10 @@ fn Search.best_start(
   budget: Budget,
   edit work: Work,
 ) -> Estimate {
-  proved require state.is_for(@odds.chart)
-  decreases (state.open_count(@odds.chart), 1)
-  claim identical(@odds, old @odds)
-  claim if succeeds { result.is_for(@odds.chart, state) }
+  proved require state.is_for(@chart())
+  decreases (state.open_count(@chart()), 1)
+  claim identical(@survey, old @survey)
+  claim if succeeds { result.is_for(@chart(), state) }
   claim if succeeds { budget is not none or result.is_solved }
   claim if succeeds { never_ran_out() }
 
@@ -198,7 +191,7 @@ fn Search.best_start(
   var contest = Contest(choices.size, budget)
   for at, choice in choices {
     invariant never_ran_out()
-    invariant identical(@odds, old @odds) and contest.best.is_for(@odds.chart, state)
+    invariant identical(@survey, old @survey) and contest.best.is_for(@chart(), state)
     invariant budget is not none
       or contest.best.is_solved
       or (at == 0 and contest.to_beat is none and choices.size > 0)
@@ -214,9 +207,9 @@ fn Search.best_start(
 // Solves the state, unless it finds that it can't be done for less than the budget. The first trait
 // may be that of another state with the same label.
 fn Search.solve(edit self, state: State, budget: Budget, edit work: Work) -> Estimate {
-  proved require state.is_for(@odds.chart)
-  decreases (state.open_count(@odds.chart), 2)
-  claim identical(@odds, old @odds)
+  proved require state.is_for(@chart())
+  decreases (state.open_count(@chart()), 2)
+  claim identical(@survey, old @survey)
   claim if succeeds { budget is not none or result.is_solved }
   claim if succeeds { never_ran_out() }
 
@@ -224,18 +217,18 @@ fn Search.solve(edit self, state: State, budget: Budget, edit work: Work) -> Est
   if known.is_solved or exhausts(known.cost, budget) { return known }
 
   best = @best_start(state, known.cost, budget, edit work)
-  @estimates[(state.members, @roles.label(state))] = best
+  @estimates[(state.members, @survey.roles.label(state))] = best
   best
 }
 
 pub fn Search.solve_at(edit self, position: Position, edit work: Work) -> Estimate {
-  proved require position.is_for(@odds.chart) and position.trait_in_hand() is none
-  claim identical(@odds, old @odds)
+  proved require position.is_for(@chart()) and position.trait_in_hand() is none
+  claim identical(@survey, old @survey)
   claim if succeeds {
-    result.is_solved and result.is_for(@odds.chart, @odds.state_at(position))
+    result.is_solved and result.is_for(@chart(), @survey.odds.state_at(position))
   }
 
-  state = @odds.state_at(position)
+  state = @survey.odds.state_at(position)
   known = @solve(state, none, edit work)
 
   // Another state's first trait is just as good here, unless this one has observed it.
@@ -244,7 +237,7 @@ pub fn Search.solve_at(edit self, position: Position, edit work: Work) -> Estima
 }
 
 Search is Chooser {
-  spec fn chart(self) -> Chart { @odds.chart }
+  spec fn chart(self) -> Chart { @survey.chart() }
 
   spec fn is_full(self) -> Bool { true }
 
@@ -267,7 +260,8 @@ pub fn cheapest_key(chart: Chart, edit work: Work) -> Cheapest {
 
   claim if succeeds { never_ran_out() }
 
-  var search = Search(chart)
+  survey = Survey(chart)
+  var search = Search(survey)
   built = key.build(chart, edit search, edit work)
   Cheapest { key: built, expected_cost: search.solve_at(Position.start(chart), edit work).cost }
 }

@@ -1,6 +1,7 @@
 import random
 import ./chart_file
 import ./model
+import ./odds { Odds }
 import ./samples {
   ample_work, chart_with_copies, chart_with_hybrids, cheapest_for, larger_chart, misleading_chart,
   vague_chart,
@@ -58,11 +59,12 @@ fn plain_cost(chart: Chart, odds: Odds, state: State, edit known: Map<State, F64
 
 // Compares the search and its bounds with the plain one, in each state from this one on.
 fn check_states_from(chart: Chart, first: State) {
-  var search = Search(chart), work = ample_work(), plain = Map<State, F64>()
-  _ = plain_cost(chart, search.odds, first, edit plain)
+  survey = Survey(chart)
+  var search = Search(survey), work = ample_work(), plain = Map<State, F64>()
+  _ = plain_cost(chart, survey.odds, first, edit plain)
   for state in plain.keys().reversed() {
     lowest = plain[state]
-    expect search.bound.at(search.odds, state, edit work) <= lowest * (1.0 + 1e-13)
+    expect survey.bound.at(survey.odds, state, edit work) <= lowest * (1.0 + 1e-13)
     expect (search.solve(state, none, edit work).cost - lowest).abs() <= lowest * 1e-11
   }
 }
@@ -93,11 +95,12 @@ test "of 30 overlapping traits, none is a cheaper start than the one that's chos
 
   // With costs this close, the search is soon done.
   for edit column in chart.traits { column.cost = column.cost.clamp(5.0, 6.0) }
-  var search = Search(chart), work = ample_work()
-  start = search.odds.state_at(Position.start(chart))
+  survey = Survey(chart)
+  var search = Search(survey), work = ample_work()
+  start = survey.odds.state_at(Position.start(chart))
   chosen = search.solve(start, none, edit work)
   costs = List.filled_by(chart.traits.size, t => {
-    outcomes = search.odds.outcomes(start, search.odds.shares(start), t)
+    outcomes = survey.odds.outcomes(start, survey.odds.shares(start), t)
     chart.traits[t].cost
       + outcomes.sum(next => next.chance * search.solve(next.state, none, edit work).cost)
   })
@@ -120,7 +123,8 @@ test "equally good traits aren't tried in every order" {
     "species,frequency{names}\ncost,{cells}\nA,1{",yes".repeat(40)}\nB,1{",either".repeat(40)}"
   )
 
-  var search = Search(chart), work = ample_work()
+  survey = Survey(chart)
+  var search = Search(survey), work = ample_work()
   expect search.solve_at(Position.start(chart), edit work).is_solved
   expect search.estimates.size < 1000
 }
@@ -132,7 +136,8 @@ test "two species that are each variable in different features are solved quickl
     "species,frequency{names}\ncost,{",1".repeat(24)}\nA,1{fixed}{variable}\nB,1{variable}{fixed}"
   )
 
-  var search = Search(chart), work = ample_work()
+  survey = Survey(chart)
+  var search = Search(survey), work = ample_work()
   expect search.solve_at(Position.start(chart), edit work).is_solved
   expect search.estimates.size < 1000
 }
@@ -140,7 +145,8 @@ test "two species that are each variable in different features are solved quickl
 test "the work depends on how many traits of each kind are left, and not on which" (seed: u32) {
   copies = 5
   chart = chart_with_copies(seed, copies)
-  var search = Search(chart), work = ample_work()
+  survey = Survey(chart)
+  var search = Search(survey), work = ample_work()
   _ = search.solve_at(Position.start(chart), edit work)
   for _, states in search.estimates.keys().group_by(((members, _)) => members) {
     expect states.size <= (copies + 1).pow(3)

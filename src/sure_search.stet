@@ -13,6 +13,7 @@ import ./odds { Members, PerSpecies, Shape, State }
 import ./position { Position }
 import ./search { Search }
 import ./sure { Sureness }
+import ./survey { Survey }
 import ./work { Work, never_ran_out }
 
 // A state with no more traits than this left to observe is solved outright. That's quicker than
@@ -64,17 +65,16 @@ data Branch { members: Members, chance: F64, at_least: F64 }
 
 data Choice { at_least: F64, branches: List<Branch> }
 
-// Its methods take the full key's search, for its odds, its costs and its bound.
 type SureSearch {
+  survey: read Survey,
   sureness: Sureness,
-  trait_count: Size,
   groups: Map<Members, Group> = Map(),
   // The traits in which some members differ, by shape, with the cheapest first.
   kinds: Map<Members, List<List<Size>>> = Map(),
   // A number for each label, if the chart has too many traits for bits.
   labels: Map<Label, u64> = Map(),
 }
-  claim every _, kinds in @kinds { are_below(kinds, @trait_count) }
+  claim every _, kinds in @kinds { are_below(kinds, @survey.costs.size) }
 
 spec fn are_below(kinds: [List<Size>], trait_count: Int) -> Bool {
   every kind in kinds {
@@ -82,20 +82,20 @@ spec fn are_below(kinds: [List<Size>], trait_count: Int) -> Bool {
   }
 }
 
-spec fn SureSearch.is_for(self, full: Search) -> Bool { @trait_count == full.costs.size }
+spec fn SureSearch.chart(self) -> Chart { @survey.chart() }
 
-fn Group.new(full: Search, members: Members, edit work: Work) -> Group {
-  proved require State { members, observed: [] }.is_for(full.odds.chart)
+fn Group.new(survey: Survey, members: Members, edit work: Work) -> Group {
+  proved require State { members, observed: [] }.is_for(survey.chart())
   claim if succeeds { never_ran_out() }
 
   work.keep(:group, 0)
-  if full.costs.size > most_bits { return Group {} }
-  work.spend(:check_trait, 0, times: full.costs.size)
-  differing = full.odds.differing_traits(members)
+  if survey.costs.size > most_bits { return Group {} }
+  work.spend(:check_trait, 0, times: survey.costs.size)
+  differing = survey.odds.differing_traits(members)
   work.spend(:look_up_label, 0, times: differing.size)
   var by_role = Map<Role, TraitBits>()
   for t in differing {
-    by_role.get_or_insert(full.roles.of(t, members), 0) |= bits_of([t])
+    by_role.get_or_insert(survey.roles.of(t, members), 0) |= bits_of([t])
   }
 
   alike = by_role.values().filter(traits => traits.count_ones() > 1)
@@ -104,12 +104,12 @@ fn Group.new(full: Search, members: Members, edit work: Work) -> Group {
 }
 
 // Returns a number for the state's label, in a chart that has too many traits for bits.
-fn number_of(edit labels: Map<Label, u64>, full: Search, state: State, edit work: Work) -> u64 {
-  proved require state.is_for(full.odds.chart)
+fn number_of(edit labels: Map<Label, u64>, survey: Survey, state: State, edit work: Work) -> u64 {
+  proved require state.is_for(survey.chart())
   claim if succeeds { never_ran_out() }
 
   work.spend(:look_up_state, state.observed.size)
-  label = full.roles.label(state)
+  label = survey.roles.label(state)
   if labels.get(label) is some(number) { return number }
   work.keep(:state, label.size)
   number = u64(labels.size)
@@ -117,23 +117,23 @@ fn number_of(edit labels: Map<Label, u64>, full: Search, state: State, edit work
   number
 }
 
-fn shares_in(full: Search, state: State, edit work: Work) -> PerSpecies? {
-  proved require state.is_for(full.odds.chart)
+fn shares_in(survey: Survey, state: State, edit work: Work) -> PerSpecies? {
+  proved require state.is_for(survey.chart())
   claim if succeeds { never_ran_out() }
 
   work.spend(:share_species, state.observed.size, times: state.members.count_ones())
-  sure.shares_of(full.odds.weights(state))
+  sure.shares_of(survey.odds.weights(state))
 }
 
 // A state that has no shares is never reached, and adds nothing to the cost.
-fn first_estimate(full: Search, sureness: Sureness, state: State, edit work: Work) -> Known {
-  proved require state.is_for(full.odds.chart)
+fn first_estimate(survey: Survey, sureness: Sureness, state: State, edit work: Work) -> Known {
+  proved require state.is_for(survey.chart())
   claim if succeeds { never_ran_out() }
 
   work.keep(:sure_state, 0)
-  shares = shares_in(full, state, edit work) else return stopped
+  shares = shares_in(survey, state, edit work) else return stopped
   if sure.is_sure_enough(shares, sureness) { return stopped }
-  cost = full.bound.until_sure(full.odds, state, shares, sureness, edit work)
+  cost = survey.bound.until_sure(survey.odds, state, shares, sureness, edit work)
   Known { cost, is_solved: false }
 }
 
@@ -141,40 +141,38 @@ fn first_estimate(full: Search, sureness: Sureness, state: State, edit work: Wor
 // the bits of this state's traits, and of that one.
 fn SureSearch.known_after(
   edit self,
-  full: Search,
   state: State,
   t: Size,
   members: Members,
   observed: TraitBits?,
   edit work: Work,
 ) -> Known {
-  proved require state.is_for(full.odds.chart) and state.has_open(full.odds.chart, t)
+  proved require state.is_for(@chart()) and state.has_open(@chart(), t)
   proved require members != 0 and (members & ~state.members) == 0
-  claim @trait_count == old @trait_count
+  claim identical(@survey, old @survey)
   claim if succeeds { never_ran_out() }
 
   work.spend(:look_up_label, 0)
-  edit group = @groups.get_or_insert_by(members, () => Group(full, members, edit work))
+  edit group = @groups.get_or_insert_by(members, () => Group(@survey, members, edit work))
   number = match observed {
     some(bits) => group.number_for(bits)
-    none => number_of(edit @labels, full, full.odds.state_after(state, t, members), edit work)
+    none => number_of(edit @labels, @survey, @survey.odds.state_after(state, t, members), edit work)
   }
 
   group.states.get_or_insert_by(number, () => {
-    first_estimate(full, @sureness, full.odds.state_after(state, t, members), edit work)
+    first_estimate(@survey, @sureness, @survey.odds.state_after(state, t, members), edit work)
   })
 }
 
 fn SureSearch.choice(
   edit self,
-  full: Search,
   state: State,
   shares: PerSpecies,
   t: Size,
   edit work: Work,
 ) -> Choice {
-  proved require state.is_for(full.odds.chart) and state.has_open(full.odds.chart, t)
-  claim @trait_count == old @trait_count
+  proved require state.is_for(@chart()) and state.has_open(@chart(), t)
+  claim identical(@survey, old @survey)
   claim if succeeds {
     every branch in result.branches {
       branch.members != 0 and (branch.members & ~state.members) == 0
@@ -184,16 +182,16 @@ fn SureSearch.choice(
   claim if succeeds { never_ran_out() }
 
   work.spend(:split_species, state.members.count_ones())
-  observed: TraitBits? = if full.costs.size <= most_bits {
+  observed: TraitBits? = if @survey.costs.size <= most_bits {
     bits_of(state.observed) | bits_of([t])
   } else {
     none
   }
 
-  var choice = Choice { at_least: full.costs[t], branches: [] }
-  full.odds.each_result(state, shares, t, (members, chance) => {
+  var choice = Choice { at_least: @survey.costs[t], branches: [] }
+  @survey.odds.each_result(state, shares, t, (members, chance) => {
     if members.count_ones() <= 1 { return }
-    known = @known_after(full, state, t, members, observed, edit work)
+    known = @known_after(state, t, members, observed, edit work)
     choice.at_least += chance * known.cost
     if not known.is_solved {
       choice.branches.push(Branch { members, chance, at_least: known.cost })
@@ -203,65 +201,62 @@ fn SureSearch.choice(
   choice
 }
 
-fn kinds_of(full: Search, state: State, edit work: Work) -> List<List<Size>> {
-  proved require state.is_for(full.odds.chart)
-  claim if succeeds { are_below(result, full.costs.size) }
+fn kinds_of(survey: Survey, state: State, edit work: Work) -> List<List<Size>> {
+  proved require state.is_for(survey.chart())
+  claim if succeeds { are_below(result, survey.costs.size) }
   claim if succeeds { never_ran_out() }
 
-  differing = full.odds.differing_traits(state.members).sorted_by(t => full.costs[t])
+  differing = survey.odds.differing_traits(state.members).sorted_by(t => survey.costs[t])
   work.spend(:sort_trait, state.members.count_ones(), times: differing.size)
   var kinds = Map<Shape, List<Size>>()
-  for t in differing { kinds.get_or_insert(full.odds.shape(state, t), []).push(t) }
+  for t in differing { kinds.get_or_insert(survey.odds.shape(state, t), []).push(t) }
   for _, kind in kinds { work.keep(:kind, kind.size) }
   kinds.values()
 }
 
 // Returns the cheapest open trait of each shape, for the same reason as the full key's search does.
 // Swapping two such traits changes no share, so the key stops in the same places.
-fn SureSearch.traits_to_try(edit self, full: Search, state: State, edit work: Work) -> List<Size> {
-  proved require @is_for(full) and state.is_for(full.odds.chart)
-  claim @is_for(full)
+fn SureSearch.traits_to_try(edit self, state: State, edit work: Work) -> List<Size> {
+  proved require state.is_for(@chart())
+  claim identical(@survey, old @survey)
   claim if succeeds {
-    every t in result { state.has_open(full.odds.chart, t) }
+    every t in result { state.has_open(@chart(), t) }
   }
 
   claim if succeeds { never_ran_out() }
 
-  kinds = @kinds.get_or_insert_by(state.members, () => kinds_of(full, state, edit work))
+  kinds = @kinds.get_or_insert_by(state.members, () => kinds_of(@survey, state, edit work))
 
   // It checks one trait of each kind, and passes over those that were observed.
   work.spend(:check_trait, state.observed.size, times: kinds.size)
   work.spend(:check_trait, state.observed.size, times: state.observed.size)
-  kinds.filter_map(kind => kind.first_where(t => full.odds.is_open(state, t)))
+  kinds.filter_map(kind => kind.first_where(t => @survey.odds.is_open(state, t)))
 }
 
 // Works out the cost of observing this trait next, and gives up once it's sure to cost the whole
 // budget.
 fn SureSearch.evaluate(
   edit self,
-  full: Search,
   state: State,
   shares: PerSpecies,
   t: Size,
   budget: Budget,
   edit work: Work,
 ) -> Estimate {
-  proved require @is_for(full)
-    and state.is_for(full.odds.chart)
-    and state.has_open(full.odds.chart, t)
-  decreases (state.open_count(full.odds.chart), 0)
-  claim @is_for(full)
+  proved require state.is_for(@chart()) and state.has_open(@chart(), t)
+  decreases (state.open_count(@chart()), 0)
+  claim identical(@survey, old @survey)
   claim if succeeds and result.first_trait is some(first) { first == t }
   claim if succeeds { budget is not none or result.is_solved }
   claim if succeeds { never_ran_out() }
 
-  if exhausts(full.costs[t], budget) { return Estimate { cost: full.costs[t] } }
-  choice = @choice(full, state, shares, t, edit work)
+  if exhausts(@survey.costs[t], budget) { return Estimate { cost: @survey.costs[t] } }
+  choice = @choice(state, shares, t, edit work)
   var cost = choice.at_least
   for Branch { members, chance, at_least } in choice.branches {
     if exhausts(cost, budget) { break }
-    next = full.odds.state_after(state, t, members)
-    found = @solve(full, next, budget.map(limit => at_least + (limit - cost) / chance), edit work)
+    next = @survey.odds.state_after(state, t, members)
+    found = @solve(next, budget.map(limit => at_least + (limit - cost) / chance), edit work)
     cost += chance * (found.cost - at_least)
     if not found.is_solved { return Estimate { cost } }
   }
@@ -271,35 +266,29 @@ fn SureSearch.evaluate(
 }
 
 // Finds the best trait to observe next, unless the state can't be done for less than the budget.
-fn SureSearch.best_start(
-  edit self,
-  full: Search,
-  state: State,
-  budget: Budget,
-  edit work: Work,
-) -> Estimate {
-  proved require @is_for(full) and state.is_for(full.odds.chart)
-  decreases (state.open_count(full.odds.chart), 1)
-  claim @is_for(full)
-  claim if succeeds and result.first_trait is some(t) { state.has_open(full.odds.chart, t) }
+fn SureSearch.best_start(edit self, state: State, budget: Budget, edit work: Work) -> Estimate {
+  proved require state.is_for(@chart())
+  decreases (state.open_count(@chart()), 1)
+  claim identical(@survey, old @survey)
+  claim if succeeds and result.first_trait is some(t) { state.has_open(@chart(), t) }
   claim if succeeds { budget is not none or result.is_solved }
   claim if succeeds { never_ran_out() }
 
-  shares = shares_in(full, state, edit work) else return at_end
+  shares = shares_in(@survey, state, edit work) else return at_end
   if sure.is_sure_enough(shares, @sureness) { return at_end }
 
-  traits = @traits_to_try(full, state, edit work)
+  traits = @traits_to_try(state, edit work)
   mark = work.mark()
   work.hold(:branch, state.observed.size + traits.size)
   var contest = Contest(traits.size, budget)
   for at, t in traits {
-    invariant never_ran_out() and @is_for(full)
-    invariant contest.best.first_trait is not some(first) or state.has_open(full.odds.chart, first)
+    invariant never_ran_out() and identical(@survey, old @survey)
+    invariant contest.best.first_trait is not some(first) or state.has_open(@chart(), first)
     invariant budget is not none
       or contest.best.is_solved
       or (at == 0 and contest.to_beat is none and traits.size > 0)
 
-    contest.enter(@evaluate(full, state, shares, t, contest.to_beat, edit work))
+    contest.enter(@evaluate(state, shares, t, contest.to_beat, edit work))
   }
 
   work.release(since: mark)
@@ -307,59 +296,58 @@ fn SureSearch.best_start(
 }
 
 // Solves the state, unless it finds that it can't be done for less than the budget.
-fn SureSearch.solve(
-  edit self,
-  full: Search,
-  state: State,
-  budget: Budget,
-  edit work: Work,
-) -> Known {
-  proved require @is_for(full) and state.is_for(full.odds.chart)
-  decreases (state.open_count(full.odds.chart), 2)
-  claim @is_for(full)
+fn SureSearch.solve(edit self, state: State, budget: Budget, edit work: Work) -> Known {
+  proved require state.is_for(@chart())
+  decreases (state.open_count(@chart()), 2)
+  claim identical(@survey, old @survey)
   claim if succeeds { budget is not none or result.is_solved }
   claim if succeeds { never_ran_out() }
 
-  edit group = @groups.get_or_insert_by(state.members, () => Group(full, state.members, edit work))
-  number = if full.costs.size <= most_bits {
+  edit group =
+    @groups.get_or_insert_by(state.members, () => Group(@survey, state.members, edit work))
+  number = if @survey.costs.size <= most_bits {
     group.number_for(bits_of(state.observed))
   } else {
-    number_of(edit @labels, full, state, edit work)
+    number_of(edit @labels, @survey, state, edit work)
   }
 
   if group.states.get(number) is some(known) and (known.is_solved or exhausts(known.cost, budget)) {
     return known
   }
 
-  is_near_end = full.costs.size - state.observed.size <= few_traits
+  is_near_end = @survey.costs.size - state.observed.size <= few_traits
   Estimate { cost, is_solved, .. } =
-    @best_start(full, state, if is_near_end { none } else { budget }, edit work)
-  edit same = @groups.get_or_insert_by(state.members, () => Group(full, state.members, edit work))
+    @best_start(state, if is_near_end { none } else { budget }, edit work)
+  edit same =
+    @groups.get_or_insert_by(state.members, () => Group(@survey, state.members, edit work))
   same.states[number] = Known { cost, is_solved }
   Known { cost, is_solved }
 }
 
-type SureChooser { full: Search, search: SureSearch }
-  claim @search.is_for(@full)
+type SureChooser { search: SureSearch, full: Search }
+  claim identical(@search.survey, @full.survey)
 
 SureChooser is Chooser {
-  spec fn chart(self) -> Chart { @full.odds.chart }
+  spec fn chart(self) -> Chart { @search.chart() }
 
   spec fn is_full(self) -> Bool { false }
 
   fn choose(edit self, position: Position, edit work: Work) -> Size? {
-    state = @full.odds.state_at(position)
+    state = @search.survey.odds.state_at(position)
 
     // Where no candidate is ever met there are no shares, and the key goes on as the full one does.
-    if not @full.odds.is_ever_met(state) { return @full.solve_at(position, edit work).first_trait }
-    @search.best_start(@full, state, none, edit work).first_trait
+    if not @search.survey.odds.is_ever_met(state) {
+      return @full.solve_at(position, edit work).first_trait
+    }
+
+    @search.best_start(state, none, edit work).first_trait
   }
 
   fn names_at(self, position: Position, edit work: Work) -> List<Name> {
-    state = @full.odds.state_at(position)
+    state = @search.survey.odds.state_at(position)
     work.spend(:pose_question, position.is_open.size)
     work.spend(:share_species, state.observed.size, times: position.candidates.size)
-    sure.likeliest_first(position.candidates, @full.odds.weights(state))
+    sure.likeliest_first(position.candidates, @search.survey.odds.weights(state))
   }
 }
 
@@ -373,15 +361,9 @@ pub fn cheapest_key(chart: Chart, sureness: Sureness, edit work: Work) -> Cheape
 
   claim if succeeds { never_ran_out() }
 
-  var chooser = SureChooser {
-    full: Search(chart),
-    search: SureSearch { sureness, trait_count: chart.traits.size },
-  }
-
+  survey = Survey(chart)
+  var chooser = SureChooser { search: SureSearch { survey, sureness }, full: Search(survey) }
   built = key.build(chart, edit chooser, edit work)
-  start = chooser.full.odds.state_at(Position.start(chart))
-  Cheapest {
-    key: built,
-    expected_cost: chooser.search.best_start(chooser.full, start, none, edit work).cost,
-  }
+  start = survey.odds.state_at(Position.start(chart))
+  Cheapest { key: built, expected_cost: chooser.search.best_start(start, none, edit work).cost }
 }

@@ -25,17 +25,17 @@ test "the lowest cost is the lowest of all two-way keys that stop in that way" (
 
 // The search without any bounds, which tries every trait in every state. It has the full key's
 // shares and outcomes, and not those of the search that it checks.
-fn plain_cost(full: Search, sureness: Int, state: State, edit known: Map<State, F64>) -> F64 {
+fn plain_cost(survey: Survey, sureness: Int, state: State, edit known: Map<State, F64>) -> F64 {
   if known.get(state) is some(cost) { return cost }
-  shares = full.odds.shares(state)
+  shares = survey.odds.shares(state)
   if shares.any(share => share >= F64(sureness) / 100.0 * (1.0 - 1e-12)) { return 0.0 }
 
   var costs = List<F64>()
-  for t, price in full.costs {
-    if not full.odds.is_open(state, t) { continue }
+  for t, price in survey.costs {
+    if not survey.odds.is_open(state, t) { continue }
     var cost = price
-    for outcome in full.odds.outcomes(state, shares, t) {
-      cost += outcome.chance * plain_cost(full, sureness, outcome.state, edit known)
+    for outcome in survey.odds.outcomes(state, shares, t) {
+      cost += outcome.chance * plain_cost(survey, sureness, outcome.state, edit known)
     }
 
     costs.push(cost)
@@ -47,16 +47,16 @@ fn plain_cost(full: Search, sureness: Int, state: State, edit known: Map<State, 
 
 // Compares the search and its bound with the plain one, in each state that isn't sure.
 fn check_states(chart: Chart, sureness: Sureness) {
-  full = Search(chart)
-  var search = SureSearch { sureness, trait_count: chart.traits.size }
+  survey = Survey(chart)
+  var search = SureSearch { survey, sureness }
   var work = ample_work(), plain = Map<State, F64>()
-  start = full.odds.state_at(Position.start(chart))
-  if not full.odds.is_ever_met(start) { return }
-  _ = plain_cost(full, sureness, start, edit plain)
+  start = survey.odds.state_at(Position.start(chart))
+  if not survey.odds.is_ever_met(start) { return }
+  _ = plain_cost(survey, sureness, start, edit plain)
   for state in plain.keys().reversed() {
     lowest = plain[state]
-    expect first_estimate(full, sureness, state, edit work).cost <= lowest * (1.0 + 1e-13)
-    expect (search.solve(full, state, none, edit work).cost - lowest).abs() <= lowest * 1e-11
+    expect first_estimate(survey, sureness, state, edit work).cost <= lowest * (1.0 + 1e-13)
+    expect (search.solve(state, none, edit work).cost - lowest).abs() <= lowest * 1e-11
   }
 }
 
@@ -91,11 +91,13 @@ test "the last trait that has a bit, and the first that hasn't, are each paid fo
 
 test "two states get the same bits just when they have the same label" (seed: u32) {
   chart = chart_with_hybrids(seed)
-  var full = Search(chart), work = ample_work(), plain = Map<State, F64>()
-  _ = plain_cost(full, 99, full.odds.state_at(Position.start(chart)), edit plain)
+  survey = Survey(chart)
+  var work = ample_work(), plain = Map<State, F64>()
+  _ = plain_cost(survey, 99, survey.odds.state_at(Position.start(chart)), edit plain)
   for members, states in plain.keys().group_by(state => state.members) {
-    group = Group(full, members, edit work)
-    both = states.map(state => (group.number_for(bits_of(state.observed)), full.roles.label(state)))
+    group = Group(survey, members, edit work)
+    both =
+      states.map(state => (group.number_for(bits_of(state.observed)), survey.roles.label(state)))
     count = Set.of(both).size
     expect Set.of(both.map(pair => pair.0)).size == count
     expect Set.of(both.map(pair => pair.1)).size == count
