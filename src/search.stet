@@ -170,8 +170,8 @@ fn Search.evaluate(
 }
 
 // Finds the best trait to observe next, unless the state can't be done for less than the budget.
-// It's known to cost `at_least`.
-fn Search.best_start(
+// It's known to cost `at_least`. With `simd`, it can use a newer processor's instructions.
+simd fn Search.best_start(
   edit self,
   state: State,
   at_least: F64,

@@ -1,17 +1,16 @@
 // Finds the cheapest key that stops when it's sure enough.
 //
 // It's branch and bound over the same states as the full key's search. But an answer can leave this
-// key less sure, so a free trait needn't come first, and only a weak bound holds. It may have to
-// visit nearly every state, so it's laid out to look one up without building it.
+// key less sure, so a free trait needn't come first, and only a weak bound holds.
 import ./chart { Chart }
 import ./clues { no_clues }
 import ./ending { Name }
 import ./estimate { Budget, Cheapest, Contest, Estimate, at_end, exhausts }
 import ./key { Chooser }
-import ./label { Label, Role }
 import ./odds { Members, PerSpecies, Shape, State }
 import ./position { Position }
 import ./search { Search }
+import ./state_table { Known, StateTable, Step }
 import ./sure { Sureness }
 import ./survey { Survey }
 import ./work { Work, never_ran_out }
@@ -20,45 +19,7 @@ import ./work { Work, never_ran_out }
 // coming back to it with one budget after another.
 const few_traits = 12
 
-// What's known of the lowest expected cost from a state on. Until it's solved, it's a lower bound.
-data Known { cost: F64, is_solved: Bool }
-
 const stopped = Known { cost: 0.0, is_solved: true }
-
-// A bit for each trait, in a chart that has no more than `most_bits`.
-type TraitBits = u64
-
-const most_bits = 64
-
-fn bits_of(traits: [Size]) -> TraitBits {
-  proved require every t in traits { t < most_bits }
-
-  var bits: TraitBits = 0
-  for t in traits { bits |= u64(1) << t }
-  bits
-}
-
-// The states that have the same members, by their numbers. If the chart's traits have bits, those
-// in which the members differ are in `differing`, and `alike` has each set of them that share a
-// role.
-type Group {
-  differing: TraitBits = 0,
-  alike: List<TraitBits> = [],
-  states: Map<u64, Known> = Map(),
-}
-
-// States have the same label if they observed as many traits of each role. So this gives them the
-// same bits, as if they had observed the first ones.
-fn Group.number_for(self, observed: TraitBits) -> u64 {
-  var number = observed & @differing
-  for traits in @alike {
-    var unobserved = traits
-    for _ in 0..(observed & traits).count_ones() { unobserved &= unobserved -% 1 }
-    number = (number | traits) & ~unobserved
-  }
-
-  number
-}
 
 // A result of an observation, whose state isn't solved yet.
 data Branch { members: Members, chance: F64, at_least: F64 }
@@ -68,11 +29,9 @@ data Choice { at_least: F64, branches: List<Branch> }
 type SureSearch {
   survey: read Survey,
   sureness: Sureness,
-  groups: Map<Members, Group> = Map(),
+  states: StateTable = StateTable(),
   // The traits in which some members differ, by shape, with the cheapest first.
   kinds: Map<Members, List<List<Size>>> = Map(),
-  // A number for each label, if the chart has too many traits for bits.
-  labels: Map<Label, u64> = Map(),
 }
   claim every _, kinds in @kinds { are_below(kinds, @survey.costs.size) }
 
@@ -83,39 +42,6 @@ spec fn are_below(kinds: [List<Size>], trait_count: Int) -> Bool {
 }
 
 spec fn SureSearch.chart(self) -> Chart { @survey.chart() }
-
-fn Group.new(survey: Survey, members: Members, edit work: Work) -> Group {
-  proved require State { members, observed: [] }.is_for(survey.chart())
-  claim if succeeds { never_ran_out() }
-
-  work.keep(:group, 0)
-  if survey.costs.size > most_bits { return Group {} }
-  work.spend(:check_trait, 0, times: survey.costs.size)
-  differing = survey.odds.differing_traits(members)
-  work.spend(:look_up_label, 0, times: differing.size)
-  var by_role = Map<Role, TraitBits>()
-  for t in differing {
-    by_role.get_or_insert(survey.roles.of(t, members), 0) |= bits_of([t])
-  }
-
-  alike = by_role.values().filter(traits => traits.count_ones() > 1)
-  work.keep(:kind, alike.size)
-  Group { differing: bits_of(differing), alike }
-}
-
-// Returns a number for the state's label, in a chart that has too many traits for bits.
-fn number_of(edit labels: Map<Label, u64>, survey: Survey, state: State, edit work: Work) -> u64 {
-  proved require state.is_for(survey.chart())
-  claim if succeeds { never_ran_out() }
-
-  work.spend(:look_up_state, state.observed.size)
-  label = survey.roles.label(state)
-  if labels.get(label) is some(number) { return number }
-  work.keep(:state, label.size)
-  number = u64(labels.size)
-  labels[label] = number
-  number
-}
 
 fn shares_in(survey: Survey, state: State, edit work: Work) -> PerSpecies? {
   proved require state.is_for(survey.chart())
@@ -137,33 +63,6 @@ fn first_estimate(survey: Survey, sureness: Sureness, state: State, edit work: W
   Known { cost, is_solved: false }
 }
 
-// Returns what's known of the state in which observing a trait leaves these members. `observed` has
-// the bits of this state's traits, and of that one.
-fn SureSearch.known_after(
-  edit self,
-  state: State,
-  t: Size,
-  members: Members,
-  observed: TraitBits?,
-  edit work: Work,
-) -> Known {
-  proved require state.is_for(@chart()) and state.has_open(@chart(), t)
-  proved require members != 0 and (members & ~state.members) == 0
-  claim identical(@survey, old @survey)
-  claim if succeeds { never_ran_out() }
-
-  work.spend(:look_up_label, 0)
-  edit group = @groups.get_or_insert_by(members, () => Group(@survey, members, edit work))
-  number = match observed {
-    some(bits) => group.number_for(bits)
-    none => number_of(edit @labels, @survey, @survey.odds.state_after(state, t, members), edit work)
-  }
-
-  group.states.get_or_insert_by(number, () => {
-    first_estimate(@survey, @sureness, @survey.odds.state_after(state, t, members), edit work)
-  })
-}
-
 fn SureSearch.choice(
   edit self,
   state: State,
@@ -182,16 +81,14 @@ fn SureSearch.choice(
   claim if succeeds { never_ran_out() }
 
   work.spend(:split_species, state.members.count_ones())
-  observed: TraitBits? = if @survey.costs.size <= most_bits {
-    bits_of(state.observed) | bits_of([t])
-  } else {
-    none
-  }
-
+  step = Step(@survey, state, t)
   var choice = Choice { at_least: @survey.costs[t], branches: [] }
   @survey.odds.each_result(state, shares, t, (members, chance) => {
     if members.count_ones() <= 1 { return }
-    known = @known_after(state, t, members, observed, edit work)
+    known = @states.known_after(@survey, step, members, edit work, (next, edit rest) => {
+      first_estimate(@survey, @sureness, next, edit rest)
+    })
+
     choice.at_least += chance * known.cost
     if not known.is_solved {
       choice.branches.push(Branch { members, chance, at_least: known.cost })
@@ -266,7 +163,13 @@ fn SureSearch.evaluate(
 }
 
 // Finds the best trait to observe next, unless the state can't be done for less than the budget.
-fn SureSearch.best_start(edit self, state: State, budget: Budget, edit work: Work) -> Estimate {
+// With `simd`, it can use a newer processor's instructions.
+simd fn SureSearch.best_start(
+  edit self,
+  state: State,
+  budget: Budget,
+  edit work: Work,
+) -> Estimate {
   proved require state.is_for(@chart())
   decreases (state.open_count(@chart()), 1)
   claim identical(@survey, old @survey)
@@ -303,24 +206,13 @@ fn SureSearch.solve(edit self, state: State, budget: Budget, edit work: Work) ->
   claim if succeeds { budget is not none or result.is_solved }
   claim if succeeds { never_ran_out() }
 
-  edit group =
-    @groups.get_or_insert_by(state.members, () => Group(@survey, state.members, edit work))
-  number = if @survey.costs.size <= most_bits {
-    group.number_for(bits_of(state.observed))
-  } else {
-    number_of(edit @labels, @survey, state, edit work)
-  }
-
-  if group.states.get(number) is some(known) and (known.is_solved or exhausts(known.cost, budget)) {
-    return known
-  }
+  (place, found) = @states.find(@survey, state, edit work)
+  if found is some(known) and (known.is_solved or exhausts(known.cost, budget)) { return known }
 
   is_near_end = @survey.costs.size - state.observed.size <= few_traits
   Estimate { cost, is_solved, .. } =
     @best_start(state, if is_near_end { none } else { budget }, edit work)
-  edit same =
-    @groups.get_or_insert_by(state.members, () => Group(@survey, state.members, edit work))
-  same.states[number] = Known { cost, is_solved }
+  @states.put(@survey, place, Known { cost, is_solved }, edit work)
   Known { cost, is_solved }
 }
 

@@ -25,7 +25,7 @@ test "the lowest cost is the lowest of all two-way keys that stop in that way" (
 
 // The search without any bounds, which tries every trait in every state. It has the full key's
 // shares and outcomes, and not those of the search that it checks.
-fn plain_cost(survey: Survey, sureness: Int, state: State, edit known: Map<State, F64>) -> F64 {
+pub fn plain_cost(survey: Survey, sureness: Int, state: State, edit known: Map<State, F64>) -> F64 {
   if known.get(state) is some(cost) { return cost }
   shares = survey.odds.shares(state)
   if shares.any(share => share >= F64(sureness) / 100.0 * (1.0 - 1e-12)) { return 0.0 }
@@ -84,24 +84,9 @@ test "the last trait that has a bit, and the first that hasn't, are each paid fo
   var chart = chart_file.parse("species,frequency,x,y\ncost,,1,2\nA,1,0-2,0-2\nB,1,1-3,1-3")
   useful = copy chart.traits
   chart.traits.clear()
-  chart = padded(chart, 0, most_bits - each(1, 2))
+  chart = padded(chart, 0, state_table.most_bits - each(1, 2))
   chart.traits.extend(useful)
   expect cheapest_for(chart, 90).expected_cost.to_fixed(6) == "2.333333"
-}
-
-test "two states get the same bits just when they have the same label" (seed: u32) {
-  chart = chart_with_hybrids(seed)
-  survey = Survey(chart)
-  var work = ample_work(), plain = Map<State, F64>()
-  _ = plain_cost(survey, 99, survey.odds.state_at(Position.start(chart)), edit plain)
-  for members, states in plain.keys().group_by(state => state.members) {
-    group = Group(survey, members, edit work)
-    both =
-      states.map(state => (group.number_for(bits_of(state.observed)), survey.roles.label(state)))
-    count = Set.of(both).size
-    expect Set.of(both.map(pair => pair.0)).size == count
-    expect Set.of(both.map(pair => pair.1)).size == count
-  }
 }
 
 test "the search gives back the memory that it holds" (seed: u32) {
