@@ -90,11 +90,11 @@ pub fn Accuracy.new(chart: Chart, key: Key, edit work: Work) -> Accuracy {
 
   work.spend(:weigh_couplet, chart.species.size, times: key.couplets.size)
   var right = 0.0, risks = List<Risk>()
-  for species, kind in chart.species {
+  for species in 0..chart.species.size {
     named_first = chance_named_first(chart, key, species)
-    right += kind.frequency * named_first
+    right += chart.species[species].frequency * named_first
     if is_ever_behind(key, species) { risks.push(Risk { species, named_first }) }
   }
 
-  Accuracy { overall: right / chart.species.sum(kind => F64(kind.frequency)), risks }
+  Accuracy { overall: right / chart.species.sum(one => F64(one.frequency)), risks }
 }

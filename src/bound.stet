@@ -3,7 +3,7 @@
 import ./chart { Chart, max_species }
 import ./odds { Member, Members, Odds, PerSpecies, State, each_member, members_where, only }
 import ./figures
-import ./questions
+import ./huffman
 import ./sure { Sureness }
 import ./work { Work }
 
@@ -230,7 +230,7 @@ fn Bound.by_questions(
   }
 
   if total == 0.0 { return 0.0 }
-  needed = questions.fewest(edit limits[..count], total)
+  needed = huffman.fewest_questions(edit limits[..count], total)
   total * price_of(needed, @in_questions, odds, state, edit work)
 }
 

@@ -136,7 +136,7 @@ pub fn species_among(specimens: [Specimen]) -> Set<Int> {
 pub fn can_narrow(specimens: [Specimen], trait_index: Int) -> Bool {
   specimens
     .group_by(specimen => specimen.readings[trait_index])
-    .any((_, alike) => species_among(alike) != species_among(specimens))
+    .any((_, same_reading) => species_among(same_reading) != species_among(specimens))
 }
 
 // In proportion to how many of these specimens are of this species.

@@ -83,23 +83,23 @@ type Band { members: Members, width: F64 }
 // The first reading of a band, or the one after its last.
 type Edge = Int where -1_000_000_000_000_000_000 < it <= 1_000_000_000_000_000_000
 
-// What's worked out once about a trait. `alike` has, for each species, those with the same range.
+// What's worked out once about a trait. `same_range` has, for each species, those with its range.
 type Column {
   ranges: List<Range>,
   bands: List<Band>,
   widths: List<F64>,
   log_widths: List<F64>,
-  alike: List<Members>,
+  same_range: List<Members>,
 }
 
 spec fn Column.is_for(self, ranges: [Range]) -> Bool {
   @ranges.size == ranges.size
     and @widths.size == ranges.size
     and @log_widths.size == ranges.size
-    and @alike.size == ranges.size
+    and @same_range.size == ranges.size
     and every one in 0..ranges.size {
       every other in 0..ranges.size {
-        is_member(other, @alike[one]) == (ranges[other] == ranges[one])
+        is_member(other, @same_range[one]) == (ranges[other] == ranges[one])
       }
     }
 }
@@ -138,8 +138,8 @@ fn Column.new(ranges: [Range]) -> Column {
   }
 
   widths = ranges.map(range => F64(range.width()))
-  alike = ranges.map(range => members_where(ranges, other => other == range))
-  Column { ranges, bands, widths, log_widths: widths.map(width => width.ln()), alike }
+  same_range = ranges.map(range => members_where(ranges, other => other == range))
+  Column { ranges, bands, widths, log_widths: widths.map(width => width.ln()), same_range }
 }
 
 pub fn Odds.new(chart: Chart) -> Odds {
@@ -164,7 +164,7 @@ fn Odds.differ_in(self, members: Members, trait_index: Size) -> Bool {
   proved require State { members, observed: [] }.is_for(@chart) and trait_index < @columns.size
   claim result == members_differ(@chart.traits[trait_index].ranges, members)
 
-  (members & ~@columns[trait_index].alike[members.trailing_zeros()]) != 0
+  (members & ~@columns[trait_index].same_range[members.trailing_zeros()]) != 0
 }
 
 pub fn Odds.differing_traits(self, members: Members) -> List<Size> {

@@ -73,7 +73,7 @@ pub fn larger_chart(seed: Int) -> Chart {
   Chart { species, traits }
 }
 
-// Two to four species and three kinds of trait, each of which is there this many times. A copy may
+// Two to four species and three shapes of trait, each of which is there this many times. A copy may
 // have another cost, start at another reading or run the other way, as when yes and no are swapped.
 pub fn chart_with_copies(seed: Int, copies: Int) -> Chart {
   var rng = random.new(seed), traits = List<Trait>()

@@ -43,7 +43,7 @@ fn Search.estimate(edit self, state: State, edit work: Work) -> Estimate {
   claim if succeeds { never_ran_out() }
 
   if state.members.count_ones() == 1 { return at_end }
-  work.spend(:look_up_state, state.observed.size)
+  work.spend(:look_up_label, state.observed.size)
   place = (state.members, @survey.roles.label(state))
   if @estimates.get(place) is some(known) { return known }
   work.keep(:state, place.1.size)

@@ -142,7 +142,7 @@ test "two species that are each variable in different features are solved quickl
   expect search.estimates.size < 1000
 }
 
-test "the work depends on how many traits of each kind are left, and not on which" (seed: u32) {
+test "the work depends on how many traits of each shape are left, and not on which" (seed: u32) {
   copies = 5
   chart = chart_with_copies(seed, copies)
   survey = Survey(chart)
@@ -153,7 +153,7 @@ test "the work depends on how many traits of each kind are left, and not on whic
   }
 }
 
-test "traits of one kind are still observed in the cheapest order" (seed: u32) {
+test "traits of one shape are still observed in the cheapest order" (seed: u32) {
   chart = chart_with_copies(seed, 2)
   var odds = Odds(chart), plain = Map<State, F64>()
   lowest = plain_cost(chart, odds, odds.state_at(Position.start(chart)), edit plain)

@@ -49,14 +49,14 @@ fn Group.new(survey: Survey, members: Members, edit work: Work) -> Group {
   if not has_bits(survey) { return Group {} }
   work.spend(:check_trait, 0, times: survey.costs.size)
   differing = survey.odds.differing_traits(members)
-  work.spend(:look_up_label, 0, times: differing.size)
+  work.spend(:group_trait, 0, times: differing.size)
   var by_role = Map<Role, TraitBits>()
   for t in differing {
     by_role.get_or_insert(survey.roles.of(t, members), 0) |= bits_of([t])
   }
 
   same_role = by_role.values().filter(traits => traits.count_ones() > 1)
-  work.keep(:kind, same_role.size)
+  work.keep(:same_role, same_role.size)
   Group { differing: bits_of(differing), same_role }
 }
 
@@ -79,7 +79,7 @@ fn Labels.number_for(edit self, survey: Survey, state: State, edit work: Work) -
   proved require state.is_for(survey.chart())
   claim if succeeds { never_ran_out() }
 
-  work.spend(:look_up_state, state.observed.size)
+  work.spend(:look_up_label, state.observed.size)
   label = survey.roles.label(state)
   if @numbers.get(label) is some(number) { return number }
   work.keep(:state, label.size)
@@ -150,7 +150,7 @@ pub inline fn StateTable.known_after(
   proved require members != 0 and (members & ~step.state.members) == 0
 
   Step { state, trait_index, bits } = step
-  work.spend(:look_up_label, 0)
+  work.spend(:look_up_result, 0)
   edit group = @groups.get_or_insert_by(members, () => Group(survey, members, edit work))
   number = match bits {
     some(observed) => group.number_for(observed)

@@ -31,13 +31,13 @@ type SureSearch {
   sureness: Sureness,
   states: StateTable = StateTable(),
   // The traits in which some members differ, by shape, with the cheapest first.
-  kinds: Map<Members, List<List<Size>>> = Map(),
+  by_shape: Map<Members, List<List<Size>>> = Map(),
 }
-  claim every _, kinds in @kinds { are_below(kinds, @survey.costs.size) }
+  claim every _, lists in @by_shape { are_below(lists, @survey.costs.size) }
 
-spec fn are_below(kinds: [List<Size>], trait_count: Int) -> Bool {
-  every kind in kinds {
-    every t in kind { t < trait_count }
+spec fn are_below(lists: [List<Size>], trait_count: Int) -> Bool {
+  every traits in lists {
+    every t in traits { t < trait_count }
   }
 }
 
@@ -98,17 +98,20 @@ fn SureSearch.choice(
   choice
 }
 
-fn kinds_of(survey: Survey, state: State, edit work: Work) -> List<List<Size>> {
+fn traits_by_shape(survey: Survey, state: State, edit work: Work) -> List<List<Size>> {
   proved require state.is_for(survey.chart())
   claim if succeeds { are_below(result, survey.costs.size) }
   claim if succeeds { never_ran_out() }
 
   differing = survey.odds.differing_traits(state.members).sorted_by(t => survey.costs[t])
   work.spend(:sort_trait, state.members.count_ones(), times: differing.size)
-  var kinds = Map<Shape, List<Size>>()
-  for t in differing { kinds.get_or_insert(survey.odds.shape(state, t), []).push(t) }
-  for _, kind in kinds { work.keep(:kind, kind.size) }
-  kinds.values()
+  var by_shape = Map<Shape, List<Size>>()
+  for t in differing {
+    by_shape.get_or_insert(survey.odds.shape(state, t), []).push(t)
+  }
+
+  for _, traits in by_shape { work.keep(:same_shape, traits.size) }
+  by_shape.values()
 }
 
 // Returns the cheapest open trait of each shape, for the same reason as the full key's search does.
@@ -122,12 +125,13 @@ fn SureSearch.traits_to_try(edit self, state: State, edit work: Work) -> List<Si
 
   claim if succeeds { never_ran_out() }
 
-  kinds = @kinds.get_or_insert_by(state.members, () => kinds_of(@survey, state, edit work))
+  by_shape =
+    @by_shape.get_or_insert_by(state.members, () => traits_by_shape(@survey, state, edit work))
 
-  // It checks one trait of each kind, and passes over those that were observed.
-  work.spend(:check_trait, state.observed.size, times: kinds.size)
+  // It checks one trait of each shape, and passes over those that were observed.
+  work.spend(:check_trait, state.observed.size, times: by_shape.size)
   work.spend(:check_trait, state.observed.size, times: state.observed.size)
-  kinds.filter_map(kind => kind.first_where(t => @survey.odds.is_open(state, t)))
+  by_shape.filter_map(traits => traits.first_where(t => @survey.odds.is_open(state, t)))
 }
 
 // Works out the cost of observing this trait next, and gives up once it's sure to cost the whole

@@ -70,7 +70,7 @@ test "no bound is too high with hybrids, and the search agrees in every state" (
   check_states(padded(chart_with_hybrids(seed), seed, count), model.random_sureness(seed))
 }
 
-test "traits of one kind are still observed in the cheapest order" (seed: u32) {
+test "traits of one shape are still observed in the cheapest order" (seed: u32) {
   check_states(chart_with_copies(seed, 2), model.random_sureness(seed))
 }
 

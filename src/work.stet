@@ -15,22 +15,23 @@ const steps_per_effort = 10_000_000_000
 const bytes_per_effort = 58_000_000
 
 // In both tables, an item is an observed trait unless the row says otherwise.
-pub table Job   | steps: u32 | steps_per_item: u32 {
-  look_up_state | 3_500      | 100
-  weigh_species | 1_600      | 250
-  join_species  | 100        | 30  // for each species
-  check_trait   | 95         | 1
-  shape_trait   | 0          | 250  // for each species
-  try_trait     | 6_000      | 100  // for each species
-  look_up_label | 1_100      | 0
-  share_species | 700        | 50
-  split_species | 600        | 60   // for each species
-  sort_trait    | 2_000      | 250  // for each species
-  pose_question | 15_000     | 500  // for each trait in the chart
-  weigh_couplet | 0          | 600  // for each species
-  word_question | 6_000      | 60   // for each byte
-  word_name     | 0          | 90   // for each byte
-  pad_line      | 0          | 4    // for each column
+pub table Job    | steps: u32 | steps_per_item: u32 {
+  look_up_label  | 3_500      | 100
+  weigh_species  | 1_600      | 250
+  join_species   | 100        | 30  // for each species
+  check_trait    | 95         | 1
+  shape_trait    | 0          | 250  // for each species
+  try_trait      | 6_000      | 100  // for each species
+  look_up_result | 1_100      | 0
+  group_trait    | 1_100      | 0
+  share_species  | 700        | 50
+  split_species  | 600        | 60   // for each species
+  sort_trait     | 2_000      | 250  // for each species
+  pose_question  | 15_000     | 500  // for each trait in the chart
+  weigh_couplet  | 0          | 600  // for each species
+  word_question  | 6_000      | 60   // for each byte
+  word_name      | 0          | 90   // for each byte
+  pad_line       | 0          | 4    // for each column
 }
 
 // These have to allow for the allocator, which may round a list's size up by a half.
@@ -38,7 +39,8 @@ pub table Record | bytes: u32 | bytes_per_item: u32 {
   state          | 120        | 2  // for each byte of its label
   branch         | 100        | 16
   group          | 400        | 0
-  kind           | 70         | 10  // for each trait of that shape
+  same_role      | 70         | 10  // for each set of traits that share a role
+  same_shape     | 70         | 10  // for each trait of that shape
   sure_state     | 70         | 0
   position       | 420        | 1   // for each trait in the chart
   ending         | 0          | 24  // for each species

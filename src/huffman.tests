@@ -1,4 +1,6 @@
-fn fewest_for(take limits: List<F64>, total: F64) -> Text { fewest(edit limits, total).to_fixed(9) }
+fn fewest_for(take limits: List<F64>, total: F64) -> Text {
+  fewest_questions(edit limits, total).to_fixed(9)
+}
 
 test "names that take just their own specimens need a Huffman code" {
   expect fewest_for([1.0], 1.0) == "0.000000000"
