@@ -39,6 +39,11 @@ spec fn are_for(sources: [Source], chart: Chart) -> Bool {
 // More than the rounding error in information, which a very dear trait would otherwise magnify.
 const information_margin = 1e-13
 
+// The full key never stops for being sure. So apart from lookalikes, an ending leaves the doubt of
+// a choice among just one species, and that one has all of its specimens.
+const no_doubt = 1.0
+const whole_share = 1.0
+
 fn attempts_against(chart: Chart, species: Size, rival: Size) -> List<Attempt> {
   proved require species < chart.species.size and rival < chart.species.size
   claim never panics
@@ -113,12 +118,13 @@ pub fn Bound.new(chart: Chart, odds: Odds) -> Bound {
 }
 
 // The expected cost of making these attempts in order, until one succeeds or none is left. It
-// leaves out the traits that differ for the rivals that are `paid_for`.
-fn cost_of(attempts: [Attempt], observed: [Size], paid_for: Members, edit work: Work) -> F64 {
+// leaves out the traits that differ for any of `counted_rivals`, since the caller has counted
+// those.
+fn cost_of(attempts: [Attempt], observed: [Size], counted_rivals: Members, edit work: Work) -> F64 {
   var cost = 0.0, chance = 1.0, checked: Size = 0
   for attempt in attempts {
     checked += 1
-    if (attempt.unlike & paid_for) != 0 or observed.has(attempt.trait_index) { continue }
+    if (attempt.unlike & counted_rivals) != 0 or observed.has(attempt.trait_index) { continue }
     cost += chance * attempt.cost
     chance *= attempt.failure
     if chance == 0.0 { break }
@@ -132,8 +138,8 @@ fn cost_of(attempts: [Attempt], observed: [Size], paid_for: Members, edit work: 
 // traits in which the two differ until the rival was ruled out or none was left. The cheapest order
 // for that is by cost over chance of success. A key pays at least as much for its hardest rival.
 //
-// A parent can never rule out its hybrids. It needs every trait that differs in any of them, so
-// such rivals count as one.
+// A parent can never rule out its hybrids, so a key has to observe every trait that differs in any
+// of them. Their costs can thus be added up, so long as no trait is counted twice.
 fn Bound.hardest_rival(self, state: State, species: Member, edit work: Work) -> F64 {
   var hardest = 0.0, for_hybrids = 0.0, hybrids: Members = 0
   each_member(state.members & ~only(species), rival => {
@@ -190,14 +196,22 @@ fn Bound.by_information(
 }
 
 // At most this share of the state's specimens are of this species, and fit the rival too.
+//
+// Traits vary independently, so each halving that isn't yet observed leaves at most half of them.
+// The shares already allow for the ones that are. To save looking for those, this takes every
+// observed trait to be one. That can only make the result larger, which makes the bound lower.
 fn Bound.share_like(self, state: State, shares: PerSpecies, species: Member, rival: Member) -> F64 {
   left = @halvings[species][rival] - state.observed.size
   if left > 0 { shares[species] * 0.5.powi(left) } else { shares[species] }
 }
 
-// What a key has to spend on the specimens of these members, to bring each to an ending. Where it
-// stops, one of them has a share of `least_share` or more, or else they're all lookalikes. That
-// limits how many specimens can reach the endings where that one is the likeliest.
+// A key spends at least this on the specimens of these members, for each specimen in the state.
+// Where it stops, one of them has a share of `least_share` or more, or else they're all lookalikes.
+// That limits how many specimens can reach the endings where that one is the likeliest:
+// - Those of the first sort hold at most its own specimens, divided by `least_share`.
+// - In the others, a lookalike's specimens fit it too, and are no more than its own that fit the
+//   lookalike. So each lookalike adds at most the smaller of those two shares.
+// A larger limit never needs more questions, so it's safe for one to be too large.
 fn Bound.by_questions(
   self,
   odds: Odds,
@@ -234,8 +248,18 @@ fn Bound.by_questions(
   total * price_of(needed, @in_questions, odds, state, edit work)
 }
 
-// A hybrid's parent costs far more than the average, for its hardest rival alone. A bound that took
-// it with the rest would either miss that, or miss the questions that the rest need.
+// The bound for the full key. It's the larger of two, each of which is safe by itself.
+//
+// `together` is what it must cost to tell all the members apart.
+//
+// The other splits the members in two. A key's expected cost is what it spends on the dear ones'
+// specimens plus what it spends on the rest's, and no specimen is in both, so a bound on each part
+// can be added. `for_dear` and `for_rest` charge each species for its hardest rival. The rest
+// also have to be told from each other, but the same observations may serve for that, so only the
+// larger of those two costs counts.
+//
+// Any split would be safe. This one sets apart a species, such as a hybrid's parent, whose hardest
+// rival alone costs more than `together`. If there's none, the split can't give more than that.
 pub fn Bound.at(self, odds: Odds, state: State, edit work: Work) -> F64 {
   proved require @is_for(odds.chart) and state.is_for(odds.chart)
   claim never panics
@@ -243,8 +267,8 @@ pub fn Bound.at(self, odds: Odds, state: State, edit work: Work) -> F64 {
   work.spend(:weigh_species, state.observed.size, times: state.members.count_ones())
   shares = odds.shares(state)
   together = max(
-    @by_information(odds, state, shares, 1.0, edit work),
-    @by_questions(odds, state, shares, state.members, 1.0, edit work),
+    @by_information(odds, state, shares, no_doubt, edit work),
+    @by_questions(odds, state, shares, state.members, whole_share, edit work),
   )
 
   var for_dear = 0.0, for_rest = 0.0, rest: Members = 0
@@ -259,7 +283,8 @@ pub fn Bound.at(self, odds: Odds, state: State, edit work: Work) -> F64 {
   })
 
   if rest == state.members { return together }
-  max(together, for_dear + max(for_rest, @by_questions(odds, state, shares, rest, 1.0, edit work)))
+  to_part_rest = @by_questions(odds, state, shares, rest, whole_share, edit work)
+  max(together, for_dear + max(for_rest, to_part_rest))
 }
 
 // The bound for a key that stops when it's this sure. Such an ending leaves the most doubt if its
