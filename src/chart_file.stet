@@ -71,33 +71,49 @@ fn is_written_as_zero(number: Str) -> Bool {
   not number.lower_ascii().cut('e').0.bytes.any(byte => byte is '1'..='9')
 }
 
-// `number` is the cell without any percent sign.
-fn read_amount(row: Row, column: Size, number: Str, what: Str) -> Amount {
-  cell = row.cells[column]
-  some(some(amount)) = number.to_float().map(value => Amount.of(value))
-    else fail row.mistake("{what} has to be a number from 0 to 1e18, and not \"{cell}\"")
+table BadAmount | rule: Str {
+  out_of_range  | "a number from 0 to 1e18"
+  too_small     | "0 or at least 1e-300"
+}
+
+fn parse_amount(number: Str) -> Amount {
+  some(some(amount)) =
+    number.to_float().map(value => Amount.of(value)) else fail BadAmount.out_of_range
 
   // Much below this, a float loses digits and then becomes 0, so only the text can tell.
-  if amount < 1e-300 and not is_written_as_zero(number) {
-    fail row.mistake("{what} has to be 0 or at least 1e-300, and not \"{cell}\"")
-  }
+  if amount < 1e-300 and not is_written_as_zero(number) { fail BadAmount.too_small }
 
   amount
 }
 
-fn Row.has_percentage(self) -> Bool {
-  @cells.get(frequency_column) is some(cell) and cell.ends_with("%")
+fn Row.bad_amount(self, column: Size, what: Str, problem: BadAmount) -> Mistake {
+  @mistake("{what} has to be {problem.rule}, and not \"{@cells[column]}\"")
+}
+
+fn read_cost(costs: Row, column: Size, trait_name: Str) -> Amount {
+  parse_amount(costs.cells[column]) catch problem {
+    fail costs.bad_amount(column, "the cost of {trait_name}", problem)
+  }
+}
+
+// Returns the number in a frequency's cell, and whether a percent sign follows it.
+fn split_sign(cell: Str) -> (Str, Bool) {
+  number = cell.strip_suffix("%") else return (cell, false)
+  (unicode.trim(number), true)
 }
 
 // 0.3 beside 40% could mean 0.3% or 30%, so each row has to have the sign if the first one does.
 fn read_frequency(row: Row, first: Row) -> Amount {
   proved require row.cells.size >= first_trait_column and first.cells.size >= first_trait_column
 
-  number = unicode.trim(row.cells[frequency_column].trim_suffix("%"))
-  frequency =
-    read_amount(row, frequency_column, number, "the frequency of {row.cells[name_column]}")
-  if row.has_percentage() != first.has_percentage() {
-    (signed, bare) = if row.has_percentage() { (row, first) } else { (first, row) }
+  (number, has_sign) = split_sign(row.cells[frequency_column])
+  frequency = parse_amount(number) catch problem {
+    fail row.bad_amount(frequency_column, "the frequency of {row.cells[name_column]}", problem)
+  }
+
+  (_, first_has_sign) = split_sign(first.cells[frequency_column])
+  if has_sign != first_has_sign {
+    (signed, bare) = if has_sign { (row, first) } else { (first, row) }
     fail row.mistake(
       "the frequency of {signed.cells[name_column]} has a % sign and that of "
         + "{bare.cells[name_column]} hasn't, so put one on every frequency or on none"
@@ -197,7 +213,7 @@ fn read_traits(header: Row, costs: Row, rows: [Row]) -> List<Trait> {
     invariant every one in traits { taken.has(names.key(one.name)) }
 
     name = read_name(header, column, "trait", edit taken)
-    cost = read_amount(costs, column, costs.cells[column], "the cost of {name}")
+    cost = read_cost(costs, column, name)
     traits.push(
       if is_feature(rows, column) {
         read_feature(name, cost, rows, column)
