@@ -6,11 +6,27 @@
 // needn't be built. Otherwise the labels are numbered as they turn up.
 import ./label { Label, Role }
 import ./odds { Members, State }
+import ./sure { Sureness }
 import ./survey { Survey }
-import ./work { OutOfEffort, Work, never_ran_out }
+import ./work { Work, never_ran_out }
 
 // An Estimate without its first trait, since the table holds millions of these.
 pub data Known { cost: F64, is_solved: Bool }
+
+const stopped = Known { cost: 0.0, is_solved: true }
+
+// What's known of a state before it's searched. One that has no shares is never reached, and adds
+// nothing to the cost.
+pub fn first_estimate(survey: Survey, sureness: Sureness, state: State, edit work: Work) -> Known {
+  proved require state.is_for(survey.chart())
+  claim if succeeds { never_ran_out() }
+
+  work.keep(:sure_state, 0)
+  shares = sure.shares_in(survey.odds, state, edit work) else return stopped
+  if sure.is_sure_enough(shares, sureness) { return stopped }
+  cost = survey.bound.until_sure(survey.odds, state, shares, sureness, edit work)
+  Known { cost, is_solved: false }
+}
 
 type TraitBits = u64
 
@@ -126,39 +142,47 @@ pub fn StateTable.put(edit self, survey: Survey, place: Place, known: Known, edi
 
 // An observation that could be made in a state. All of its results have observed the same traits,
 // so their bits are worked out only once.
-pub type Step { pub readonly state: read State, pub readonly trait_index: Size, bits: TraitBits? }
+pub type Observation {
+  pub readonly state: read State,
+  pub readonly trait_index: Size,
+  bits: TraitBits?,
+}
 
-pub fn Step.new(survey: Survey, state: State, t: Size) -> Step {
+pub fn Observation.new(survey: Survey, state: State, t: Size) -> Observation {
   proved require state.is_for(survey.chart()) and t < survey.costs.size
   claim identical(result.state, state) and result.trait_index == t
 
-  Step { state, trait_index: t, bits: bits_in(survey, state).map(bits => bits | bits_of([t])) }
+  Observation {
+    state,
+    trait_index: t,
+    bits: bits_in(survey, state).map(bits => bits | bits_of([t])),
+  }
 }
 
-// Returns what's known of the state in which the step leaves these members. If that's a new one, it
-// gets an entry from `first_estimate`.
+// Returns what's known of the state in which the observation leaves these members, and adds it if
+// it's new.
 pub inline fn StateTable.known_after(
   edit self,
   survey: Survey,
-  step: Step,
+  sureness: Sureness,
+  observation: Observation,
   members: Members,
   edit work: Work,
-  first_estimate: fn(State, edit Work) -> Known fails OutOfEffort,
 ) -> Known {
-  proved require step.state.is_for(survey.chart())
-  proved require step.state.has_open(survey.chart(), step.trait_index)
-  proved require members != 0 and (members & ~step.state.members) == 0
+  proved require observation.state.is_for(survey.chart())
+  proved require observation.state.has_open(survey.chart(), observation.trait_index)
+  proved require members != 0 and (members & ~observation.state.members) == 0
+  claim if succeeds { never_ran_out() }
 
-  Step { state, trait_index, bits } = step
+  Observation { state, trait_index: t, bits } = observation
   work.spend(:look_up_result, 0)
   edit group = @groups.get_or_insert_by(members, () => Group(survey, members, edit work))
   number = match bits {
     some(observed) => group.number_for(observed)
-    none =>
-      @labels.number_for(survey, survey.odds.state_after(state, trait_index, members), edit work)
+    none => @labels.number_for(survey, survey.odds.state_after(state, t, members), edit work)
   }
 
   group.states.get_or_insert_by(number, () => {
-    first_estimate(survey.odds.state_after(state, trait_index, members), edit work)
+    first_estimate(survey, sureness, survey.odds.state_after(state, t, members), edit work)
   })
 }

@@ -2,7 +2,8 @@
 import ./chart { max_species }
 import ./ending { Name, are_names_of }
 import ./figures
-import ./odds { PerSpecies, Weights }
+import ./odds { Odds, PerSpecies, State, Weights }
+import ./work { Work, never_ran_out }
 
 // The share, as a percentage, at which a key stops.
 pub type Sureness = Int where 51 <= it <= 99
@@ -20,6 +21,14 @@ pub fn shares_of(weights: Weights) -> PerSpecies? {
   total = shares.sum()
   for edit share in shares { share /= total }
   shares
+}
+
+pub fn shares_in(odds: Odds, state: State, edit work: Work) -> PerSpecies? {
+  proved require state.is_for(odds.chart)
+  claim if succeeds { never_ran_out() }
+
+  work.spend(:share_species, state.observed.size, times: state.members.count_ones())
+  shares_of(odds.weights(state))
 }
 
 pub fn is_sure_enough(shares: PerSpecies, sureness: Sureness) -> Bool {

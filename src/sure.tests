@@ -1,5 +1,4 @@
 import ./chart { Reading }
-import ./odds { Odds, State }
 import ./samples { chart_of }
 
 // The weights of species with these frequencies, once these traits have all been observed.

@@ -10,7 +10,7 @@ import ./key { Chooser }
 import ./odds { Members, PerSpecies, Shape, State }
 import ./position { Position }
 import ./search { Search }
-import ./state_table { Known, StateTable, Step }
+import ./state_table { Known, StateTable, Observation }
 import ./sure { Sureness }
 import ./survey { Survey }
 import ./work { Work, never_ran_out }
@@ -18,8 +18,6 @@ import ./work { Work, never_ran_out }
 // A state with no more traits than this left to observe is solved outright. That's quicker than
 // coming back to it with one budget after another.
 const few_traits = 12
-
-const stopped = Known { cost: 0.0, is_solved: true }
 
 // A result of an observation, whose state isn't solved yet.
 data Branch { members: Members, chance: F64, at_least: F64 }
@@ -43,26 +41,6 @@ spec fn are_below(lists: [List<Size>], trait_count: Int) -> Bool {
 
 spec fn SureSearch.chart(self) -> Chart { @survey.chart() }
 
-fn shares_in(survey: Survey, state: State, edit work: Work) -> PerSpecies? {
-  proved require state.is_for(survey.chart())
-  claim if succeeds { never_ran_out() }
-
-  work.spend(:share_species, state.observed.size, times: state.members.count_ones())
-  sure.shares_of(survey.odds.weights(state))
-}
-
-// A state that has no shares is never reached, and adds nothing to the cost.
-fn first_estimate(survey: Survey, sureness: Sureness, state: State, edit work: Work) -> Known {
-  proved require state.is_for(survey.chart())
-  claim if succeeds { never_ran_out() }
-
-  work.keep(:sure_state, 0)
-  shares = shares_in(survey, state, edit work) else return stopped
-  if sure.is_sure_enough(shares, sureness) { return stopped }
-  cost = survey.bound.until_sure(survey.odds, state, shares, sureness, edit work)
-  Known { cost, is_solved: false }
-}
-
 fn SureSearch.choice(
   edit self,
   state: State,
@@ -81,14 +59,11 @@ fn SureSearch.choice(
   claim if succeeds { never_ran_out() }
 
   work.spend(:split_species, state.members.count_ones())
-  step = Step(@survey, state, t)
+  observation = Observation(@survey, state, t)
   var choice = Choice { at_least: @survey.costs[t], branches: [] }
   @survey.odds.each_result(state, shares, t, (members, chance) => {
     if members.count_ones() <= 1 { return }
-    known = @states.known_after(@survey, step, members, edit work, (next, edit rest) => {
-      first_estimate(@survey, @sureness, next, edit rest)
-    })
-
+    known = @states.known_after(@survey, @sureness, observation, members, edit work)
     choice.at_least += chance * known.cost
     if not known.is_solved {
       choice.branches.push(Branch { members, chance, at_least: known.cost })
@@ -181,7 +156,7 @@ simd fn SureSearch.best_start(
   claim if succeeds { budget is not none or result.is_solved }
   claim if succeeds { never_ran_out() }
 
-  shares = shares_in(@survey, state, edit work) else return at_end
+  shares = sure.shares_in(@survey.odds, state, edit work) else return at_end
   if sure.is_sure_enough(shares, @sureness) { return at_end }
 
   traits = @traits_to_try(state, edit work)

@@ -55,7 +55,8 @@ fn check_states(chart: Chart, sureness: Sureness) {
   _ = plain_cost(survey, sureness, start, edit plain)
   for state in plain.keys().reversed() {
     lowest = plain[state]
-    expect first_estimate(survey, sureness, state, edit work).cost <= lowest * (1.0 + 1e-13)
+    expect state_table.first_estimate(survey, sureness, state, edit work).cost
+      <= lowest * (1.0 + 1e-13)
     expect (search.solve(state, none, edit work).cost - lowest).abs() <= lowest * 1e-11
   }
 }
