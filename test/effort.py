@@ -1,9 +1,7 @@
 #!/usr/bin/env python3
 # Checks that the built program, $PROGRAM, gives up on charts that are too much for its effort.
-import os
-import subprocess
-
 from hard_charts import hard_charts
+from program import run
 
 REFUSAL = "idkey: too many traits overlap, so remove some or raise --effort\n"
 
@@ -17,10 +15,9 @@ S3,50,13.6-16.1,11.3-13.8,19.8-23.7,16.3-20.2,18.5-22.5,15.3-18.8,27.7-33.7,34.8
 
 
 # Returns the key, or None if the program gave up. The time limit leaves room for a slow machine.
-def run(chart, options=(), effort=None):
-    command = [os.environ["PROGRAM"], *options, "-"] + (["--effort", str(effort)] if effort else [])
-    seconds = 10 + 6 * min(effort or 30, 30)
-    done = subprocess.run(command, input=chart, text=True, capture_output=True, timeout=seconds)
+def key_or_none(chart, options=(), effort=None):
+    limit = ["--effort", effort] if effort else []
+    done = run(chart, *options, *limit, seconds=10 + 6 * min(effort or 30, 30))
     if done.returncode == 4:
         assert (done.stdout, done.stderr) == ("", REFUSAL)
         return None
@@ -28,9 +25,9 @@ def run(chart, options=(), effort=None):
     return done.stdout
 
 
-assert run(THREE_CLOSE_SPECIES) is None
-assert run(THREE_CLOSE_SPECIES, effort=1) is None
-assert run(THREE_CLOSE_SPECIES, ["--sure", "95"], effort=1) is None
+assert key_or_none(THREE_CLOSE_SPECIES) is None
+assert key_or_none(THREE_CLOSE_SPECIES, effort=1) is None
+assert key_or_none(THREE_CLOSE_SPECIES, ["--sure", "95"], effort=1) is None
 
 # Whichever part of the work is too much, the program stops in time. A key that it does print is the
 # same as with no limit to speak of.
@@ -38,8 +35,8 @@ for options in [], ["--sure", "95"]:
     keys = 0
     for name, chart in hard_charts(seed=1):
         print(name, *options, flush=True)
-        key = run(chart, options, effort=1)
+        key = key_or_none(chart, options, effort=1)
         if key is not None:
-            assert key == run(chart, options, effort=1_000_000)
+            assert key == key_or_none(chart, options, effort=1_000_000)
             keys += 1
     assert keys > 0

@@ -1,6 +1,8 @@
 # Draws charts that are hard in each of the ways that we know, for the scripts that try --effort.
 import random
 
+from program import csv_of
+
 
 def close(rng, count):
     mean = rng.uniform(10, 40)
@@ -26,24 +28,23 @@ def variable(rng, count):
     return rng.choices(["yes", "no", "either"], [1, 1, 18], k=count)
 
 
-def draw(rng, kind, species, traits, is_free=False, species_name="S", first_trait="T0"):
-    columns = [kind(rng, species) for _ in range(traits)]
-    rows = [["species", "frequency", first_trait] + [f"T{t}" for t in range(1, traits)]]
-    rows.append(["cost", ""] + [0 if is_free else rng.randint(1, 5) for _ in columns])
-    for s in range(species):
-        rows.append([f"{species_name}{s}", rng.randint(1, 50)] + [cells[s] for cells in columns])
-    return "".join(",".join(map(str, row)) + "\n" for row in rows)
+# `style` is one of the functions above, which draw a trait's cells. `names` are as for `csv_of`.
+def draw(rng, style, species, traits, is_free=False, **names):
+    columns = [style(rng, species) for _ in range(traits)]
+    costs = [0 if is_free else rng.randint(1, 5) for _ in columns]
+    frequencies = [rng.randint(1, 50) for _ in range(species)]
+    return csv_of(frequencies, costs, zip(*columns), **names)
 
 
 # Yields each chart with a name. Free traits need little search, so their work is in building the
 # key, and with long names it's in the printing. Ranges that all overlap take the most memory.
 def hard_charts(seed):
     rng = random.Random(seed)
-    for kind in close, scattered, variable:
+    for style in close, scattered, variable:
         for species, traits in (2, 1000), (4, 100), (5, 1000), (16, 9), (16, 30), (16, 1000):
-            name = f"{species} species with {traits} {kind.__name__} traits"
-            yield name, draw(rng, kind, species, traits)
-            yield f"{name}, all free", draw(rng, kind, species, traits, is_free=True)
+            name = f"{species} species with {traits} {style.__name__} traits"
+            yield name, draw(rng, style, species, traits)
+            yield f"{name}, all free", draw(rng, style, species, traits, is_free=True)
     yield "4 species with 250 nested traits", draw(rng, nested, 4, 250)
     yield "long species names", draw(rng, close, 16, 5, species_name="S" * 1_000_000)
     yield "one long trait name", draw(rng, close, 16, 5, first_trait="T" * 1_000_000)

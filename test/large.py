@@ -3,18 +3,16 @@
 # species' ranges through the printed key, in exact fractions, and checks each ending and the cost.
 # It also checks that each question is needed, and which pairs are reported.
 import math
-import os
 import random
-import re
-import subprocess
 from collections import namedtuple
 from decimal import Decimal
 from fractions import Fraction
 from functools import cache
 from itertools import combinations
 
+from program import csv_of, key_for, read_couplets
+
 SPECIES = range(16)
-LEAD = re.compile(r" *(\d+)([ab])  T(\d+): (?:yes|no|(\S+) or less|more than \S+) +-> (.*)")
 
 # A feature's ranges are of 0 for yes and 1 for no, and a measurement's are in tenths.
 Trait = namedtuple("Trait", "cost is_feature ranges")
@@ -38,13 +36,8 @@ def cell(trait, species):
     return f"{low / 10:.1f}..{high / 10:.1f}"
 
 
-def run(frequencies, traits):
-    rows = [["species", "frequency"] + [f"T{t}" for t in range(len(traits))]]
-    rows.append(["cost", ""] + [str(trait.cost) for trait in traits])
-    rows += [[f"S{s}", str(frequencies[s])] + [cell(trait, s) for trait in traits] for s in SPECIES]
-    chart = "".join(",".join(row) + "\n" for row in rows)
-    command = [os.environ["PROGRAM"], "-"]
-    return subprocess.check_output(command, input=chart, text=True, timeout=120).splitlines()
+def in_tenths(number):
+    return int(Decimal(number) * 10)
 
 
 def overlap(one, other):
@@ -79,12 +72,9 @@ def lowest_cost(frequencies, traits):
 
 def check(name, rng, traits):
     frequencies = [rng.randint(1, 100) for _ in SPECIES]
-    lines = run(frequencies, traits)
-    questions, leads = {}, {}
-    for number, side, t, limit, target in (m.groups() for m in map(LEAD.fullmatch, lines) if m):
-        leads[number, side] = target
-        if side == "a":
-            questions[number] = (int(t), int(Decimal(limit or 0) * 10))
+    rows = [[cell(trait, s) for trait in traits] for s in SPECIES]
+    printed = key_for(csv_of(frequencies, [trait.cost for trait in traits], rows), seconds=120)
+    questions, leads = read_couplets(printed, in_tenths)
 
     # The expected cost for the specimens of one species whose readings are within `box`.
     def cost_from(target, box, paid):
@@ -110,7 +100,8 @@ def check(name, rng, traits):
 
     costs = [cost_from("go to 1", [trait.ranges[s] for trait in traits], set()) for s in SPECIES]
     expected = sum(f * cost for f, cost in zip(frequencies, costs)) / Fraction(sum(frequencies))
-    assert abs(Fraction(lines[0].split()[-1]) - expected) <= Fraction(1, 20000), (name, lines[0])
+    title = printed.splitlines()[0]
+    assert abs(Fraction(title.split()[-1]) - expected) <= Fraction(1, 20000), (name, title)
     if all(t.is_feature and (0, 1) not in t.ranges for t in traits):
         assert expected == lowest_cost(frequencies, traits), name
 
@@ -128,7 +119,7 @@ def check(name, rng, traits):
             check_questions(leads[number, side], species, {**windows, t: part})
 
     check_questions("go to 1", SPECIES, {})
-    assert "\n".join(lines).split("\n\n")[2].splitlines() == pairs_section(traits), name
+    assert printed.split("\n\n")[2].splitlines() == pairs_section(traits), name
 
 
 rng = random.Random(1)

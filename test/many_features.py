@@ -1,21 +1,24 @@
 #!/usr/bin/env python3
 # Checks that the built program, $PROGRAM, soon finds the key to sixteen species with many features.
-import os
 import random
-import subprocess
 from functools import cache
+
+from program import csv_of, key_for
 
 # Half of the ten seconds that such a chart may take. Unlike a clock, it's the same on any machine.
 EFFORT = 5
 
 
-def lowest_cost(rows, frequencies, costs, *options):
-    lines = [["species", "frequency"] + [f"t{t}" for t in range(len(costs))], ["cost", ""] + costs]
-    lines += [[f"S{s}", frequencies[s]] + row for s, row in enumerate(rows)]
-    chart = "".join(",".join(map(str, line)) + "\n" for line in lines)
-    command = [os.environ["PROGRAM"], "--effort", str(EFFORT), *options, "-"]
-    printed = subprocess.check_output(command, input=chart, text=True, timeout=60)
-    return float(printed.splitlines()[0].split()[-1])
+def quick_key(rows, frequencies, costs, *options):
+    return key_for(csv_of(frequencies, costs, rows), "--effort", EFFORT, *options, seconds=60)
+
+
+def check_gets_key(rows, frequencies, costs, *options):
+    assert quick_key(rows, frequencies, costs, *options).startswith("Key to 16 species, ")
+
+
+def printed_cost(rows, frequencies, costs, *options):
+    return float(quick_key(rows, frequencies, costs, *options).splitlines()[0].split()[-1])
 
 
 def hybrid_of(one, other):
@@ -65,28 +68,29 @@ def plain_cost(rows, frequencies):
     return total((1 << 16) - 1, 0) / sum(frequencies)
 
 
-assert lowest_cost(with_hybrids(random.Random(1), 200), [1] * 16, [1] * 200) == 15.2422
-assert lowest_cost(with_either(random.Random(1), 200), [1] * 16, [1] * 200, "--sure", "95") == 4
+assert printed_cost(with_hybrids(random.Random(1), 200), [1] * 16, [1] * 200) == 15.2422
+assert printed_cost(with_either(random.Random(1), 200), [1] * 16, [1] * 200, "--sure", "95") == 4
 
 rng = random.Random(2)
 for frequencies in frequency_lists(rng):
-    lowest_cost(with_hybrids(rng, 200), frequencies, [1] * 200)
-    lowest_cost(with_hybrids(rng, 200), frequencies, [rng.randint(100, 200) for _ in range(200)])
-    lowest_cost(with_hybrids(rng, 50, hybrids=3), frequencies, [1] * 50)
+    check_gets_key(with_hybrids(rng, 200), frequencies, [1] * 200)
+    rows = with_hybrids(rng, 200)
+    check_gets_key(rows, frequencies, [rng.randint(100, 200) for _ in range(200)])
+    check_gets_key(with_hybrids(rng, 50, hybrids=3), frequencies, [1] * 50)
 
     rows = with_hybrids(rng, 50)
-    assert abs(lowest_cost(rows, frequencies, [1] * 50) - plain_cost(rows, frequencies)) < 0.000051
+    assert abs(printed_cost(rows, frequencies, [1] * 50) - plain_cost(rows, frequencies)) < 0.000051
 
 # Two hybrids that have a parent in common.
 for frequencies in frequency_lists(rng)[:2]:
     rows = with_hybrids(rng, 200)
     rows[14] = hybrid_of(rows[0], rows[2])
-    lowest_cost(rows, frequencies, [1] * 200)
+    check_gets_key(rows, frequencies, [1] * 200)
 
 # A hybrid, where the other species vary in a few features too.
 rows = with_either(rng, 200, weights=(19, 19, 2))
 rows[15] = hybrid_of(rows[0], rows[1])
-lowest_cost(rows, [1] * 16, [1] * 200, "--sure", "95")
+check_gets_key(rows, [1] * 16, [1] * 200, "--sure", "95")
 
 # A key that may stop sooner never costs more.
 for frequencies in frequency_lists(rng):
@@ -99,5 +103,5 @@ for frequencies in frequency_lists(rng):
     ]:
         ones = [1] * len(rows[0])
         percents = rng.randint(51, 74), rng.randint(75, 99)
-        low, high = (lowest_cost(rows, frequencies, ones, "--sure", str(p)) for p in percents)
+        low, high = (printed_cost(rows, frequencies, ones, "--sure", p) for p in percents)
         assert low <= high, (frequencies, percents)

@@ -1,12 +1,11 @@
 #!/usr/bin/env python3
 # Checks that the built program, $PROGRAM, takes no more memory than its effort allows. What it
 # remembers of a state grows with the length of the path, so the charts differ in that.
-import os
 import random
 import resource
-import subprocess
 
 from hard_charts import close, draw, nested, overlapping, variable
+from program import run
 
 EFFORT = 4
 
@@ -14,7 +13,7 @@ EFFORT = 4
 ALLOWED = EFFORT * 60_000_000 + 10_000_000
 
 rng = random.Random(1)
-for kind, species, traits, options in [
+for style, species, traits, options in [
     (overlapping, 16, 70, []),
     (overlapping, 16, 150, []),
     (overlapping, 16, 200, []),
@@ -24,8 +23,7 @@ for kind, species, traits, options in [
     (overlapping, 16, 200, ["--sure", "95"]),
     (variable, 16, 200, ["--sure", "99"]),
 ]:
-    chart = draw(rng, kind, species, traits)
-    command = [os.environ["PROGRAM"], "--effort", str(EFFORT), *options, "-"]
-    done = subprocess.run(command, input=chart, text=True, capture_output=True, timeout=60)
+    done = run(draw(rng, style, species, traits), "--effort", EFFORT, *options, seconds=60)
     peak = resource.getrusage(resource.RUSAGE_CHILDREN).ru_maxrss * 1024
-    assert done.returncode == 4 and peak <= ALLOWED, (kind.__name__, species, traits, options, peak)
+    case = (style.__name__, species, traits, options)
+    assert done.returncode == 4 and peak <= ALLOWED, (case, peak)

@@ -2,17 +2,15 @@
 # Runs the built program, $PROGRAM, with --sure on charts of sixteen species. It follows every path
 # of the printed key in exact fractions, and checks where it stops, its endings and its figures.
 import math
-import os
 import random
 import re
-import subprocess
 from fractions import Fraction
 from functools import cache
 
 from hard_charts import close, scattered
+from program import csv_of, key_for, read_couplets
 
 SPECIES = range(16)
-LEAD = re.compile(r" *(\d+)([ab])  T(\d+): (?:yes|no|(\S+) or less|more than \S+) +-> (.*)")
 FEATURES = {"yes": (0, 0), "either": (0, 1), "no": (1, 1)}
 
 
@@ -41,13 +39,9 @@ class Chart:
         self.ranges = [list(map(range_of, cells)) for cells in columns]
         self.percent = percent
 
-    def run(self, seconds):
-        rows = [["species", "frequency"] + [f"T{t}" for t in range(len(self.costs))]]
-        rows.append(["cost", ""] + self.costs)
-        rows += [[f"S{s}", self.frequencies[s]] + [c[s] for c in self.columns] for s in SPECIES]
-        text = "".join(",".join(map(str, row)) + "\n" for row in rows)
-        command = [os.environ["PROGRAM"], "--sure", str(self.percent), "-"]
-        return subprocess.check_output(command, input=text, text=True, timeout=seconds)
+    def printed_key(self, seconds):
+        text = csv_of(self.frequencies, self.costs, zip(*self.columns))
+        return key_for(text, "--sure", self.percent, seconds=seconds)
 
     def within(self, t, species, window):
         low, high = self.ranges[t][species]
@@ -108,12 +102,7 @@ class Chart:
 
 # Returns the printed key's exact cost.
 def check(chart, printed):
-    questions, leads = {}, {}
-    for number, side, t, limit, target in LEAD.findall(printed):
-        leads[number, side] = target
-        if side == "a":
-            questions[number] = (int(t), steps(limit or "0"))
-
+    questions, leads = read_couplets(printed, steps)
     named_first, behind = {s: 0 for s in SPECIES}, set()
 
     def total_from(target, parts, windows):
@@ -153,7 +142,7 @@ def check(chart, printed):
 rng = random.Random(1)
 for percent in 51, 75, 90, 99:
     chart = Chart(rng, [feature(rng, 0.2) for _ in range(4)] + [close(rng, 16)], percent)
-    assert check(chart, chart.run(seconds=10)) == chart.lowest_cost(), percent
+    assert check(chart, chart.printed_key(seconds=10)) == chart.lowest_cost(), percent
 
 # Nine features and four overlapping measurements. These take a second or two, and the limit leaves
 # room for a slow machine.
@@ -161,15 +150,15 @@ for percent, either in (60, 0.5), (80, 0.1), (95, 0.2), (99, 0.35):
     for measurement in close, scattered:
         columns = [feature(rng, either) for _ in range(9)] + [measurement(rng, 16) for _ in range(4)]
         chart = Chart(rng, columns, percent)
-        check(chart, chart.run(seconds=20))
+        check(chart, chart.printed_key(seconds=20))
 
 # More traits than have bits in the search.
 chart = Chart(rng, [feature(rng, 0.05) for _ in range(70)], 90)
 chart.costs = [1 + cost for cost in chart.costs]
-check(chart, chart.run(seconds=60))
+check(chart, chart.printed_key(seconds=60))
 
 # Many features that all cost the same, so that only the bound can rule one out.
 for percent in 51, 70, 95:
     chart = Chart(rng, [feature(rng, 0.2) for _ in range(200)], percent)
     chart.costs = [1] * 200
-    check(chart, chart.run(seconds=60))
+    check(chart, chart.printed_key(seconds=60))
