@@ -36,6 +36,13 @@ def draw(rng, style, species, traits, is_free=False, **names):
     return csv_of(frequencies, costs, zip(*columns), **names)
 
 
+# Sixteen species with 200 ranges that all overlap, and equal frequencies and costs. It once took
+# over 2 GB to give up on.
+def memory_filling_chart():
+    rng = random.Random(2)
+    return csv_of([1] * 16, [1] * 200, [overlapping(rng, 200) for _ in range(16)])
+
+
 # Yields each chart with a name. Free traits need little search, so their work is in building the
 # key, and with long names it's in the printing. Ranges that all overlap take the most memory.
 def hard_charts(seed):
