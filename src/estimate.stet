@@ -41,8 +41,8 @@ pub fn Contest.enter(edit self, tried: Estimate) {
   if tried.is_solved {
     @best = tried
     @to_beat = tried.cost * (1.0 - tie)
-  } else if not @best.is_solved {
-    @best.cost = min(@best.cost, tried.cost)
+  } else if not @best.is_solved and tried.cost < @best.cost {
+    @best.cost = tried.cost
   }
 }
 
