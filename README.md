@@ -1,19 +1,14 @@
 # idkey
 
-Builds the two-way identification key with the lowest expected observation cost, for up to sixteen
-species, and reports the pairs that no trait reliably separates.
+An identification key is a chain of two-way questions, such as "Has it a crest?", that leads someone
+holding a specimen to its species. idkey writes such a key for up to sixteen species. You give it a
+chart of the species, how often each is met, their traits and what each trait costs to observe. It
+prints the key with the lowest expected cost, which is the cost of identifying a specimen on
+average. It also reports the pairs of species that no trait reliably separates.
 
-    stet build -o tmp/idkey
-    tmp/idkey examples/tits.csv
+## A first key
 
-Give `-` as the file to read standard input. It exits with 1 for a mistake in the file, with 2 for a
-wrong command line or a file that can't be read, with 3 if the output can't be written, and with 4
-if it gives up because the chart needs more work than `--effort N` allows.
-
-## The file
-
-It's CSV in UTF-8. The first row names the traits, the second has their costs, and each of the rest
-is a species. This is examples/tits.csv, whose figures are only an illustration:
+The chart in examples/tits.csv has six species. Its figures are only an illustration.
 
     species,frequency,crest,blue cap,white nape,glossy cap,wing (mm)
     cost,,1,1,2,6,4
@@ -24,14 +19,13 @@ is a species. This is examples/tits.csv, whose figures are only an illustration:
     Crested Tit,5,yes,no,no,no,60-67
     Willow Tit,3,no,no,no,either,56-63
 
-- A **feature** is `yes`, `no`, or `either` if it varies or you don't know.
-- A **measurement** is a number, or a range that includes both ends: `62-71`, `6.2..7.1`, `-5..-1`.
-  Its step is the finest decimal place in its column, so write `62.0-71` if you measure in tenths.
-- **Frequencies** are relative, so counts and percentages both work, with any total. `40%` and
-  `40 %` mean the same as `40`, but the sign has to be on every frequency or on none.
-- **Costs** are plain numbers, in any one unit.
+From the top of this project, these commands build the program and run it on that chart:
 
-## The key
+    stet build -o tmp/idkey
+    tmp/idkey examples/tits.csv
+
+It prints this key. Start at 1, take the line of the pair that's true of your specimen, and go where
+it points until you reach a name. Each numbered pair of lines is called a couplet.
 
     Key to 6 species, with an expected cost of 4.4025
     Measure wing (mm) to the nearest 1.
@@ -67,15 +61,36 @@ is a species. This is examples/tits.csv, whose figures are only an illustration:
     The expected cost spreads each species evenly over its range, or half and half for "either".
     A trait is paid for once, however many questions use it.
 
+## The file
+
+The chart is a CSV file in UTF-8. The first row names the traits, the second has their costs, and
+each of the rest is a species. Give `-` as the file to read standard input.
+
+- A **feature** is `yes`, `no`, or `either` if it varies or you don't know.
+- A **measurement** is a number, or a range that includes both ends: `62-71`, `6.2..7.1`, `-5..-1`.
+  Its step is the finest decimal place in its column, so write `62.0-71` if you measure in tenths.
+  A point is always a decimal point, so `1.100-1.400` means 1.1 to 1.4. Write `1100-1400` if you
+  mean thousands.
+- **Frequencies** are relative, so counts and percentages both work, with any total. `40%` and
+  `40 %` mean the same as `40`, but the sign has to be on every frequency or on none. At least one
+  frequency has to be above 0.
+- **Costs** are plain numbers, in any one unit.
+- **Names** can't be blank, and no two species or two traits can have the same one. Names count as
+  the same if they differ only in case, spacing or invisible characters.
+
+## How the key works
+
 - **It's only for specimens that fit a species in the file.** It has no "none of these" endings, so
   any other specimen still reaches a name. With wings of 10-20 and 40-50, one of 29 is named as the
   first species.
 - **It keeps asking** while any answer to any question could rule out a candidate, unless you give
-  `--sure`. An ending lists every species that's still possible there.
+  `--sure`. So for wings of 10-20 and 15-25, it still measures the wing. An ending lists every
+  species that's still possible there.
 - **A species that straddles a threshold goes down both branches.** Its frequency is divided by how
   many of its remaining readings lie on each side, so "14 or less" takes 5/11 of a species with the
   range 10-20, and `either` is half and half. Within a species, traits vary independently.
-- **Reusing a measurement is free.** A trait is paid for the first time that a path asks about it.
+- **Reusing a measurement is free.** A trait is paid for the first time that a path asks about it,
+  and the key then asks all that it can about that trait before going on.
 
 ## A shorter key
 
@@ -118,8 +133,6 @@ take five to ten seconds.
 `--initials` prints the genus in each species' name as its first letter and a full stop, so
 `Parus major` is `P. major`. It takes no value, and works with `--sure` and `--effort`.
 
-    tmp/idkey --initials my-chart.csv
-
 - **A name has a genus** if its first word is a capital A to Z and then only small letters a to z,
   at least one, and its second word begins with a small letter a to z. The rest is printed as
   written, as in `P. collybita tristis`. `Blue Tit`, `Parus` and `PARUS major` stay as they are, and
@@ -137,8 +150,6 @@ exponentially when many traits overlap for most species. Sixteen close species w
 measurements can need a key of over a million lines, and three with 30 can take gigabytes to search.
 Traits that tell the same thing about the species cost little, however many there are.
 
-    tmp/idkey --effort 120 close-species.csv
-
 `--effort N` sets how much work it may do, in searching, building the key and wording it, with or
 without `--sure`. N is a whole number from 1 to 1000000, and is 30 if it isn't given. At the limit
 it prints nothing on standard output, says that too many traits overlap, and exits with 4. Remove
@@ -153,10 +164,10 @@ some of those traits, or raise the effort.
 
 ### Measured times
 
-These are for a few drawn charts of each kind, on one machine, at the default effort. Each has
-sixteen species. Unless it says otherwise, it has 200 features that all cost the same. Most kinds
-were tried with equal frequencies and with unequal ones. A hybrid has `either` wherever its two
-parents differ.
+Each row is for a few random charts, on one machine, at the default effort. Each chart has sixteen
+species. Unless the row says otherwise, it has 200 features that all cost the same. Most rows were
+tried with equal frequencies and with unequal ones. A hybrid has `either` wherever its two parents
+differ.
 
 | Chart | Full key | `--sure` |
 |-|-|-|
@@ -172,12 +183,28 @@ parents differ.
 | Half of the cells `either`, and costs from 1 to 9 | **given up on** after 22 to 33 s | **20 s** at 95, or **given up on** after 40 s |
 | 20 features, and ten overlapping measurements that cost as little | **given up on** after 21 to 27 s | **given up on** after 50 s at 95 |
 
-The last of those is the chart in the first review in REVIEWS.md. If its measurements cost three
-times as much as its features, the full key takes 0.1 s.
+In the last of those, every trait costs 1, the frequencies are from 1 to 50, and a tenth of the
+features' cells are `either`. In each measurement, every species' mean is within 10% of the same
+size, and its range runs 8% to each side of that mean. If the measurements cost three times as much
+as the features, the full key takes 0.1 s.
+
+The slowest charts to give up on have 1,000 scattered ranges. With `--sure`, they have taken from
+58 s to 71 s, depending on the machine.
+
+## Exit codes
+
+| Code | Meaning |
+|-|-|
+| 0 | The key was printed. |
+| 1 | The file has a mistake in it. |
+| 2 | The command line is wrong, or the file can't be read. |
+| 3 | The output can't be written. |
+| 4 | It gave up, because the chart needs more work than `--effort` allows. |
 
 ## What's proved, and what's tested
 
-A specimen *fits* a species if each of its readings is in that species' range.
+A specimen *fits* a species if each of its readings is in that species' range, and it's *valid* if
+it fits some species in the file.
 
 ### Proved, for every chart
 
@@ -209,68 +236,44 @@ These hold with or without `--sure`, unless they say otherwise.
 
 The proofs about the key and the pairs take the chart as it was read, and don't cover the words that
 are printed. They hold for any key that you get, but don't promise that your effort is enough to get
-one. That a key with `--sure` is sure enough where it stops is only tested.
-
-Names count as the same if they differ only in case, spacing or invisible characters, and as blank
-if nothing can be seen. The proofs rely on that comparison, which is itself only tested.
-
-### That no other key is cheaper
-
-This is tested, and isn't proved for every chart. The search uses floating point, and takes costs
-that agree to twelve digits as tied.
-
-For the full key, the tests have a slow judge, src/judge.stet, which works in exact integers and
-shares no code with the search. It's proved that no exact two-way key costs less than the judge's
-lowest cost, for any chart that it takes, which is one with readings from 0 to 5. The tests then
-check that the program's key costs just that much, and that the program gives that cost, on drawn
-charts of up to sixteen species and twelve traits, on small ones with hybrids, and on ones of four
-species and fifteen overlapping traits. For two or three species whose paths observe fourteen or
-fifteen traits, they check only the cost that the program gives. What a key costs is defined in that
-file, and is compared with a list of every specimen on small charts.
-
-Other tests of the full key's cost:
-
-- On small charts, the printed key and its cost are compared with every possible two-way key.
-- The lowest cost stays the same when ranges are widened to as many as 18 digits, and frequencies
-  and costs are put in much larger or smaller units.
-- With sixteen species and 40 or 200 features, none of them `either`, the built program's key is
-  compared with every order of questions. So is the cost that it gives for 50 features and one
-  hybrid. Otherwise, with sixteen species and more than twelve traits that overlap, only the printed
-  cost is checked against the printed key, and not that it's the lowest.
-- In every state of a drawn chart, the search and its bounds are compared with a search that skips
-  nothing. So is the lowest cost of charts in which several traits tell the same thing.
-- With 70 overlapping traits, that comparison covers the last five of a path. With 30, the search's
-  first trait is compared with every other start, taking its word for the rest.
-
-`--sure` has a search of its own, which the judge doesn't cover. Its tests of cost:
-
-- On small charts, the printed key and its cost are compared with every two-way key that stops in
-  that way. With sixteen species and five traits, they're compared with every order of traits, in
-  exact fractions.
-- In every state of a drawn chart, the search and its bound are compared with a search that skips
-  nothing. Some of those charts have hybrids, and some have paths of over twelve traits.
-- With sixteen species and 13, 70 or 200 traits, only the printed cost is checked against the
-  printed key, and not that it's the lowest.
+one. The proofs about names rely on the program's own way of telling whether two look the same, or
+whether one is blank, and that is only tested.
 
 ### Only tested
 
-- **Where a key with `--sure` stops, and its percentages.** So is the order of an ending's names,
-  and which species are "Not always named first". These use floating point. The tests work them out
-  exactly from the printed key, with every specimen of small drawn files, and along every path of
-  some sixteen-species keys.
-- **Reading the file:** its rows and cells, the two ends of a range, a column's kind and step, and
-  the frequencies and costs. So is accepting a good file, and refusing other mistakes with their
-  lines.
-- **The words that are printed.** The tests follow the text with every specimen of small drawn
-  files, which have mixed decimal places and awkward names in any capitals, and with every range of
-  some sixteen-species charts. Both check the questions and the pairs too.
-- **Which names have a genus, and how it's shortened.** So is that the rest of the output is the
-  same with `--initials`, which is compared on drawn files and on some sixteen-species keys.
-- **The effort.** That a greater one gives the same output is tested on drawn charts, down to the
-  least that's enough. What a unit takes in time and memory was measured on one machine, with drawn
-  charts that are hard to search, to build or to print. `slow/default_effort.py tmp/idkey` holds
-  such charts to a minute and 2 GB, and `slow/default_effort.py tmp/idkey 1 --sure 95` does so for
-  the shorter key. The scripts in test/ hold some to 60 MB for each unit, and check that drawn
-  charts with hybrids, or with 200 features and `--sure`, get their keys at an effort of 5.
-- That a trait which costs 0 comes first in the full key, where a threshold goes in a gap, and the
-  exit codes.
+- **That no other key is cheaper is tested, and isn't proved for every chart.** The search uses
+  floating point, and takes costs that agree to twelve digits as tied. On small random charts, the
+  key is compared with every possible key, with and without `--sure`. On larger ones, the search and
+  its bounds are compared with searches that skip nothing. With sixteen species and more than twelve
+  traits that overlap, most tests check only that the printed cost is the printed key's.
+- **The full key's cost is also checked by a proved judge,** on random charts of up to sixteen
+  species and twelve traits. The judge, src/judge.stet, is slow, works in exact integers and shares
+  no code with the search. It's proved that no exact two-way key costs less than the judge says, for
+  any chart with readings from 0 to 5. It doesn't cover `--sure`.
+- **With `--sure`, where the key stops is only tested,** and so are its percentages, the order of an
+  ending's names and the list of those "Not always named first". The tests work them out exactly
+  from the printed key.
+- **Reading the file is only tested,** apart from what's said above. That includes accepting a good
+  file, and refusing a mistake with its line.
+- **The printed words are only tested,** by following them with every specimen of small random
+  charts, and with every range of some that have sixteen species.
+- **With `--initials`, which names have a genus is only tested.** So is how it's shortened, and that
+  the rest of the output is the same.
+- **That a greater effort gives the same output is only tested.** What a unit takes in time and
+  memory was measured on one machine.
+- **A few smaller rules are only tested:** that a trait which costs 0 comes first in the full key,
+  where a threshold goes in a gap, and the exit codes.
+
+### Running the checks
+
+    stet prove --thorough
+    stet test --thorough --scripts
+
+A module's tests are beside it in src/, and those of the whole command are in src/command/, with a
+file for each group of rules. The scripts in test/ try the built program on large charts.
+
+Two more checks take about ten minutes each, and need a fast machine that isn't busy. They hold the
+hardest charts that we know of to a minute and 2 GB, for the full key and for the shorter one:
+
+    slow/default_effort.py tmp/idkey
+    slow/default_effort.py tmp/idkey 1 --sure 95
