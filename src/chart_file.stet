@@ -132,6 +132,7 @@ fn read_species(rows: [Row]) -> List<Species> {
 
   var taken = Set<Text>(), species = List<Species>()
   for row in rows {
+    // The names so far are usable, and a new one differs from them because they are all taken.
     invariant are_usable(species.map(one => one.name))
     invariant every one in species { taken.has(names.key(one.name)) }
 
