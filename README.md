@@ -188,8 +188,8 @@ features' cells are `either`. In each measurement, every species' mean is within
 size, and its range runs 8% to each side of that mean. If the measurements cost three times as much
 as the features, the full key takes 0.1 s.
 
-The slowest charts to give up on have 1,000 scattered ranges. With `--sure`, they have taken from
-58 s to 71 s, depending on the machine.
+The charts that are slowest to give up on have many ranges that overlap. With `--sure`, they take
+about 50 s, and have taken up to 71 s on a busy machine.
 
 ## Exit codes
 
@@ -272,7 +272,7 @@ whether one is blank, and that is only tested.
 A module's tests are beside it in src/, and those of the whole command are in src/command/, with a
 file for each group of rules. The scripts in test/ try the built program on large charts.
 
-Two more checks take about ten minutes each, and need a fast machine that isn't busy. They hold the
+Two more checks take about ten minutes each, and need a machine that isn't busy. They hold the
 hardest charts that we know of to a minute and 2 GB, for the full key and for the shorter one:
 
     slow/default_effort.py tmp/idkey
